@@ -1,0 +1,65 @@
+// A rectangle of square cells, each of which belongs to a bubble or is empty.
+
+// Names a bubble.
+pub type Id = Int
+
+pub table Direction | dx: Int | dy: Int {
+  up                | 0       | -1
+  right             | 1       | 0
+  down              | 0       | 1
+  left              | -1      | 0
+}
+
+pub table Direction.clockwise(self) -> Direction {
+  :up    => :right
+  :right => :down
+  :down  => :left
+  :left  => :up
+}
+
+pub fn Direction.counterclockwise(self) -> Direction { @clockwise().clockwise().clockwise() }
+
+// A cell's position, where (0, 0) is the top left. It may be outside the grid.
+pub data Spot { x: Int, y: Int }
+
+pub fn Spot.moved(self, dx: Int, dy: Int) -> Spot { Spot { x: @x + dx, y: @y + dy } }
+
+pub fn Spot.step(self, direction: Direction) -> Spot { @moved(direction.dx, direction.dy) }
+
+pub type Grid { pub readonly width: Size, pub readonly height: Size, rows: List<List<Id?>> }
+  where rows.size == height and rows.all(row => row.size == width)
+
+pub fn Grid.new(width: Size, height: Size) -> Grid {
+  claim result.width == width and result.height == height
+  claim every spot: Spot { result.owner(spot) is none }
+
+  Grid { width, height, rows: List.filled(height, List<Id?>.filled(width, none)) }
+}
+
+pub fn Grid.has(self, spot: Spot) -> Bool { 0 <= spot.x < @width and 0 <= spot.y < @height }
+
+// Returns none for an empty cell, and outside the grid.
+pub fn Grid.owner(self, spot: Spot) -> Id? {
+  if @has(spot) { @rows[spot.y][spot.x] } else { none }
+}
+
+// Lists every cell, row by row.
+pub fn Grid.spots(self) -> List<Spot> {
+  var spots = List<Spot>()
+  for y in 0..@height {
+    for x in 0..@width { spots.push(Spot { x, y }) }
+  }
+
+  spots
+}
+
+pub fn Grid.set(edit self, spot: Spot, owner: Id?) {
+  require @has(spot)
+  claim @width == old @width and @height == old @height
+  claim @owner(spot) == owner
+  claim every other: Spot {
+    if other != spot { @owner(other) == (old self).owner(other) }
+  }
+
+  @rows[spot.y][spot.x] = owner
+}
