@@ -43,6 +43,11 @@ pub fn Grid.owner(self, spot: Spot) -> Id? {
   if @has(spot) { @rows[spot.y][spot.x] } else { none }
 }
 
+// Returns whether this side of the cell is between two bubbles.
+pub fn Grid.has_wall(self, spot: Spot, side: Direction) -> Bool {
+  @owner(spot) is some(near) and @owner(spot.step(side)) is some(far) and near != far
+}
+
 // Lists every cell, row by row.
 pub fn Grid.spots(self) -> List<Spot> {
   var spots = List<Spot>()
@@ -62,4 +67,14 @@ pub fn Grid.set(edit self, spot: Spot, owner: Id?) {
   }
 
   @rows[spot.y][spot.x] = owner
+}
+
+// Gives all of a bubble's cells to another, or empties them.
+pub fn Grid.replace(edit self, id: Id, heir: Id?) {
+  claim @width == old @width and @height == old @height
+  claim every spot: Spot {
+    @owner(spot) == if (old self).owner(spot) == id { heir } else { (old self).owner(spot) }
+  }
+
+  @rows = @rows.map(row => row.map(owner => if owner == id { heir } else { owner }))
 }

@@ -1,5 +1,6 @@
 // What the tests share. These are slow and obvious, and don't call the code that they judge.
-import ./grid { Grid, Id, Spot }
+import ./foam { Foam, air_per_cell }
+import ./grid { Direction, Grid, Id, Spot }
 
 // Reads a picture in which a digit is that bubble's cell, and a dot is an empty one.
 pub fn grid_of(picture: [Str]) -> Grid {
@@ -28,4 +29,33 @@ pub fn count_pieces(cells: Grid, id: Id) -> Int {
   }
 
   pieces
+}
+
+// Grows the foam in a picture. Each bubble has just enough air for its cells.
+pub fn foam_of(picture: [Str]) -> Foam {
+  wanted = grid_of(picture)
+  var soap = Foam.new(wanted.width, wanted.height)
+  for _ in wanted.spots() {
+    for spot in wanted.spots() {
+      id = wanted.owner(spot) else continue
+      if not soap.bubbles.has(id) { soap.plant(id, area_of(wanted, id) * air_per_cell, spot) }
+      for side in Direction.all {
+        if soap.cells.owner(spot.step(side)) == id { _ = soap.shift_wall(spot, side) }
+      }
+    }
+
+    if soap.cells == wanted { return soap }
+  }
+
+  panic("a bubble in the picture is in pieces")
+}
+
+pub fn area_of(cells: Grid, id: Id) -> Int { cells.spots().count(spot => cells.owner(spot) == id) }
+
+// Returns whether each bubble is in one piece, with the right area, and there are no stray cells.
+pub fn is_sound(soap: Foam) -> Bool {
+  cells = soap.cells
+  soap.bubbles.all(
+    (id, bubble) => count_pieces(cells, id) == 1 and bubble.area == area_of(cells, id)
+  ) and cells.spots().filter_map(spot => cells.owner(spot)).all(id => soap.bubbles.has(id))
 }

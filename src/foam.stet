@@ -1,0 +1,78 @@
+// The bubbles, their air and their cells. Only this module can change those, so its claims hold
+// whatever the physics and the keys ask for.
+import ./grid { Direction, Grid, Id, Spot }
+import ./pieces
+
+// Air is measured by the room that it takes up when the foam is at rest.
+pub const air_per_cell = 256
+
+pub type Air = Int where it > 0
+
+// `area` counts the bubble's cells.
+pub data Bubble { air: Air, area: Int }
+
+pub type Foam { pub readonly cells: Grid, pub readonly bubbles: Map<Id, Bubble> }
+
+// Returns an empty tray.
+pub fn Foam.new(width: Size, height: Size) -> Foam {
+  Foam { cells: Grid.new(width, height), bubbles: Map() }
+}
+
+pub fn Foam.bubble(self, id: Id) -> Bubble {
+  @bubbles.get(id) else panic("bubble {id} isn't in the foam")
+}
+
+// Returns whether a cell can be taken without splitting a bubble or making one vanish.
+pub fn Foam.is_free(self, spot: Spot) -> Bool {
+  @cells.has(spot) and (@cells.owner(spot) is none or pieces.can_spare(@cells, spot))
+}
+
+// Starts a bubble as a single cell, which its air will then inflate.
+pub fn Foam.plant(edit self, id: Id, air: Air, spot: Spot) {
+  require not @bubbles.has(id), @is_free(spot)
+
+  @bubbles[id] = Bubble { air, area: 0 }
+  hand_over(edit @cells, edit @bubbles, spot, id)
+}
+
+// Shifts a wall by one cell: the bubble on this side of the cell takes it. Returns false if there's
+// no such wall, or if the cell isn't free.
+pub fn Foam.shift_wall(edit self, spot: Spot, side: Direction) -> Bool {
+  gainer = @cells.owner(spot.step(side)) else return false
+  if @cells.owner(spot) == gainer or not @is_free(spot) { return false }
+
+  hand_over(edit @cells, edit @bubbles, spot, gainer)
+  true
+}
+
+fn hand_over(edit cells: Grid, edit bubbles: Map<Id, Bubble>, spot: Spot, gainer: Id) {
+  if cells.owner(spot) is some(loser) { add_area(edit bubbles, loser, -1) }
+  add_area(edit bubbles, gainer, 1)
+  cells.set(spot, gainer)
+}
+
+fn add_area(edit bubbles: Map<Id, Bubble>, id: Id, cells: Int) {
+  edit bubble = bubbles.get(id) else panic("bubble {id} isn't in the foam")
+  bubble.area += cells
+}
+
+// Removes the wall on this side of the cell. The cell's bubble takes over the other's cells and
+// air.
+pub fn Foam.pop(edit self, spot: Spot, side: Direction) {
+  require @cells.has_wall(spot, side)
+
+  kept = @cells.owner(spot) else panic("a wall has a bubble on each side")
+  popped = @cells.owner(spot.step(side)) else panic("a wall has a bubble on each side")
+  (first, second) = (@bubble(kept), @bubble(popped))
+  @bubbles[kept] = Bubble { air: first.air + second.air, area: first.area + second.area }
+  _ = @bubbles.swap_remove(popped)
+  @cells.replace(popped, kept)
+}
+
+pub fn Foam.set_air(edit self, id: Id, air: Air) { @bubbles[id] = Bubble { ..@bubble(id), air } }
+
+// Lets out the last of a bubble's air. Its cells are left empty, for its neighbors to fill.
+pub fn Foam.deflate(edit self, id: Id) {
+  _ = @bubbles.swap_remove(id)
+  @cells.replace(id, none)
+}
