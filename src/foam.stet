@@ -12,6 +12,17 @@ pub type Air = Int where it > 0
 pub data Bubble { air: Air, area: Int }
 
 pub type Foam { pub readonly cells: Grid, pub readonly bubbles: Map<Id, Bubble> }
+  // No bubble is ever in pieces.
+  claim pieces.all_in_one_piece(@cells)
+  // Whatever holds air has a cell, and whatever has a cell holds air.
+  claim every id: Id { @bubbles.has(id) == pieces.is_present(@cells, id) }
+
+// Whether the same bubbles hold the same air, leaving out those in `changed`.
+pub spec fn keeps_air(before: Map<Id, Bubble>, after: Map<Id, Bubble>, changed: [Id]) -> Bool {
+  every id: Id {
+    if not changed.has(id) { after.get(id)?.air == before.get(id)?.air }
+  }
+}
 
 // Returns an empty tray.
 pub fn Foam.new(width: Size, height: Size) -> Foam {
@@ -27,25 +38,34 @@ pub fn Foam.is_free(self, spot: Spot) -> Bool {
   @cells.has(spot) and (@cells.owner(spot) is none or pieces.can_spare(@cells, spot))
 }
 
-// Starts a bubble as a single cell, which its air will then inflate.
+// Starts a bubble as a single cell, which its air will then inflate. The cell has to be free.
 pub fn Foam.plant(edit self, id: Id, air: Air, spot: Spot) {
-  require not @bubbles.has(id), @is_free(spot)
+  require not @bubbles.has(id)
+  claim @bubbles.get(id)?.air == air and keeps_air(old @bubbles, @bubbles, [id])
 
+  if not @is_free(spot) { panic("a bubble can only start on a free cell") }
   @bubbles[id] = Bubble { air, area: 0 }
   hand_over(edit @cells, edit @bubbles, spot, id)
+  proof pieces.handing_over(old @cells, @cells, spot, id)
 }
 
 // Shifts a wall by one cell: the bubble on this side of the cell takes it. Returns false if there's
 // no such wall, or if the cell isn't free.
 pub fn Foam.shift_wall(edit self, spot: Spot, side: Direction) -> Bool {
+  claim keeps_air(old @bubbles, @bubbles, [])
+  claim pieces.differ_only_at(old @cells, @cells, spot)
+
   gainer = @cells.owner(spot.step(side)) else return false
   if @cells.owner(spot) == gainer or not @is_free(spot) { return false }
 
   hand_over(edit @cells, edit @bubbles, spot, gainer)
+  proof pieces.handing_over(old @cells, @cells, spot, gainer)
   true
 }
 
 fn hand_over(edit cells: Grid, edit bubbles: Map<Id, Bubble>, spot: Spot, gainer: Id) {
+  claim keeps_air(old bubbles, bubbles, [])
+
   if cells.owner(spot) is some(loser) { add_area(edit bubbles, loser, -1) }
   add_area(edit bubbles, gainer, 1)
   cells.set(spot, gainer)
@@ -60,6 +80,12 @@ fn add_area(edit bubbles: Map<Id, Bubble>, id: Id, cells: Int) {
 // air.
 pub fn Foam.pop(edit self, spot: Spot, side: Direction) {
   require @cells.has_wall(spot, side)
+  claim (old @cells).owner(spot) is some(kept)
+    and (old @cells).owner(spot.step(side)) is some(popped)
+    and @bubbles.get(kept) is some(merged)
+    and merged.air == (old @bubbles)[kept].air + (old @bubbles)[popped].air
+    and not @bubbles.has(popped)
+    and keeps_air(old @bubbles, @bubbles, [kept, popped])
 
   kept = @cells.owner(spot) else panic("a wall has a bubble on each side")
   popped = @cells.owner(spot.step(side)) else panic("a wall has a bubble on each side")
@@ -67,12 +93,28 @@ pub fn Foam.pop(edit self, spot: Spot, side: Direction) {
   @bubbles[kept] = Bubble { air: first.air + second.air, area: first.area + second.area }
   _ = @bubbles.swap_remove(popped)
   @cells.replace(popped, kept)
+  prove every id: Id { pieces.is_one_piece(@cells, id) } by {
+    if id == kept {
+      pieces.merging(old @cells, @cells, kept, popped, spot, spot.step(side))
+    } else if id != popped {
+      pieces.keeping_its_cells(old @cells, @cells, id)
+    }
+  }
 }
 
-pub fn Foam.set_air(edit self, id: Id, air: Air) { @bubbles[id] = Bubble { ..@bubble(id), air } }
+pub fn Foam.set_air(edit self, id: Id, air: Air) {
+  claim @bubbles.get(id)?.air == air and keeps_air(old @bubbles, @bubbles, [id])
+
+  @bubbles[id] = Bubble { ..@bubble(id), air }
+}
 
 // Lets out the last of a bubble's air. Its cells are left empty, for its neighbors to fill.
 pub fn Foam.deflate(edit self, id: Id) {
+  claim not @bubbles.has(id) and keeps_air(old @bubbles, @bubbles, [id])
+
   _ = @bubbles.swap_remove(id)
   @cells.replace(id, none)
+  prove every other: Id { pieces.is_one_piece(@cells, other) } by {
+    if other != id { pieces.keeping_its_cells(old @cells, @cells, other) }
+  }
 }

@@ -1,6 +1,73 @@
 // What it means for a bubble to be in one piece, and whether it can lose a cell and stay so.
 import ./grid { Direction, Grid, Id, Spot }
 
+// Cells that meet only at a corner don't count as side by side.
+pub spec fn are_side_by_side(a: Spot, b: Spot) -> Bool {
+  (a.x == b.x and (a.y == b.y + 1 or b.y == a.y + 1))
+    or (a.y == b.y and (a.x == b.x + 1 or b.x == a.x + 1))
+}
+
+// Whether a fence around `pen` never runs between two of the bubble's cells.
+pub spec fn is_uncut(cells: Grid, id: Id, pen: SpecSet<Spot>) -> Bool {
+  every a: Spot, b: Spot {
+    if are_side_by_side(a, b) and cells.owner(a) == id and cells.owner(b) == id {
+      pen.has(a) == pen.has(b)
+    }
+  }
+}
+
+// Whether the bubble is wholly inside the fence, or wholly outside.
+pub spec fn is_on_one_side(cells: Grid, id: Id, pen: SpecSet<Spot>) -> Bool {
+  every a: Spot, b: Spot {
+    if cells.owner(a) == id and cells.owner(b) == id { pen.has(a) == pen.has(b) }
+  }
+}
+
+// A bubble is in one piece if no fence can part its cells without cutting through it.
+pub spec fn is_one_piece(cells: Grid, id: Id) -> Bool {
+  every pen: SpecSet<Spot> {
+    if is_uncut(cells, id, pen) { is_on_one_side(cells, id, pen) }
+  }
+}
+
+pub spec fn is_present(cells: Grid, id: Id) -> Bool {
+  any spot: Spot { cells.owner(spot) == id }
+}
+
+// Like `is_uncut`, for the bubble without one of its cells.
+spec fn is_uncut_without(cells: Grid, id: Id, spot: Spot, pen: SpecSet<Spot>) -> Bool {
+  every a: Spot, b: Spot {
+    if are_side_by_side(a, b)
+        and a != spot
+        and b != spot
+        and cells.owner(a) == id
+        and cells.owner(b) == id {
+      pen.has(a) == pen.has(b)
+    }
+  }
+}
+
+// Whether the bubble joins these two cells without going through `spot`.
+spec fn are_joined_without(cells: Grid, id: Id, spot: Spot, a: Spot, b: Spot) -> Bool {
+  every pen: SpecSet<Spot> {
+    if is_uncut_without(cells, id, spot, pen) { pen.has(a) == pen.has(b) }
+  }
+}
+
+// Whether `hub` is another cell of the bubble, which all of the neighbors of `spot` can reach
+// without it.
+spec fn is_bypass(cells: Grid, id: Id, spot: Spot, hub: Spot) -> Bool {
+  hub != spot and cells.owner(hub) == id and every near: Spot {
+    if are_side_by_side(spot, near) and cells.owner(near) == id {
+      are_joined_without(cells, id, spot, hub, near)
+    }
+  }
+}
+
+pub spec fn has_bypass(cells: Grid, id: Id, spot: Spot) -> Bool {
+  any hub: Spot { is_bypass(cells, id, spot, hub) }
+}
+
 // Returns whether the bubble at this cell would still be there without it, and in one piece.
 //
 // A walker goes along the bubble's wall as it would be without the cell, with its left hand on that
@@ -8,6 +75,10 @@ import ./grid { Direction, Grid, Id, Spot }
 // takes a few steps, unless the cell is on a neck. A neck can't be refused unseen, since a bubble
 // that's wrapped around a small one has to open at one to let it out.
 pub fn can_spare(cells: Grid, spot: Spot) -> Bool {
+  claim if result {
+    cells.owner(spot) is some(id) and has_bypass(cells, id, spot)
+  }
+
   id = cells.owner(spot) else return false
   var unmet = Direction.all.filter(side => cells.owner(spot.step(side)) == id)
   first_side = best_start(cells, spot, unmet) else return false
@@ -15,8 +86,28 @@ pub fn can_spare(cells: Grid, spot: Spot) -> Bool {
   start_hand = first_side.clockwise().clockwise()
   var walker = start, hand = start_hand
   loop {
+    invariant walker != spot and cells.owner(walker) == id
+    invariant are_joined_without(cells, id, spot, start, walker)
+    invariant every side: Direction {
+      if cells.owner(spot.step(side)) == id and not unmet.has(side) {
+        are_joined_without(cells, id, spot, start, spot.step(side))
+      }
+    }
+
     unmet.retain(side => spot.step(side) != walker)
-    if unmet.is_empty() { return true }
+    if unmet.is_empty() {
+      prove every near: Spot {
+        if are_side_by_side(spot, near) {
+          near == spot.step(:up)
+            or near == spot.step(:right)
+            or near == spot.step(:down)
+            or near == spot.step(:left)
+        }
+      }
+
+      prove is_bypass(cells, id, spot, start)
+      return true
+    }
 
     next = walker.step(hand)
     if next != spot and cells.owner(next) == id {
@@ -33,10 +124,113 @@ pub fn can_spare(cells: Grid, spot: Spot) -> Bool {
 // The walker passes the cell counterclockwise, so it's quickest from a side that isn't joined to
 // the next one clockwise. Any side would give the same answer.
 fn best_start(cells: Grid, spot: Spot, sides: [Direction]) -> Direction? {
+  claim if result is some(side) { sides.has(side) }
+
   for side in sides {
     corner = spot.step(side).step(side.clockwise())
     if not sides.has(side.clockwise()) or cells.owner(corner) != cells.owner(spot) { return side }
   }
 
   sides.first()
+}
+
+// Whether the two grids are the same apart from one cell.
+pub spec fn differ_only_at(before: Grid, after: Grid, spot: Spot) -> Bool {
+  every other: Spot {
+    if other != spot { after.owner(other) == before.owner(other) }
+  }
+}
+
+pub proof fn losing_a_cell(before: Grid, after: Grid, spot: Spot, id: Id) {
+  require differ_only_at(before, after, spot), after.owner(spot) != id
+  require is_one_piece(before, id), has_bypass(before, id, spot)
+  claim is_one_piece(after, id) and is_present(after, id)
+
+  prove every hub: Spot, pen: SpecSet<Spot> {
+    if is_bypass(before, id, spot, hub) and is_uncut(after, id, pen) {
+      is_on_one_side(after, id, pen)
+    }
+  } by {
+    // Move the fence so that the lost cell is on the hub's side. Then it doesn't cut the old
+    // bubble.
+    moved = if pen.has(hub) { pen.with_key(spot) } else { pen.without(spot) }
+    prove is_uncut_without(before, id, spot, pen)
+    prove is_uncut(before, id, moved)
+    prove is_on_one_side(before, id, moved)
+  }
+}
+
+pub proof fn gaining_a_cell(before: Grid, after: Grid, spot: Spot, id: Id) {
+  require differ_only_at(before, after, spot), after.owner(spot) == id
+  require is_one_piece(before, id)
+  require not is_present(before, id)
+    or any near: Spot { are_side_by_side(spot, near) and before.owner(near) == id }
+  claim is_one_piece(after, id)
+
+  prove every pen: SpecSet<Spot> {
+    if is_uncut(after, id, pen) { is_on_one_side(after, id, pen) }
+  } by {
+    prove is_uncut(before, id, pen)
+  }
+}
+
+pub proof fn keeping_its_cells(before: Grid, after: Grid, id: Id) {
+  require every spot: Spot { (after.owner(spot) == id) == (before.owner(spot) == id) }
+  require is_one_piece(before, id)
+  claim is_one_piece(after, id)
+
+  prove every pen: SpecSet<Spot> {
+    if is_uncut(after, id, pen) { is_on_one_side(after, id, pen) }
+  } by {
+    prove is_uncut(before, id, pen)
+  }
+}
+
+pub proof fn merging(before: Grid, after: Grid, kept: Id, popped: Id, near: Spot, far: Spot) {
+  require every spot: Spot {
+    (after.owner(spot) == kept) == (before.owner(spot) == kept or before.owner(spot) == popped)
+  }
+
+  require is_one_piece(before, kept), is_one_piece(before, popped)
+  require are_side_by_side(near, far), before.owner(near) == kept, before.owner(far) == popped
+  claim is_one_piece(after, kept)
+
+  prove every pen: SpecSet<Spot> {
+    if is_uncut(after, kept, pen) { is_on_one_side(after, kept, pen) }
+  } by {
+    prove is_uncut(before, kept, pen) and is_uncut(before, popped, pen)
+    prove pen.has(near) == pen.has(far)
+  }
+}
+
+pub spec fn all_in_one_piece(cells: Grid) -> Bool {
+  every id: Id { is_one_piece(cells, id) }
+}
+
+pub proof fn handing_over(before: Grid, after: Grid, spot: Spot, gainer: Id) {
+  require differ_only_at(before, after, spot),
+    after.owner(spot) == gainer,
+    before.owner(spot) != gainer
+  require all_in_one_piece(before)
+  require if before.owner(spot) is some(loser) { has_bypass(before, loser, spot) }
+  require not is_present(before, gainer) or any near: Spot {
+    are_side_by_side(spot, near) and before.owner(near) == gainer
+  }
+
+  claim all_in_one_piece(after)
+  claim every id: Id {
+    is_present(after, id) == (id == gainer or is_present(before, id))
+  }
+
+  prove every id: Id {
+    is_one_piece(after, id) and is_present(after, id) == (id == gainer or is_present(before, id))
+  } by {
+    if id == gainer {
+      gaining_a_cell(before, after, spot, id)
+    } else if before.owner(spot) == id {
+      losing_a_cell(before, after, spot, id)
+    } else {
+      keeping_its_cells(before, after, id)
+    }
+  }
 }
