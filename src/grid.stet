@@ -26,6 +26,21 @@ pub fn Spot.moved(self, dx: Int, dy: Int) -> Spot { Spot { x: @x + dx, y: @y + d
 
 pub fn Spot.step(self, direction: Direction) -> Spot { @moved(direction.dx, direction.dy) }
 
+// The 20 cells in a small disk around a cell. Walls are measured over these, so that one costs
+// about the same at any slope. Measured by a cell's four sides, bubbles would rest as rectangles.
+pub const nearby: List<(Int, Int)> = disk()
+
+fn disk() -> List<(Int, Int)> {
+  var offsets = List<(Int, Int)>()
+  for dy in -2..=2 {
+    for dx in -2..=2 {
+      if 1 <= dx * dx + dy * dy <= 5 { offsets.push((dx, dy)) }
+    }
+  }
+
+  offsets
+}
+
 pub type Grid { pub readonly width: Size, pub readonly height: Size, rows: List<List<Id?>> }
   where rows.size == height and rows.all(row => row.size == width)
 

@@ -59,3 +59,12 @@ pub fn is_sound(soap: Foam) -> Bool {
     (id, bubble) => count_pieces(cells, id) == 1 and bubble.area == area_of(cells, id)
   ) and cells.spots().filter_map(spot => cells.owner(spot)).all(id => soap.bubbles.has(id))
 }
+
+// Counts the sides of cells that have a wall on them.
+pub fn wall_length(cells: Grid) -> Int {
+  cells.spots().sum(spot => [Direction.right, :down].count(side => cells.has_wall(spot, side)))
+}
+
+pub fn changed_cells(before: Grid, after: Grid) -> Int {
+  before.spots().count(spot => before.owner(spot) != after.owner(spot))
+}

@@ -1,0 +1,66 @@
+// Moves the walls. This is a cellular Potts model: a wall is offered a shift of one cell, and takes
+// it if what that saves in wall outweighs what it costs in squeezed air, give or take some jitter.
+import random { Rng }
+import ./foam { Foam, air_per_cell }
+import ./grid { Direction, Grid, Id, Spot }
+
+// Costs are in pairs of nearby cells that a wall separates. A cell's length of wall costs about 11.
+
+// How hard air pushes back. At this value a bubble of the usual size rests within a few percent of
+// its share, and is still soft enough to pass a squeeze on slowly.
+const stiffness = 30.0
+
+// The pressure of an empty cell, where 1 is a bubble's at rest. It's lower, so that gaps close.
+const gap_pressure = 0.7
+
+// The jitter of a foam at rest. With much less, walls catch on the grid before they're round.
+pub const calm_jitter = 0.8
+
+// Returns what it would cost for `gainer` to take this cell. A shift that relaxes the foam costs
+// less than nothing.
+fn shift_cost(soap: Foam, spot: Spot, gainer: Id) -> F64 {
+  // Each pressure is taken halfway through the shift, so that undoing it refunds the cost exactly.
+  resistance = match soap.cells.owner(spot) {
+    some(loser) => pressure(soap.bubble(loser), -0.5)
+    none => gap_pressure
+  }
+
+  push = pressure(soap.bubble(gainer), 0.5)
+  F64(added_wall(soap.cells, spot, gainer)) + stiffness * (resistance - push)
+}
+
+fn pressure(bubble: foam.Bubble, extra_cells: F64) -> F64 {
+  F64(bubble.air) / F64(air_per_cell) / (F64(bubble.area) + extra_cells)
+}
+
+fn added_wall(cells: Grid, spot: Spot, gainer: Id) -> Int {
+  loser = cells.owner(spot)
+  var added = 0
+  for (dx, dy) in grid.nearby {
+    near = spot.moved(dx, dy)
+    if not cells.has(near) { continue }
+    if cells.owner(near) == loser { added += 1 }
+    if cells.owner(near) == gainer { added -= 1 }
+  }
+
+  added
+}
+
+// Offers as many shifts as there are cells, at random. The more jitter, the dearer the shifts that
+// are taken.
+pub fn sweep(edit soap: Foam, jitter: F64, edit rng: Rng) {
+  claim foam.keeps_air(old soap.bubbles, soap.bubbles, [])
+
+  (width, height) = (soap.cells.width, soap.cells.height)
+  for _ in 0..width * height {
+    invariant foam.keeps_air(old soap.bubbles, soap.bubbles, [])
+
+    spot = Spot { x: rng.below(width), y: rng.below(height) }
+    side = Direction.all[rng.below(4)]
+    gainer = soap.cells.owner(spot.step(side)) else continue
+    if soap.cells.owner(spot) == gainer { continue }
+
+    cost = shift_cost(soap, spot, gainer)
+    if cost <= 0.0 or rng.chance((-cost / jitter).exp()) { _ = soap.shift_wall(spot, side) }
+  }
+}

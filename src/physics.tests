@@ -1,0 +1,76 @@
+import ./helpers { changed_cells, foam_of, is_sound, wall_length }
+
+fn run(edit soap: Foam, sweeps: Int, jitter: F64, edit rng: Rng) {
+  for _ in 0..sweeps { sweep(edit soap, jitter, edit rng) }
+}
+
+// Returns a block of bubble 2, in the middle of a square of bubble 1.
+fn block_in_square(width: Int, height: Int, size: Int) -> Foam {
+  margin = "1".repeat((size - width) / 2)
+  plain = List.filled((size - height) / 2, "1".repeat(size))
+  rows = plain + List.filled(height, margin + "2".repeat(width) + margin) + plain
+  foam_of(rows.map(row => row[..]))
+}
+
+// Returns the part of a bubble that's inside a circle of its area, around its middle.
+fn roundness(cells: Grid, id: Id) -> F64 {
+  spots = cells.spots().filter(spot => cells.owner(spot) == id)
+  area = F64(spots.size)
+  (x, y) = (F64(spots.sum(spot => spot.x)) / area, F64(spots.sum(spot => spot.y)) / area)
+  inside = spots.count(spot => (F64(spot.x) - x).hypot(F64(spot.y) - y) <= (area / 3.1416).sqrt())
+  F64(inside) / area
+}
+
+test "a long thin bubble becomes round, and keeps its size" (seed: u32) {
+  var soap = block_in_square(20, 6, 30), rng = random.new(seed)
+  expect roundness(soap.cells, 2) < 0.65
+  run(edit soap, 400, calm_jitter, edit rng)
+  expect roundness(soap.cells, 2) > 0.88
+  expect 105 <= soap.bubble(2).area <= 125
+}
+
+test "air holds a wall back, and more air pushes it" (seed: u32) {
+  var soap = foam_of(List.filled(8, "1111111122222222"[..])), rng = random.new(seed)
+  run(edit soap, 100, calm_jitter, edit rng)
+  expect 56 <= soap.bubble(1).area <= 72
+
+  soap.set_air(1, 3 * soap.bubble(2).air)
+  run(edit soap, 200, calm_jitter, edit rng)
+  expect 88 <= soap.bubble(1).area <= 104
+}
+
+test "a roughened foam shortens its walls and calms down, but still trembles" (seed: u32) {
+  var soap = block_in_square(14, 14, 26), rng = random.new(seed)
+  run(edit soap, 60, 20.0, edit rng)
+  expect is_sound(soap)
+
+  rough = copy soap.cells
+  run(edit soap, 300, calm_jitter, edit rng)
+  expect wall_length(soap.cells) < wall_length(rough)
+
+  var trembles = 0
+  for _ in 0..20 {
+    before = copy soap.cells
+    run(edit soap, 1, calm_jitter, edit rng)
+    trembles += changed_cells(before, soap.cells)
+  }
+
+  // On average, less than a fifth of the wall moves in a sweep.
+  expect 0 < trembles < 20 * wall_length(soap.cells) / 5
+}
+
+test "bubbles fill the empty cells" (seed: u32) {
+  var soap = Foam.new(12, 8), rng = random.new(seed)
+  soap.plant(1, 48 * air_per_cell, Spot { x: 0, y: 0 })
+  soap.plant(2, 48 * air_per_cell, Spot { x: 1, y: 0 })
+  run(edit soap, 200, calm_jitter, edit rng)
+  expect soap.bubble(1).area + soap.bubble(2).area == 96 and is_sound(soap)
+}
+
+test "undoing a shift refunds its cost" {
+  var soap = foam_of(["11122", "11222", "13333"])
+  spot = Spot { x: 2, y: 1 }
+  cost = shift_cost(soap, spot, 1)
+  expect soap.shift_wall(spot, :left)
+  expect (cost + shift_cost(soap, spot, 2)).abs() < 1e-9
+}
