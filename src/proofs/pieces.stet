@@ -1,0 +1,92 @@
+// Why each change that the foam makes to its grid leaves every bubble in one piece.
+part of pieces
+
+proof fn losing_a_cell(before: Grid, after: Grid, spot: Spot, id: Id) {
+  require differ_only_at(before, after, spot), after.owner(spot) != id
+  require is_one_piece(before, id), has_bypass(before, id, spot)
+  claim is_one_piece(after, id) and is_present(after, id)
+
+  prove every hub: Spot, pen: SpecSet<Spot> {
+    if is_bypass(before, id, spot, hub) and is_uncut(after, id, pen) {
+      is_on_one_side(after, id, pen)
+    }
+  } by {
+    // Move the fence so that the lost cell is on the hub's side. Then it doesn't cut the old
+    // bubble.
+    moved = if pen.has(hub) { pen.with_key(spot) } else { pen.without(spot) }
+    prove is_uncut_without(before, id, spot, pen)
+    prove is_uncut(before, id, moved)
+    prove is_on_one_side(before, id, moved)
+  }
+}
+
+proof fn gaining_a_cell(before: Grid, after: Grid, spot: Spot, id: Id) {
+  require differ_only_at(before, after, spot), after.owner(spot) == id
+  require is_one_piece(before, id)
+  require not is_present(before, id)
+    or any near: Spot { are_side_by_side(spot, near) and before.owner(near) == id }
+  claim is_one_piece(after, id)
+
+  prove every pen: SpecSet<Spot> {
+    if is_uncut(after, id, pen) { is_on_one_side(after, id, pen) }
+  } by {
+    prove is_uncut(before, id, pen)
+  }
+}
+
+pub proof fn keeping_its_cells(before: Grid, after: Grid, id: Id) {
+  require every spot: Spot { (after.owner(spot) == id) == (before.owner(spot) == id) }
+  require is_one_piece(before, id)
+  claim is_one_piece(after, id)
+
+  prove every pen: SpecSet<Spot> {
+    if is_uncut(after, id, pen) { is_on_one_side(after, id, pen) }
+  } by {
+    prove is_uncut(before, id, pen)
+  }
+}
+
+pub proof fn merging(before: Grid, after: Grid, kept: Id, popped: Id, near: Spot, far: Spot) {
+  require every spot: Spot {
+    (after.owner(spot) == kept) == (before.owner(spot) == kept or before.owner(spot) == popped)
+  }
+
+  require is_one_piece(before, kept), is_one_piece(before, popped)
+  require are_side_by_side(near, far), before.owner(near) == kept, before.owner(far) == popped
+  claim is_one_piece(after, kept)
+
+  prove every pen: SpecSet<Spot> {
+    if is_uncut(after, kept, pen) { is_on_one_side(after, kept, pen) }
+  } by {
+    prove is_uncut(before, kept, pen) and is_uncut(before, popped, pen)
+    prove pen.has(near) == pen.has(far)
+  }
+}
+
+pub proof fn handing_over(before: Grid, after: Grid, spot: Spot, gainer: Id) {
+  require differ_only_at(before, after, spot),
+    after.owner(spot) == gainer,
+    before.owner(spot) != gainer
+  require all_in_one_piece(before)
+  require if before.owner(spot) is some(loser) { has_bypass(before, loser, spot) }
+  require not is_present(before, gainer) or any near: Spot {
+    are_side_by_side(spot, near) and before.owner(near) == gainer
+  }
+
+  claim all_in_one_piece(after)
+  claim every id: Id {
+    is_present(after, id) == (id == gainer or is_present(before, id))
+  }
+
+  prove every id: Id {
+    is_one_piece(after, id) and is_present(after, id) == (id == gainer or is_present(before, id))
+  } by {
+    if id == gainer {
+      gaining_a_cell(before, after, spot, id)
+    } else if before.owner(spot) == id {
+      losing_a_cell(before, after, spot, id)
+    } else {
+      keeping_its_cells(before, after, id)
+    }
+  }
+}
