@@ -26,6 +26,10 @@ pub fn Spot.moved(self, dx: Int, dy: Int) -> Spot { Spot { x: @x + dx, y: @y + d
 
 pub fn Spot.step(self, direction: Direction) -> Spot { @moved(direction.dx, direction.dy) }
 
+pub fn Spot.distance_squared(self, other: Spot) -> Int {
+  (@x - other.x).pow(2) + (@y - other.y).pow(2)
+}
+
 // The 20 cells in a small disk around a cell. Walls are measured over these, so that one costs
 // about the same at any slope. Measured by a cell's four sides, bubbles would rest as rectangles.
 pub const nearby: List<(Int, Int)> = disk()

@@ -1,6 +1,8 @@
 // What the tests share. These are slow and obvious, and don't call the code that they judge.
+import random { Rng }
 import ./foam { Foam, air_per_cell }
 import ./grid { Direction, Grid, Id, Spot }
+import ./physics
 
 // Reads a picture in which a digit is that bubble's cell, and a dot is an empty one.
 pub fn grid_of(picture: [Str]) -> Grid {
@@ -67,4 +69,8 @@ pub fn wall_length(cells: Grid) -> Int {
 
 pub fn changed_cells(before: Grid, after: Grid) -> Int {
   before.spots().count(spot => before.owner(spot) != after.owner(spot))
+}
+
+pub fn settle(edit soap: Foam, sweeps: Int, edit rng: Rng) {
+  for _ in 0..sweeps { physics.sweep(edit soap, physics.calm_jitter, edit rng) }
 }
