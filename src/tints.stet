@@ -1,0 +1,94 @@
+// Gives each bubble a tint that no bubble touching it has, and changes tints as seldom as it can.
+import ./foam { Foam }
+import ./grid { Grid, Id }
+
+// These are all in the 256-color palette, so they stay apart on terminals that have only that.
+pub table Tint | red: Int | green: Int | blue: Int {
+  rose         | 255      | 175        | 175
+  sky          | 135      | 215        | 255
+  lemon        | 255      | 255        | 175
+  lilac        | 215      | 175        | 255
+  mint         | 175      | 255        | 175
+  peach        | 255      | 215        | 175
+  aqua         | 175      | 255        | 255
+  pink         | 255      | 175        | 215
+  jade         | 135      | 215        | 175
+  periwinkle   | 175      | 175        | 255
+}
+
+pub type Tints = Map<Id, Tint>
+
+// The bubbles that each bubble touches, even if only at a corner.
+type Contacts = Map<Id, Set<Id>>
+
+// Returns tints for the foam as it is now. A bubble keeps its old one, unless it has come to touch
+// another of that tint.
+pub fn refresh(soap: Foam, old_tints: Tints) -> Tints {
+  contacts = find_contacts(soap)
+  var tints = Tints()
+  for id in tinting_order(soap, contacts) {
+    taken = contacts[id].filter_map(other => tints.get(other))
+    if old_tints.get(id) is some(tint) and not taken.has(tint) {
+      tints[id] = tint
+      continue
+    }
+
+    free = Tint.all.filter(tint => not taken.has(tint))
+    tints[id] = free.min_by(tint => crowding(tint, id, contacts, tints, old_tints))
+      else panic("at most seven neighbors have their tints already")
+  }
+
+  tints
+}
+
+// Ranks a tint for a bubble, where lower is better. It shouldn't make a neighbor change, or be on a
+// bubble that's likely to become one, and after that it should be rare.
+fn crowding(
+  tint: Tint,
+  id: Id,
+  contacts: Contacts,
+  tints: Tints,
+  old_tints: Tints,
+) -> (Int, Int, Int) {
+  wearers = Set.of(
+    contacts.keys()
+      .filter(other => other != id and (tints.get(other) else old_tints.get(other)) == tint)
+  )
+  touching = contacts[id].count(other => wearers.has(other))
+  close = contacts[id].count(other => contacts[other].has_any(wearers))
+  (touching, close, wearers.size)
+}
+
+fn find_contacts(soap: Foam) -> Contacts {
+  var contacts = Map.of(soap.bubbles.keys(), id => (id, Set<Id>()))
+  for spot in soap.cells.spots() {
+    id = soap.cells.owner(spot) else continue
+    for (dx, dy) in [(1, 0), (-1, 1), (0, 1), (1, 1)] {
+      if soap.cells.owner(spot.moved(dx, dy)) is some(other) and other != id {
+        contacts[id].add(other)
+        contacts[other].add(id)
+      }
+    }
+  }
+
+  contacts
+}
+
+// Orders the bubbles so that each comes after fewer neighbors than there are tints, and otherwise
+// puts the large ones first, since a change shows least on a small one.
+//
+// Such an order exists because each bubble is in one piece. The contacts then form a 1-planar
+// graph, so any set of bubbles has one that touches at most seven of the others, and can go last.
+fn tinting_order(soap: Foam, contacts: Contacts) -> List<Id> {
+  var waiting = soap.bubbles.keys().sorted_by(id => soap.bubble(id).area)
+  var placed = Set<Id>(), order = List<Id>()
+  while not waiting.is_empty() {
+    at = waiting.find_where(
+      id => contacts[id].count(other => not placed.has(other)) < Tint.all.size
+    ) else panic("some bubble touches at most seven of the others")
+    placed.add(waiting[at])
+    order.push(waiting.remove(at))
+  }
+
+  order.reversed()
+}
