@@ -16,11 +16,17 @@ data Options is cli.Cli {}
 const time_to_stop = 5s
 
 // Takes over the terminal, runs the view until it ends, and then puts the terminal back.
-fn run_on_screen(edit app: App) -> ui.Ending {
+fn run_on_screen() -> ui.Ending {
   (ending, received) = terminal.full_screen(time_to_stop, screen => with ScreenIo = screen.io() {
-    ui.run(edit app, (edit draft, edit provider) => with ui.View = edit provider {
-      view.show(edit draft)
-    })
+    var toy = App.new(view.window_for(screen.size()), Random.bytes(8).load_le64(0))
+    palette = ScreenIo.palette()
+    ui.run(
+      edit toy,
+      ui.Options { uses_mouse: false },
+      (edit draft, edit provider) => with ui.View = edit provider {
+        view.show(edit draft, palette)
+      },
+    )
   })
 
   // If a signal stopped the program, it exits by that signal once main has returned.
@@ -30,10 +36,7 @@ fn run_on_screen(edit app: App) -> ui.Ending {
 
 fn main() -> u8 {
   _ = cli.read<Options>("foam") catch e { return cli.report(e) }
-  var app = App.new()
-  ending = run_on_screen(edit app) catch e {
-    return io.report(1, "foam: can't use the terminal: {e}")
-  }
+  ending = run_on_screen() catch e { return io.report(1, "foam: can't use the terminal: {e}") }
 
   match ending {
     :quit => 0
