@@ -1,0 +1,64 @@
+// Moves air between bubbles. The tray always holds about the same amount, so what one bubble gains
+// is a share that the others give up.
+import ./batch { capacity, least_air }
+import ./foam { Air, Bubble, Foam }
+import ./grid { Id }
+
+// Whether the same bubbles are in both.
+pub spec fn same_bubbles(before: Map<Id, Bubble>, after: Map<Id, Bubble>) -> Bool {
+  every id: Id { after.has(id) == before.has(id) }
+}
+
+// Adds a breath to a bubble, or as much of it as the others can make room for.
+pub fn blow(edit soap: Foam, id: Id, breath: Size) {
+  claim same_bubbles(old soap.bubbles, soap.bubbles)
+  claim soap.bubbles[id].air >= (old soap.bubbles)[id].air
+
+  air = soap.bubble(id).air
+  soap.set_air(id, max(air, min(air + breath, most_air(soap))))
+  share_the_rest(edit soap, id)
+}
+
+// Takes a breath from a bubble, or a smaller one from a small bubble. One that's already as small
+// as it can be is emptied. A lone bubble is left as it is, since nothing else could fill the tray.
+pub fn draw(edit soap: Foam, id: Id, breath: Size) {
+  claim every other: Id {
+    if other != id or (old soap.bubbles)[id].air > least_air {
+      soap.bubbles.has(other) == (old soap.bubbles).has(other)
+    }
+  }
+
+  air = soap.bubble(id).air
+  if soap.bubbles.size == 1 { return }
+  if air > least_air {
+    soap.set_air(id, max(air - min(breath, air / 3), least_air))
+  } else {
+    soap.deflate(id)
+  }
+
+  share_the_rest(edit soap, id)
+}
+
+// The most that one bubble can hold, with all of the others as small as they can be.
+fn most_air(soap: Foam) -> Int { capacity(soap.cells) - (soap.bubbles.size - 1) * least_air }
+
+// Adjusts the air of every bubble but `fixed`, so that the tray is full. They gain in proportion to
+// their air, and lose in proportion to what they can spare.
+fn share_the_rest(edit soap: Foam, fixed: Id) {
+  claim same_bubbles(old soap.bubbles, soap.bubbles)
+  claim soap.bubbles.get(fixed)?.air == (old soap.bubbles).get(fixed)?.air
+
+  missing = capacity(soap.cells) - soap.bubbles.values().sum(bubble => bubble.air)
+  reserved = if missing < 0 { least_air } else { 0 }
+  others = soap.bubbles.keys().filter(id => id != fixed)
+  total = others.sum(id => soap.bubble(id).air - reserved)
+  if total == 0 { return }
+
+  for id in others {
+    invariant same_bubbles(old soap.bubbles, soap.bubbles)
+    invariant soap.bubbles.get(fixed)?.air == (old soap.bubbles).get(fixed)?.air
+
+    air = soap.bubble(id).air
+    soap.set_air(id, air + max(missing, -total) * (air - reserved) / total)
+  }
+}

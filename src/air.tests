@@ -1,0 +1,51 @@
+import ./foam { air_per_cell }
+import ./helpers { foam_of }
+
+// Three bubbles of 40, 20 and 60 cells.
+fn stripes() -> Foam { foam_of(List.filled(10, "111122333333"[..])) }
+
+// Each bubble's air, to the nearest cell.
+fn shares(soap: Foam) -> List<Int> {
+  soap.bubbles.keys().sorted().map(id => (soap.bubble(id).air + air_per_cell / 2) / air_per_cell)
+}
+
+test "a breath comes out of what the others can spare" {
+  var soap = stripes()
+  blow(edit soap, 1, 14 * air_per_cell)
+  expect shares(soap) == [54, 18, 48]
+}
+
+test "no breath takes all of another bubble's air" {
+  var soap = stripes()
+  for _ in 0..3 { blow(edit soap, 1, 1000 * air_per_cell) }
+  expect shares(soap) == [96, 12, 12]
+}
+
+test "air that's drawn out goes to the others, in proportion" {
+  var soap = stripes()
+  draw(edit soap, 1, 8 * air_per_cell)
+  expect shares(soap) == [32, 22, 66]
+}
+
+test "a bubble is emptied only once it's at its smallest, and the last one never is" {
+  var soap = stripes()
+  for _ in 0..2 { draw(edit soap, 2, 1000 * air_per_cell) }
+  expect shares(soap) == [43, 12, 65]
+
+  draw(edit soap, 2, 1000 * air_per_cell)
+  expect shares(soap) == [48, 72]
+
+  while soap.bubbles.has(1) { draw(edit soap, 1, 1000 * air_per_cell) }
+  for _ in 0..20 { draw(edit soap, 3, 1000 * air_per_cell) }
+  expect shares(soap) == [120]
+}
+
+test "the tray stays full, and no bubble gets too small" (breaths: List<(Bool, u8, u16)>) {
+  var soap = stripes()
+  for (is_blowing, choice, breath) in breaths {
+    id = soap.bubbles.keys()[choice % soap.bubbles.size]
+    if is_blowing { blow(edit soap, id, breath) } else { draw(edit soap, id, breath) }
+    expect (soap.bubbles.values().sum(bubble => bubble.air) - 120 * air_per_cell).abs() <= 3
+    expect soap.bubbles.all((_, bubble) => bubble.air >= 12 * air_per_cell)
+  }
+}
