@@ -6,6 +6,14 @@ import ./app { App, Window }
 import ./grid { Grid, Spot }
 import ./shading { Rgb }
 
+// The straw's characters, as columns and rows from its tip.
+const straw_shape: [(Int, Int, Str); 4] = [
+  (0, 0, "◉"),
+  (1, -1, "\u{2571}"),
+  (2, -2, "\u{2571}"),
+  (3, -3, "\u{2571}"),
+]
+
 pub fn window_for(columns: Size, rows: Size) -> Window {
   Window { width: columns, height: 2 * rows }
 }
@@ -30,6 +38,23 @@ fn draw_in_color(edit frame: Frame, toy: App) {
       }
     }
   }
+
+  for (column, row, glyph) in straw_characters(toy) {
+    style = Style {
+      color: color(shading.night),
+      background: color(shades[2 * row][column].mixed(shading.white, 60)),
+      bold: true,
+    }
+
+    frame.put(column, row, glyph, style)
+  }
+}
+
+// Returns the column, the row and the glyph of each part of the straw that's on the screen.
+fn straw_characters(toy: App) -> List<(Int, Int, Str)> {
+  straw_shape
+    .map(((right, down, glyph)) => (toy.straw.x + right, toy.straw.y / 2 + down, glyph))
+    .filter(((column, row, _)) => column < toy.window.width and 0 <= row < toy.window.height / 2)
 }
 
 fn color(shade: Rgb) -> tui.Color { :rgb(u8(shade.red), u8(shade.green), u8(shade.blue)) }
@@ -49,6 +74,10 @@ fn draw_outlines(edit frame: Frame, toy: App) {
       glyph = half_blocks(is_outline(cells, upper), is_outline(cells, upper.step(:down)))
       frame.put(column, row, glyph, Style {})
     }
+  }
+
+  for (column, row, glyph) in straw_characters(toy) {
+    frame.put(column, row, glyph, Style { bold: true })
   }
 }
 

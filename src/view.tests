@@ -1,5 +1,6 @@
 // A Session runs the view with no terminal.
 import extra/tui { Frame }
+import ./foam { Foam }
 
 type Bench { toy: App, session: ui.Session, palette: ColorSupport }
 
@@ -21,9 +22,33 @@ fn Bench.wait(edit self, ticks: Int) {
   }
 }
 
+fn Bench.press(edit self, keys: Str) {
+  @session.send_keys(keys)
+  _ = @render()
+}
+
+// Returns the column and the row at which the straw's tip is drawn.
+fn Bench.tip(edit self) -> (Int, Int)? {
+  for row, line in @render().text().lines() {
+    if line.char_list().find('◉') is some(column) { return (column, row) }
+  }
+
+  none
+}
+
+fn Bench.target(self) -> Int {
+  @toy.soap.cells.owner(@toy.straw) else panic("there's a gap")
+}
+
+// A foam of 40 by 20 cells that has had time to fill its tray. The help takes two rows.
+fn settled(palette: ColorSupport = :true_color) -> Bench {
+  var bench = Bench.new(40, 12, palette)
+  bench.wait(120)
+  bench
+}
+
 test "the foam grows until it fills the screen with color, and keeps trembling" {
-  var bench = Bench.new(40, 11)
-  bench.wait(60)
+  var bench = settled()
   rows = bench.render().runs()
   expect rows[..10].all(row => row.all(run => run.style.background is :rgb(_, _, _)))
   expect bench.toy.soap.bubbles.values().sum(bubble => bubble.area) == 40 * 20
@@ -33,12 +58,73 @@ test "the foam grows until it fills the screen with color, and keeps trembling" 
 }
 
 test "without enough colors, every wall is drawn as a line" {
-  var bench = Bench.new(40, 11, each(ColorSupport.ansi16, :no_color, :plain))
-  bench.wait(30)
+  var bench = settled(each(ColorSupport.ansi16, :no_color, :plain))
   lines = bench.render().text().lines().map(line => line.pad_end(200).char_list())
   cells = bench.toy.soap.cells
   for spot in cells.spots() {
-    is_inked = (if spot.y % 2 == 0 { "▀█" } else { "▄█" }).contains("{lines[spot.y / 2][spot.x]}")
+    glyph = lines[spot.y / 2][spot.x]
+    if glyph is '◉' | '\u{2571}' { continue }
+    is_inked = glyph == '█' or glyph == if spot.y % 2 == 0 { '▀' } else { '▄' }
     expect is_inked == (cells.has_wall(spot, :right) or cells.has_wall(spot, :down))
   }
+}
+
+test "arrows and letters move the straw, which stops at the edges" {
+  var bench = Bench.new(40, 12, each(ColorSupport.true_color, :no_color))
+  expect bench.tip() == (20, 5)
+  bench.press("\x1b[A\x1b[C\x1b[C")
+  expect bench.tip() == (24, 4)
+  bench.press("hjj")
+  expect bench.tip() == (22, 6)
+  bench.press("K\x1b[1;2D")
+  expect bench.tip() == (14, 2)
+  bench.press("HHHKKK")
+  expect bench.tip() == (0, 0)
+  bench.press("LLLLLLJJJ")
+  expect bench.tip() == (39, 9)
+}
+
+test "Space swells the bubble under the straw, and d shrinks it" {
+  var bench = settled()
+  id = bench.target()
+  before = bench.toy.soap.bubble(id).area
+  bench.press("    ")
+  bench.wait(60)
+  expect bench.toy.soap.bubble(id).area > before + 50
+
+  bench.press("dddddd")
+  bench.wait(60)
+  expect bench.toy.soap.bubble(id).area < before - 10
+}
+
+test "a gust squeezes the neighbors first, and the rest later" {
+  var bench = Bench.new(80, 24)
+  bench.wait(120)
+  id = bench.target()
+  before = copy bench.toy.soap
+  neighbors = Set.of(
+    before.cells.spots()
+      .filter(spot => before.cells.owner(spot) == id)
+      .flat_map(spot => Direction.all.filter_map(side => before.cells.owner(spot.step(side))))
+  )
+  near = neighbors.keys().filter(other => other != id)
+  far = before.bubbles.keys().filter(other => not neighbors.has(other))
+
+  bench.press("g")
+  bench.wait(12)
+  expect percent_of_area(near, before, bench.toy.soap) < 90
+  expect percent_of_area(far, before, bench.toy.soap) > 95
+
+  bench.wait(90)
+  expect percent_of_area(far, before, bench.toy.soap) < 90
+}
+
+fn percent_of_area(ids: [Int], before: Foam, after: Foam) -> Int {
+  100 * ids.sum(id => after.bubble(id).area) / ids.sum(id => before.bubble(id).area)
+}
+
+test "the help names every key, even on a narrow screen" {
+  var bench = Bench.new(each(24, 80), 24)
+  text = bench.render().text()
+  expect shortcuts.all(shortcut => text.contains(shortcut.help)) and text.contains("q quit")
 }
