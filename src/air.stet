@@ -2,7 +2,7 @@
 // is a share that the others give up.
 import ./batch { capacity, least_air }
 import ./foam { Air, Bubble, Foam }
-import ./grid { Id }
+import ./grid { Id, Spot }
 
 // Whether the same bubbles are in both.
 pub spec fn same_bubbles(before: Map<Id, Bubble>, after: Map<Id, Bubble>) -> Bool {
@@ -20,8 +20,9 @@ pub fn blow(edit soap: Foam, id: Id, breath: Size) {
 }
 
 // Takes a breath from a bubble, or a smaller one from a small bubble. One that's already as small
-// as it can be is emptied. A lone bubble is left as it is, since nothing else could fill the tray.
+// as it can be is emptied. There has to be another bubble, to fill the tray.
 pub fn draw(edit soap: Foam, id: Id, breath: Size) {
+  require soap.bubbles.size > 1
   claim every other: Id {
     if other != id or (old soap.bubbles)[id].air > least_air {
       soap.bubbles.has(other) == (old soap.bubbles).has(other)
@@ -29,7 +30,6 @@ pub fn draw(edit soap: Foam, id: Id, breath: Size) {
   }
 
   air = soap.bubble(id).air
-  if soap.bubbles.size == 1 { return }
   if air > least_air {
     soap.set_air(id, max(air - min(breath, air / 3), least_air))
   } else {
@@ -37,6 +37,22 @@ pub fn draw(edit soap: Foam, id: Id, breath: Size) {
   }
 
   share_the_rest(edit soap, id)
+}
+
+// Starts a bubble with one breath, on the free cell that's nearest to `spot`.
+pub fn start(edit soap: Foam, id: Id, spot: Spot, breath: Air) {
+  require not soap.bubbles.has(id), has_room(soap)
+  claim every other: Id {
+    soap.bubbles.has(other) == (other == id or (old soap.bubbles).has(other))
+  }
+
+  air = max(min(breath, most_air(soap) - least_air), least_air)
+  soap.plant(id, air, soap.nearest_free(spot))
+  share_the_rest(edit soap, id)
+}
+
+pub fn has_room(soap: Foam) -> Bool {
+  soap.bubbles.size < batch.max_bubbles(soap.cells.width, soap.cells.height)
 }
 
 // The most that one bubble can hold, with all of the others as small as they can be.

@@ -3,7 +3,7 @@ import random { Rng }
 import ./air
 import ./batch
 import ./foam { Foam }
-import ./grid { Direction, Id, Spot }
+import ./grid { Direction, Grid, Id, Spot }
 import ./physics
 import ./tints { Tints }
 
@@ -21,7 +21,10 @@ fn Window.nearest(self, spot: Spot) -> Spot {
   Spot { x: max(min(spot.x, @width - 1), 0), y: max(min(spot.y, @height - 1), 0) }
 }
 
-pub type Action = blow | gust | draw
+pub type Action = blow | gust | draw | start | pop
+
+// Why an action did nothing.
+pub type Refusal = no_bubble | last_bubble | no_room | no_wall
 
 pub type App {
   pub readonly soap: Foam,
@@ -61,18 +64,42 @@ pub fn App.move_straw(edit self, direction: Direction, steps: Int) {
   @straw = @window.nearest(@straw.moved(direction.dx * distance, direction.dy * distance))
 }
 
+// Fails with a Refusal, and then changes nothing.
 pub fn App.act(edit self, action: Action) {
   usual = batch.usual_air(@soap.cells)
   match action {
-    :blow => if @target() is some(id) { air.blow(edit @soap, id, usual / 4) }
-    :gust => if @target() is some(id) { air.blow(edit @soap, id, usual * 3) }
-    :draw => if @target() is some(id) { air.draw(edit @soap, id, usual / 4) }
+    :blow => air.blow(edit @soap, @target(), usual / 4)
+    :gust => air.blow(edit @soap, @target(), usual * 3)
+    :draw => {
+      if @soap.bubbles.size == 1 { fail Refusal.last_bubble }
+      air.draw(edit @soap, @target(), usual / 4)
+    }
+    :start => {
+      if not air.has_room(@soap) { fail Refusal.no_room }
+      id = 1 + (@soap.bubbles.keys().max() else panic("there's always a bubble"))
+      air.start(edit @soap, id, @straw, usual / 2)
+    }
+    :pop => {
+      (spot, side) = nearest_wall(@soap.cells, @target(), @straw) else fail Refusal.no_wall
+      @soap.pop(spot, side)
+    }
   }
 
   @retint()
 }
 
 // The bubble that's under the straw.
-fn App.target(self) -> Id? { @soap.cells.owner(@straw) }
+fn App.target(self) -> Id { @soap.cells.owner(@straw) else fail Refusal.no_bubble }
+
+// Of the walls that this bubble shares with others, returns the cell and the side that are nearest
+// to the straw.
+fn nearest_wall(cells: Grid, id: Id, straw: Spot) -> (Spot, Direction)? {
+  cells.spots()
+    .filter(spot => cells.owner(spot) == id)
+    .flat_map(
+      spot => Direction.all.filter(side => cells.has_wall(spot, side)).map(side => (spot, side))
+    )
+    .min_by(((spot, side)) => spot.step(side).distance_squared(straw))
+}
 
 fn App.retint(edit self) { @tints = tints.refresh(@soap, @tints) }

@@ -38,6 +38,15 @@ pub fn Foam.is_free(self, spot: Spot) -> Bool {
   @cells.has(spot) and (@cells.owner(spot) is none or pieces.can_spare(@cells, spot))
 }
 
+// The tray has to have more cells than bubbles.
+pub fn Foam.nearest_free(self, spot: Spot) -> Spot {
+  if @is_free(spot) { return spot }
+  @cells.spots()
+      .sorted_by(other => other.distance_squared(spot))
+      .first_where(other => @is_free(other))
+    else panic("a bubble of several cells can spare one of them")
+}
+
 // Starts a bubble as a single cell, which its air will then inflate. The cell has to be free.
 pub fn Foam.plant(edit self, id: Id, air: Air, spot: Spot) {
   require not @bubbles.has(id)

@@ -18,10 +18,11 @@ const time_to_stop = 5s
 // Takes over the terminal, runs the view until it ends, and then puts the terminal back.
 fn run_on_screen() -> ui.Ending {
   (ending, received) = terminal.full_screen(time_to_stop, screen => with ScreenIo = screen.io() {
-    var toy = App.new(view.window_for(screen.size()), Random.bytes(8).load_le64(0))
+    seed = Random.bytes(8).load_le64(0)
+    var state = view.State { toy: App.new(view.window_for(screen.size()), seed) }
     palette = ScreenIo.palette()
     ui.run(
-      edit toy,
+      edit state,
       ui.Options { uses_mouse: false },
       (edit draft, edit provider) => with ui.View = edit provider {
         view.show(edit draft, palette)

@@ -1,8 +1,8 @@
 // What the screen shows, and what each key does.
 import colors { ColorSupport }
 import extra/term_ui as ui
-import extra/tui { Key, Run, Style }
-import ./app { Action, App, Window }
+import extra/tui { Frame, Key, Run, Style }
+import ./app { Action, App, Refusal, Window }
 import ./grid { Direction }
 import ./picture
 
@@ -12,7 +12,21 @@ const shortcuts = [
   Shortcut { key: ' ', action: :blow, help: "blow" },
   Shortcut { key: 'g', action: :gust, help: "gust" },
   Shortcut { key: 'd', action: :draw, help: "deflate" },
+  Shortcut { key: 'n', action: :start, help: "new" },
+  Shortcut { key: 'p', action: :pop, help: "pop" },
 ]
+
+table explain(refusal: Refusal) -> Str {
+  :no_bubble   => "There's no bubble under the straw."
+  :last_bubble => "The last bubble has to fill the tray."
+  :no_room     => "There's no room for another bubble."
+  :no_wall     => "This bubble has no wall to pop."
+}
+
+// How long a refusal takes the place of the help.
+const notice_time = 1500ms
+
+pub data State { toy: App, refusal: Refusal? = none }
 
 // The arrow, the letter and the capital that move the straw.
 table move_keys(direction: Direction) -> (Key, Char, Char) {
@@ -33,18 +47,25 @@ pub fn window_for(screen: (Int, Int)) -> Window {
 
 // This runs again after every key or timer, so change the state only inside a handler, such as
 // `if ui.is_pressed(…)` or `if ui.every(…)`.
-pub fn show(edit toy: App, palette: ColorSupport) {
-  if ui.every("tick", app.tick_time) { toy.tick() }
-  handle_keys(edit toy)
-  ui.canvas((edit frame) => {
-    picture.draw(edit frame, toy, palette)
-    for row, runs in help_rows(frame.columns) {
-      frame.put_row(0, toy.window.height / 2 + row, runs)
+pub fn show(edit state: State, palette: ColorSupport) {
+  if ui.every("tick", app.tick_time) { state.toy.tick() }
+  move_straw(edit state.toy)
+  for shortcut in shortcuts {
+    if ui.is_pressed(:char(shortcut.key)) {
+      state.refusal = none
+      state.toy.act(shortcut.action) catch refusal { state.refusal = refusal }
     }
+  }
+
+  if ui.is_pressed(:char('q')) { ui.quit() }
+  if state.refusal is some(refusal) and ui.after(refusal.name, notice_time) { state.refusal = none }
+  ui.canvas((edit frame) => {
+    picture.draw(edit frame, state.toy, palette)
+    draw_footer(edit frame, state.toy.window.height / 2, state.refusal)
   })
 }
 
-fn handle_keys(edit toy: App) {
+fn move_straw(edit toy: App) {
   for direction in Direction.all {
     (arrow, letter, capital) = move_keys(direction)
     if ui.is_pressed(arrow) or ui.is_pressed(:char(letter)) { toy.move_straw(direction, 1) }
@@ -52,12 +73,15 @@ fn handle_keys(edit toy: App) {
       toy.move_straw(direction, stride)
     }
   }
+}
 
-  for shortcut in shortcuts {
-    if ui.is_pressed(:char(shortcut.key)) { toy.act(shortcut.action) }
+fn draw_footer(edit frame: Frame, top: Int, refusal: Refusal?) {
+  rows = match refusal {
+    some(reason) => tui.wrap([Run { text: explain(reason) }], frame.columns)
+    none => help_rows(frame.columns)
   }
 
-  if ui.is_pressed(:char('q')) { ui.quit() }
+  for row, runs in rows { frame.put_row(0, top + row, runs) }
 }
 
 // Lays out the keys in as many rows as they need, and never parts a key from its word.

@@ -1,18 +1,17 @@
 // A Session runs the view with no terminal.
-import extra/tui { Frame }
 import ./foam { Foam }
 
-type Bench { toy: App, session: ui.Session, palette: ColorSupport }
+type Bench { state: State, session: ui.Session, palette: ColorSupport }
 
 fn Bench.new(columns: Int, rows: Int, palette: ColorSupport = :true_color) -> Bench {
   toy = App.new(window_for((columns, rows)), 1)
-  var bench = Bench { toy, session: ui.Session.new((columns, rows)), palette }
+  var bench = Bench { state: State { toy }, session: ui.Session.new((columns, rows)), palette }
   _ = bench.render()
   bench
 }
 
 fn Bench.render(edit self) -> Frame {
-  @session.render((edit provider) => with ui.View = edit provider { show(edit @toy, @palette) })
+  @session.render((edit provider) => with ui.View = edit provider { show(edit @state, @palette) })
 }
 
 fn Bench.wait(edit self, ticks: Int) {
@@ -37,7 +36,7 @@ fn Bench.tip(edit self) -> (Int, Int)? {
 }
 
 fn Bench.target(self) -> Int {
-  @toy.soap.cells.owner(@toy.straw) else panic("there's a gap")
+  @state.toy.soap.cells.owner(@state.toy.straw) else panic("there's a gap")
 }
 
 // A foam of 40 by 20 cells that has had time to fill its tray. The help takes two rows.
@@ -51,7 +50,7 @@ test "the foam grows until it fills the screen with color, and keeps trembling" 
   var bench = settled()
   rows = bench.render().runs()
   expect rows[..10].all(row => row.all(run => run.style.background is :rgb(_, _, _)))
-  expect bench.toy.soap.bubbles.values().sum(bubble => bubble.area) == 40 * 20
+  expect bench.state.toy.soap.bubbles.values().sum(bubble => bubble.area) == 40 * 20
 
   bench.wait(5)
   expect bench.render().runs() != rows
@@ -60,7 +59,7 @@ test "the foam grows until it fills the screen with color, and keeps trembling" 
 test "without enough colors, every wall is drawn as a line" {
   var bench = settled(each(ColorSupport.ansi16, :no_color, :plain))
   lines = bench.render().text().lines().map(line => line.pad_end(200).char_list())
-  cells = bench.toy.soap.cells
+  cells = bench.state.toy.soap.cells
   for spot in cells.spots() {
     glyph = lines[spot.y / 2][spot.x]
     if glyph is '◉' | '\u{2571}' { continue }
@@ -87,21 +86,21 @@ test "arrows and letters move the straw, which stops at the edges" {
 test "Space swells the bubble under the straw, and d shrinks it" {
   var bench = settled()
   id = bench.target()
-  before = bench.toy.soap.bubble(id).area
+  before = bench.state.toy.soap.bubble(id).area
   bench.press("    ")
   bench.wait(60)
-  expect bench.toy.soap.bubble(id).area > before + 50
+  expect bench.state.toy.soap.bubble(id).area > before + 50
 
   bench.press("dddddd")
   bench.wait(60)
-  expect bench.toy.soap.bubble(id).area < before - 10
+  expect bench.state.toy.soap.bubble(id).area < before - 10
 }
 
 test "a gust squeezes the neighbors first, and the rest later" {
   var bench = Bench.new(80, 24)
   bench.wait(120)
   id = bench.target()
-  before = copy bench.toy.soap
+  before = copy bench.state.toy.soap
   neighbors = Set.of(
     before.cells.spots()
       .filter(spot => before.cells.owner(spot) == id)
@@ -112,11 +111,11 @@ test "a gust squeezes the neighbors first, and the rest later" {
 
   bench.press("g")
   bench.wait(12)
-  expect percent_of_area(near, before, bench.toy.soap) < 90
-  expect percent_of_area(far, before, bench.toy.soap) > 95
+  expect percent_of_area(near, before, bench.state.toy.soap) < 90
+  expect percent_of_area(far, before, bench.state.toy.soap) > 95
 
   bench.wait(90)
-  expect percent_of_area(far, before, bench.toy.soap) < 90
+  expect percent_of_area(far, before, bench.state.toy.soap) < 90
 }
 
 fn percent_of_area(ids: [Int], before: Foam, after: Foam) -> Int {
@@ -127,4 +126,41 @@ test "the help names every key, even on a narrow screen" {
   var bench = Bench.new(each(24, 80), 24)
   text = bench.render().text()
   expect shortcuts.all(shortcut => text.contains(shortcut.help)) and text.contains("q quit")
+}
+
+test "n starts a bubble under the straw, which swells by itself" {
+  var bench = settled()
+  before = bench.state.toy.soap.bubbles.keys()
+  bench.press("n")
+  id = bench.target()
+  expect not before.has(id) and bench.state.toy.soap.bubbles.size == before.size + 1
+
+  bench.wait(60)
+  expect bench.state.toy.soap.bubble(id).area > 25
+}
+
+test "p makes two bubbles one" {
+  var bench = settled()
+  before = copy bench.state.toy.soap
+  id = bench.target()
+  bench.press("p")
+  after = bench.state.toy.soap
+  [popped] =
+    before.bubbles.keys().filter(other => not after.bubbles.has(other)) else panic("not one")
+  expect after.bubble(id).air == before.bubble(id).air + before.bubble(popped).air
+  expect after.bubble(id).area == before.bubble(id).area + before.bubble(popped).area
+}
+
+test "a key that can't work says why, for a moment" {
+  var bench = settled()
+  bench.press("p".repeat(20))
+  expect bench.state.toy.soap.bubbles.size == 1 and bench.render().text().contains("no wall to pop")
+  bench.press("d")
+  expect bench.render().text().contains("The last bubble")
+  bench.press("d".repeat(40))
+  expect bench.state.toy.soap.bubbles.size == 1
+  bench.press("n".repeat(40))
+  expect bench.state.toy.soap.bubbles.size == 33 and bench.render().text().contains("no room")
+  bench.wait(50)
+  expect bench.render().text().contains("q quit")
 }
