@@ -10,6 +10,12 @@ import ./tints { Tints }
 // The time between calls of `tick`.
 pub const tick_time = 33ms
 
+// A shake lasts about three seconds. At its height it adds this much jitter, and this many sweeps
+// to each tick, which is enough for bubbles to slip past each other.
+const shake_ticks = 90
+const shake_jitter = 18.0
+const shake_sweeps = 8
+
 // The part of the tray that's on the screen, in cells.
 pub data Window { width: Size, height: Size }
 
@@ -21,7 +27,7 @@ fn Window.nearest(self, spot: Spot) -> Spot {
   Spot { x: max(min(spot.x, @width - 1), 0), y: max(min(spot.y, @height - 1), 0) }
 }
 
-pub type Action = blow | gust | draw | start | pop
+pub type Action = blow | gust | draw | start | pop | shake | pour
 
 // Why an action did nothing.
 pub type Refusal = no_bubble | last_bubble | no_room | no_wall
@@ -31,6 +37,7 @@ pub type App {
   pub readonly tints: Tints,
   pub readonly window: Window,
   pub readonly straw: Spot,
+  shake_ticks_left: Size = 0,
   rng: Rng,
 }
   // The straw is never off the screen.
@@ -38,10 +45,14 @@ pub type App {
 
 pub fn App.new(window: Window, seed: u64) -> App {
   var rng = random.new(seed)
-  (width, height) = tray_size(window, 1)
-  soap = batch.pour(width, height, edit rng)
+  soap = pour(window, edit rng)
   straw = Spot { x: window.width / 2, y: window.height / 2 }
   App { tints: tints.refresh(soap, Tints()), soap, window, straw, rng }
+}
+
+fn pour(window: Window, edit rng: Rng) -> Foam {
+  (width, height) = tray_size(window, 1)
+  batch.pour(width, height, edit rng)
 }
 
 // The tray fills the window. If that's too small for the bubbles, it runs off the screen.
@@ -55,7 +66,13 @@ fn tray_size(window: Window, bubbles: Int) -> (Size, Size) {
 }
 
 pub fn App.tick(edit self) {
-  physics.sweep(edit @soap, physics.calm_jitter, edit @rng)
+  strength = F64(@shake_ticks_left) / F64(shake_ticks)
+  jitter = physics.calm_jitter + shake_jitter * strength * strength
+  for _ in 0..=shake_sweeps * @shake_ticks_left / shake_ticks {
+    physics.sweep(edit @soap, jitter, edit @rng)
+  }
+
+  if @shake_ticks_left > 0 { @shake_ticks_left -= 1 }
   @retint()
 }
 
@@ -82,6 +99,12 @@ pub fn App.act(edit self, action: Action) {
     :pop => {
       (spot, side) = nearest_wall(@soap.cells, @target(), @straw) else fail Refusal.no_wall
       @soap.pop(spot, side)
+    }
+    :shake => @shake_ticks_left = shake_ticks
+    :pour => {
+      @soap = pour(@window, edit @rng)
+      @tints = Tints()
+      @shake_ticks_left = 0
     }
   }
 

@@ -14,6 +14,8 @@ const shortcuts = [
   Shortcut { key: 'd', action: :draw, help: "deflate" },
   Shortcut { key: 'n', action: :start, help: "new" },
   Shortcut { key: 'p', action: :pop, help: "pop" },
+  Shortcut { key: 's', action: :shake, help: "shake" },
+  Shortcut { key: 'f', action: :pour, help: "fresh" },
 ]
 
 table explain(refusal: Refusal) -> Str {
