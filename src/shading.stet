@@ -1,6 +1,6 @@
 // Works out the color of each cell: a pastel film that darkens toward the walls, with a glint.
 import ./foam { Foam }
-import ./grid { Grid, Id, Spot }
+import ./grid { Direction, Grid, Id, Spot }
 import ./tints { Tints }
 
 pub data Rgb { red: Int, green: Int, blue: Int }
@@ -24,9 +24,10 @@ table shadow(strangers: Int) -> Int {
   6..=7 => 24
   8     => 36
   9     => 46
-  10    => 58
-  else  => 70
+  else  => 56
 }
+
+const least_wall_shadow = 24
 
 data Glint { x: F64, y: F64, radius: F64 }
 
@@ -36,50 +37,74 @@ fn Glint.percent_at(self, spot: Spot) -> Int {
   if reach < 0.2 { 85 } else if reach < 0.55 { 50 } else if reach < 1.0 { 22 } else { 0 }
 }
 
-fn find_glints(soap: Foam) -> Map<Id, Glint> {
-  var sums = Map<Id, Spot>()
+// What all of a bubble's cells share. `fewest_strangers` is the count at its deepest cell.
+data Look { film: Rgb, glint: Glint, fewest_strangers: Int }
+
+fn Look.color_at(self, cells: Grid, spot: Spot, strangers: Int) -> Rgb {
+  // Strangers are counted from the deepest cell, or a small bubble would be dark all over.
+  var darkness = shadow(strangers - @fewest_strangers)
+
+  // The inside of a bend has few strangers near it, but the wall has to show there too.
+  if strangers > 0
+      and Direction.all.any(side => cells.owner(spot.step(side)) != cells.owner(spot)) {
+    darkness = max(darkness, least_wall_shadow)
+  }
+
+  // A thin or bent bubble's glint can fall on its wall, and mustn't wash that out.
+  if darkness > 0 {
+    @film.mixed(night, darkness)
+  } else {
+    @film.mixed(white, @glint.percent_at(spot))
+  }
+}
+
+data Tally { x: Int = 0, y: Int = 0, fewest_strangers: Int }
+
+fn find_looks(soap: Foam, tints: Tints, strangers: [List<Int>]) -> Map<Id, Look> {
+  var tallies = Map<Id, Tally>()
   for spot in soap.cells.spots() {
     id = soap.cells.owner(spot) else continue
-    edit sum = sums.get_or_insert(id, Spot { x: 0, y: 0 })
-    sum = sum.moved(spot.x, spot.y)
+    count = strangers[spot.y][spot.x]
+    edit tally = tallies.get_or_insert(id, Tally { fewest_strangers: count })
+    tally.x += spot.x
+    tally.y += spot.y
+    tally.fewest_strangers = min(tally.fewest_strangers, count)
   }
 
-  var glints = Map<Id, Glint>()
-  for id, sum in sums {
-    area = F64(soap.bubble(id).area)
+  var looks = Map<Id, Look>()
+  for id, tally in tallies {
+    (tint, area) = (tints[id], F64(soap.bubble(id).area))
     offset = 0.2 * area.sqrt()
-    radius = min(offset, 5.0)
-    glints[id] = Glint { x: F64(sum.x) / area - offset, y: F64(sum.y) / area - offset, radius }
+    looks[id] = Look {
+      film: Rgb { red: tint.red, green: tint.green, blue: tint.blue },
+      glint: Glint {
+        x: F64(tally.x) / area - offset,
+        y: F64(tally.y) / area - offset,
+        radius: min(offset, 5.0),
+      },
+      fewest_strangers: tally.fewest_strangers,
+    }
   }
 
-  glints
+  looks
 }
 
 // Returns the colors of the cells, as rows.
 pub fn shade(soap: Foam, tints: Tints) -> List<List<Rgb>> {
-  glints = find_glints(soap)
   cells = soap.cells
+  strangers = List.filled_by(
+    cells.height,
+    y => List.filled_by(cells.width, x => count_strangers(cells, Spot { x, y })),
+  )
+  looks = find_looks(soap, tints, strangers)
   List.filled_by(cells.height, y => List.filled_by(cells.width, x => {
     spot = Spot { x, y }
     id = cells.owner(spot) else return night
-    tint = tints[id]
-    film = Rgb { red: tint.red, green: tint.green, blue: tint.blue }
-    darkness = shadow_at(cells, spot)
-
-    // A thin or bent bubble's glint can fall on its wall, and mustn't wash that out.
-    if darkness > 0 {
-      film.mixed(night, darkness)
-    } else {
-      film.mixed(white, glints[id].percent_at(spot))
-    }
+    looks[id].color_at(cells, spot, strangers[y][x])
   }))
 }
 
-fn shadow_at(cells: Grid, spot: Spot) -> Int {
+fn count_strangers(cells: Grid, spot: Spot) -> Int {
   id = cells.owner(spot)
-  strangers = grid.nearby.count(((dx, dy)) => cells.owner(spot.moved(dx, dy)) != id)
-
-  // The inside of a bend has few strangers near it, but the wall has to show there too.
-  is_on_wall = grid.Direction.all.any(side => cells.owner(spot.step(side)) != id)
-  shadow(if is_on_wall { max(strangers, 6) } else { strangers })
+  grid.nearby.count(((dx, dy)) => cells.owner(spot.moved(dx, dy)) != id)
 }

@@ -1,6 +1,6 @@
 import random
 import ./batch
-import ./helpers { settle }
+import ./helpers { foam_of, settle }
 import ./tints
 
 fn brightness(color: Rgb) -> Int { (3 * color.red + 6 * color.green + color.blue) / 10 }
@@ -30,3 +30,13 @@ test "every wall has two colors, each darker than its bubble" (seed: u32, sweeps
 }
 
 test "a glint doesn't wash out a wall" { expect_clear_walls(2, 7) }
+
+test "even the smallest bubbles show their tints" {
+  soap = foam_of(["1223334", "5553334", "6783334"])
+  chosen = tints.refresh(soap, Tints())
+  colors = shade(soap, chosen)
+  for id, _ in soap.bubbles {
+    spots = soap.cells.spots().filter(spot => soap.cells.owner(spot) == id)
+    expect spots.any(spot => brightness(colors[spot.y][spot.x]) >= 145)
+  }
+}
