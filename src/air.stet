@@ -1,4 +1,4 @@
-// Moves air between bubbles. The tray always holds about the same amount, so what one bubble gains
+// Moves air between bubbles. The tray always holds the same amount, so what one bubble gains
 // is a share that the others give up.
 import ./batch { capacity, least_air }
 import ./foam { Air, Bubble, Foam }
@@ -60,21 +60,29 @@ fn most_air(soap: Foam) -> Int { capacity(soap.cells) - (soap.bubbles.size - 1) 
 
 // Adjusts the air of every bubble but `fixed`, so that the tray is full. They gain in proportion to
 // their air, and lose in proportion to what they can spare.
-fn share_the_rest(edit soap: Foam, fixed: Id) {
+pub fn share_the_rest(edit soap: Foam, fixed: Id?) {
   claim same_bubbles(old soap.bubbles, soap.bubbles)
-  claim soap.bubbles.get(fixed)?.air == (old soap.bubbles).get(fixed)?.air
+  claim if fixed is some(kept) {
+    soap.bubbles.get(kept)?.air == (old soap.bubbles).get(kept)?.air
+  }
 
-  missing = capacity(soap.cells) - soap.bubbles.values().sum(bubble => bubble.air)
+  var missing = capacity(soap.cells) - soap.bubbles.values().sum(bubble => bubble.air)
   reserved = if missing < 0 { least_air } else { 0 }
   others = soap.bubbles.keys().filter(id => id != fixed)
-  total = others.sum(id => soap.bubble(id).air - reserved)
-  if total == 0 { return }
-
+  var weight_left = others.sum(id => soap.bubble(id).air - reserved)
   for id in others {
     invariant same_bubbles(old soap.bubbles, soap.bubbles)
-    invariant soap.bubbles.get(fixed)?.air == (old soap.bubbles).get(fixed)?.air
+    invariant if fixed is some(kept) {
+      soap.bubbles.get(kept)?.air == (old soap.bubbles).get(kept)?.air
+    }
 
+    if missing == 0 { return }
+
+    // Each takes its part of what's still missing, so that nothing is lost to rounding.
     air = soap.bubble(id).air
-    soap.set_air(id, air + max(missing, -total) * (air - reserved) / total)
+    part = missing * (air - reserved) / weight_left
+    soap.set_air(id, air + part)
+    missing -= part
+    weight_left -= air - reserved
   }
 }

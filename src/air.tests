@@ -1,8 +1,8 @@
 import ./foam { air_per_cell }
 import ./helpers { foam_of }
 
-// Three bubbles of 40, 20 and 60 cells.
-fn stripes() -> Foam { foam_of(List.filled(10, "111122333333"[..])) }
+// Three bubbles of 80, 40 and 120 cells.
+fn stripes() -> Foam { foam_of(List.filled(20, "111122333333"[..])) }
 
 // Each bubble's air, to the nearest cell.
 fn shares(soap: Foam) -> List<Int> {
@@ -11,32 +11,32 @@ fn shares(soap: Foam) -> List<Int> {
 
 test "a breath comes out of what the others can spare" {
   var soap = stripes()
-  blow(edit soap, 1, 14 * air_per_cell)
-  expect shares(soap) == [54, 18, 48]
+  blow(edit soap, 1, 28 * air_per_cell)
+  expect shares(soap) == [108, 36, 96]
 }
 
 test "no breath takes all of another bubble's air" {
   var soap = stripes()
   for _ in 0..3 { blow(edit soap, 1, 1000 * air_per_cell) }
-  expect shares(soap) == [96, 12, 12]
+  expect shares(soap) == [192, 24, 24]
 }
 
 test "air that's drawn out goes to the others, in proportion" {
   var soap = stripes()
-  draw(edit soap, 1, 8 * air_per_cell)
-  expect shares(soap) == [32, 22, 66]
+  draw(edit soap, 1, 16 * air_per_cell)
+  expect shares(soap) == [64, 44, 132]
 }
 
 test "a bubble is emptied only once it's at its smallest" {
   var soap = stripes()
   for _ in 0..2 { draw(edit soap, 2, 1000 * air_per_cell) }
-  expect shares(soap) == [43, 12, 65]
+  expect shares(soap) == [86, 24, 130]
 
   draw(edit soap, 2, 1000 * air_per_cell)
-  expect shares(soap) == [48, 72]
+  expect shares(soap) == [96, 144]
 
   while soap.bubbles.has(1) { draw(edit soap, 1, 1000 * air_per_cell) }
-  expect shares(soap) == [120]
+  expect shares(soap) == [240]
 }
 
 test "the tray stays full, and no bubble gets too small" (breaths: List<(Bool, u8, u16)>) {
@@ -49,7 +49,7 @@ test "the tray stays full, and no bubble gets too small" (breaths: List<(Bool, u
       draw(edit soap, id, breath)
     }
 
-    expect (soap.bubbles.values().sum(bubble => bubble.air) - 120 * air_per_cell).abs() <= 3
-    expect soap.bubbles.all((_, bubble) => bubble.air >= 12 * air_per_cell)
+    expect soap.bubbles.values().sum(bubble => bubble.air) == 240 * air_per_cell
+    expect soap.bubbles.all((_, bubble) => bubble.air >= 24 * air_per_cell)
   }
 }

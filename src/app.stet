@@ -5,6 +5,7 @@ import ./batch
 import ./foam { Foam }
 import ./grid { Direction, Grid, Id, Spot }
 import ./physics
+import ./stretch
 import ./tints { Tints }
 
 // The time between calls of `tick`.
@@ -63,6 +64,17 @@ fn tray_size(window: Window, bubbles: Int) -> (Size, Size) {
   }
 
   (width, height)
+}
+
+pub fn App.resize(edit self, window: Window) {
+  claim air.same_bubbles(old @soap.bubbles, @soap.bubbles)
+
+  (width, height) = tray_size(window, @soap.bubbles.size)
+  soap = stretch.stretch(@soap, width, height)
+  @straw = window.nearest(stretch.scaled_spot(@straw, @soap.cells, soap.cells))
+  @window = window
+  @soap = soap
+  @retint()
 }
 
 pub fn App.tick(edit self) {

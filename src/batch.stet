@@ -4,7 +4,7 @@ import ./foam { Air, Foam, air_per_cell }
 import ./grid { Grid, Spot }
 
 // A bubble with less air than this would be all wall, and hard to see or to aim at.
-pub const least_air: Air = 12 * air_per_cell
+pub const least_air: Air = 24 * air_per_cell
 
 // The air that fills the tray.
 pub fn capacity(cells: Grid) -> Int { cells.width * cells.height * air_per_cell }
@@ -31,10 +31,12 @@ pub fn pour(width: Size, height: Size, edit rng: Rng) -> Foam {
 
   // The product makes many small bubbles and a few large ones.
   weights = List.filled_by(batch_size(soap.cells), _ => 10 + rng.below(9) * rng.below(9))
-  spare_air = capacity(soap.cells) - weights.size * least_air
+  var spare_air = capacity(soap.cells) - weights.size * least_air
   for id, weight in weights {
     spot = roomy_spot(soap.cells, planted, edit rng)
-    soap.plant(id, least_air + spare_air * weight / weights.sum(), spot)
+    part = spare_air * weight / weights[id..].sum()
+    soap.plant(id, least_air + part, spot)
+    spare_air -= part
     planted.push(spot)
   }
 

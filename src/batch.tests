@@ -1,12 +1,12 @@
 import ./helpers { is_sound, settle }
 
-type Side = Size where 5 <= it <= 40
+type Side = Size where 7 <= it <= 40
 
 test "a batch has enough air to fill its tray" (width: Side, height: Side, seed: u32) {
   var rng = random.new(seed)
   soap = pour(width, height, edit rng)
   total = soap.bubbles.values().sum(bubble => bubble.air)
-  expect width * height * air_per_cell - soap.bubbles.size < total <= width * height * air_per_cell
+  expect total == width * height * air_per_cell
   expect soap.bubbles.all((_, bubble) => bubble.air >= least_air) and is_sound(soap)
 }
 

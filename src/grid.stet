@@ -17,7 +17,9 @@ pub table Direction.clockwise(self) -> Direction {
   :left  => :up
 }
 
-pub fn Direction.counterclockwise(self) -> Direction { @clockwise().clockwise().clockwise() }
+pub fn Direction.opposite(self) -> Direction { @clockwise().clockwise() }
+
+pub fn Direction.counterclockwise(self) -> Direction { @opposite().clockwise() }
 
 // A cell's position, where (0, 0) is the top left. It may be outside the grid.
 pub data Spot { x: Int, y: Int }

@@ -3,6 +3,7 @@ import random { Rng }
 import ./foam { Foam, air_per_cell }
 import ./grid { Direction, Grid, Id, Spot }
 import ./physics
+import ./tints { Tints }
 
 // Reads a picture in which a digit is that bubble's cell, and a dot is an empty one.
 pub fn grid_of(picture: [Str]) -> Grid {
@@ -73,4 +74,18 @@ pub fn changed_cells(before: Grid, after: Grid) -> Int {
 
 pub fn settle(edit soap: Foam, sweeps: Int, edit rng: Rng) {
   for _ in 0..sweeps { physics.sweep(edit soap, physics.calm_jitter, edit rng) }
+}
+
+pub fn touching_bubbles_differ(cells: Grid, tints: Tints) -> Bool {
+  for spot in cells.spots() {
+    id = cells.owner(spot) else continue
+    for dy in -1..=1 {
+      for dx in -1..=1 {
+        other = cells.owner(spot.moved(dx, dy)) else continue
+        if other != id and tints[other] == tints[id] { return false }
+      }
+    }
+  }
+
+  true
 }

@@ -96,7 +96,7 @@ pub fn can_spare(cells: Grid, spot: Spot) -> Bool {
   var unmet = Direction.all.filter(side => cells.owner(spot.step(side)) == id)
   first_side = best_start(cells, spot, unmet) else return false
   start = spot.step(first_side)
-  start_hand = first_side.clockwise().clockwise()
+  start_hand = first_side.opposite()
   var walker = start, hand = start_hand
   loop {
     invariant walker != spot and cells.owner(walker) == id

@@ -1,20 +1,6 @@
 import random
 import ./grid { Spot }
-import ./helpers { foam_of, settle }
-
-fn touching_bubbles_differ(cells: Grid, tints: Tints) -> Bool {
-  for spot in cells.spots() {
-    id = cells.owner(spot) else continue
-    for dy in -1..=1 {
-      for dx in -1..=1 {
-        other = cells.owner(spot.moved(dx, dy)) else continue
-        if other != id and tints[other] == tints[id] { return false }
-      }
-    }
-  }
-
-  true
-}
+import ./helpers { foam_of, settle, touching_bubbles_differ }
 
 test "when two of a tint meet, only the smaller changes" {
   soap = foam_of(["1112233", "1114433"])

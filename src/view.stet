@@ -61,9 +61,13 @@ pub fn show(edit state: State, palette: ColorSupport) {
 
   if ui.is_pressed(:char('q')) { ui.quit() }
   if state.refusal is some(refusal) and ui.after(refusal.name, notice_time) { state.refusal = none }
-  ui.canvas((edit frame) => {
-    picture.draw(edit frame, state.toy, palette)
-    draw_footer(edit frame, state.toy.window.height / 2, state.refusal)
+  ui.with_size((columns, rows) => {
+    window = window_for((columns, rows))
+    if window != state.toy.window { state.toy.resize(window) }
+    ui.canvas((edit frame) => {
+      picture.draw(edit frame, state.toy, palette)
+      draw_footer(edit frame, window.height / 2, state.refusal)
+    })
   })
 }
 

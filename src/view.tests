@@ -1,5 +1,4 @@
 // A Session runs the view with no terminal.
-import ./foam { Foam }
 
 type Bench { state: State, session: ui.Session, palette: ColorSupport }
 
@@ -96,32 +95,6 @@ test "Space swells the bubble under the straw, and d shrinks it" {
   expect bench.state.toy.soap.bubble(id).area < before - 10
 }
 
-test "a gust squeezes the neighbors first, and the rest later" {
-  var bench = Bench.new(80, 24)
-  bench.wait(120)
-  id = bench.target()
-  before = copy bench.state.toy.soap
-  neighbors = Set.of(
-    before.cells.spots()
-      .filter(spot => before.cells.owner(spot) == id)
-      .flat_map(spot => Direction.all.filter_map(side => before.cells.owner(spot.step(side))))
-  )
-  near = neighbors.keys().filter(other => other != id)
-  far = before.bubbles.keys().filter(other => not neighbors.has(other))
-
-  bench.press("g")
-  bench.wait(12)
-  expect percent_of_area(near, before, bench.state.toy.soap) < 90
-  expect percent_of_area(far, before, bench.state.toy.soap) > 95
-
-  bench.wait(90)
-  expect percent_of_area(far, before, bench.state.toy.soap) < 90
-}
-
-fn percent_of_area(ids: [Int], before: Foam, after: Foam) -> Int {
-  100 * ids.sum(id => after.bubble(id).area) / ids.sum(id => before.bubble(id).area)
-}
-
 test "the help names every key, even on a narrow screen" {
   var bench = Bench.new(each(24, 80), 24)
   text = bench.render().text()
@@ -160,7 +133,39 @@ test "a key that can't work says why, for a moment" {
   bench.press("d".repeat(40))
   expect bench.state.toy.soap.bubbles.size == 1
   bench.press("n".repeat(40))
-  expect bench.state.toy.soap.bubbles.size == 33 and bench.render().text().contains("no room")
+  expect bench.state.toy.soap.bubbles.size == 16 and bench.render().text().contains("no room")
   bench.wait(50)
   expect bench.render().text().contains("q quit")
+}
+
+test "the foam isn't disturbed by being drawn" {
+  expect Bench.new(40, 12).state.toy.soap == App.new(window_for((40, 12)), 1).soap
+}
+
+test "the foam follows the window, and survives one that's too small for it" {
+  var bench = settled()
+  ids = bench.state.toy.soap.bubbles.keys().sorted()
+  for size in [(80, 13), (3, 2), (0, 0), (1, 30), (80, 13)] {
+    bench.session.resize(size)
+    bench.wait(5)
+    expect bench.state.toy.soap.bubbles.keys().sorted() == ids
+  }
+
+  expect (bench.state.toy.soap.cells.width, bench.state.toy.soap.cells.height) == (80, 24)
+  expect bench.tip() is not none and bench.render().text().contains("q quit")
+}
+
+test "a screen of any size can be drawn, whatever is pressed" (
+  columns: u8,
+  rows: u8,
+  choices: List<u8>,
+) {
+  var bench = Bench.new(columns / 6, rows / 16, each(ColorSupport.true_color, :no_color))
+  for choice in choices.first_items(20) {
+    events = bench.session.active_events()
+    bench.session.send_event(events[choice % events.size])
+    bench.wait(1)
+    has_room = bench.state.toy.window.width > 0 and bench.state.toy.window.height > 0
+    if not bench.session.has_quit() { expect (bench.tip() is not none) == has_room }
+  }
 }

@@ -1,0 +1,82 @@
+// Moves a foam to a tray of another size, as when the terminal is resized.
+import ./air { same_bubbles }
+import ./batch { capacity, least_air }
+import ./foam { Foam }
+import ./grid { Direction, Grid, Id, Spot }
+
+// Returns the same bubbles, with about the same shapes and shares. Shrinking can cut a thin part
+// off a bubble's outline. That part is left empty, for the physics to fill.
+pub fn stretch(soap: Foam, width: Size, height: Size) -> Foam {
+  require batch.max_bubbles(width, height) >= soap.bubbles.size
+  claim same_bubbles(soap.bubbles, result.bubbles)
+
+  var stretched = Foam.new(width, height)
+  outline = scaled(soap.cells, stretched.cells)
+  seeds = find_seeds(soap.cells, outline)
+  for id, bubble in soap.bubbles {
+    invariant every other: Id {
+      stretched.bubbles.has(other) == (soap.bubbles.has(other) and not _rest.has(other))
+    }
+
+    share = bubble.air * capacity(outline) / capacity(soap.cells)
+    stretched.plant(id, max(share, least_air), stretched.nearest_free(seeds[id]))
+  }
+
+  fill(edit stretched, outline, seeds.values())
+  air.share_the_rest(edit stretched, none)
+  stretched
+}
+
+// Returns where a cell falls in a tray of another size.
+pub fn scaled_spot(spot: Spot, from: Grid, to: Grid) -> Spot {
+  Spot {
+    x: (2 * spot.x + 1) * to.width / (2 * from.width),
+    y: (2 * spot.y + 1) * to.height / (2 * from.height),
+  }
+}
+
+fn scaled(cells: Grid, take blank: Grid) -> Grid {
+  for spot in blank.spots() {
+    blank.set(spot, cells.owner(scaled_spot(spot, blank, cells)))
+  }
+
+  blank
+}
+
+// Picks a cell from the middle rows of each bubble's outline. A bubble that's too small to have an
+// outline gets the place where it was.
+fn find_seeds(cells: Grid, outline: Grid) -> Map<Id, Spot> {
+  var seeds = Map<Id, Spot>()
+  for id, spots in spots_by_owner(cells) { seeds[id] = scaled_spot(spots[0], cells, outline) }
+  for id, spots in spots_by_owner(outline) { seeds[id] = spots[spots.size / 2] }
+  seeds
+}
+
+fn spots_by_owner(cells: Grid) -> Map<Id, List<Spot>> {
+  var spots = Map<Id, List<Spot>>()
+  for spot in cells.spots() {
+    if cells.owner(spot) is some(id) { spots.get_or_insert(id, []).push(spot) }
+  }
+
+  spots
+}
+
+// Spreads the bubbles from these cells, as far as their outlines go.
+fn fill(edit soap: Foam, outline: Grid, take edge: List<Spot>) {
+  claim foam.keeps_air(old soap.bubbles, soap.bubbles, [])
+
+  while edge.pop() is some(spot) {
+    invariant foam.keeps_air(old soap.bubbles, soap.bubbles, [])
+
+    for side in Direction.all {
+      invariant foam.keeps_air(old soap.bubbles, soap.bubbles, [])
+
+      next = spot.step(side)
+      if soap.cells.owner(next) is not none or outline.owner(next) != soap.cells.owner(spot) {
+        continue
+      }
+
+      if soap.shift_wall(next, side.opposite()) { edge.push(next) }
+    }
+  }
+}
