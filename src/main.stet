@@ -6,7 +6,6 @@ import io
 import screen_io { ScreenIo }
 import terminal
 import extra/term_ui as ui
-import ./app { App }
 import ./view
 
 // Inflate, shrink and pop bubbles in a colorful foam.
@@ -19,14 +18,11 @@ const time_to_stop = 5s
 fn run_on_screen() -> ui.Ending {
   (ending, received) = terminal.full_screen(time_to_stop, screen => with ScreenIo = screen.io() {
     seed = Random.bytes(8).load_le64(0)
-    var state = view.State { toy: App.new(view.window_for(screen.size()), seed) }
-    palette = ScreenIo.palette()
+    var state = view.State.new(screen.size(), ScreenIo.palette(), seed)
     ui.run(
       edit state,
       ui.Options { uses_mouse: false },
-      (edit draft, edit provider) => with ui.View = edit provider {
-        view.show(edit draft, palette)
-      },
+      (edit draft, edit provider) => with ui.View = edit provider { view.show(edit draft) },
     )
   })
 

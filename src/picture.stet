@@ -18,18 +18,36 @@ pub fn window_for(columns: Size, rows: Size) -> Window {
   Window { width: columns, height: 2 * rows }
 }
 
-pub fn draw(edit frame: Frame, toy: App, palette: ColorSupport) {
-  match palette {
-    :true_color | :ansi256 => draw_in_color(edit frame, toy)
-    // Pastels all come out as white or gray in 16 colors.
-    :ansi16 | :no_color | :plain => draw_outlines(edit frame, toy)
+// Pastels all come out as white or gray in 16 colors.
+table has_pastels(palette: ColorSupport) -> Bool {
+  :true_color or :ansi256        => true
+  :ansi16 or :no_color or :plain => false
+}
+
+// Returns the foam without the straw, on a frame of the window's size.
+pub fn paint(toy: App, palette: ColorSupport) -> Frame {
+  var frame = Frame.new((toy.window.width, toy.window.height / 2))
+  if has_pastels(palette) { draw_in_color(edit frame, toy) } else { draw_outlines(edit frame, toy) }
+  frame
+}
+
+pub fn draw_straw(edit frame: Frame, toy: App, palette: ColorSupport) {
+  style = if has_pastels(palette) {
+    Style { color: color(shading.night), background: color(shading.white), bold: true }
+  } else {
+    Style { bold: true }
+  }
+
+  if toy.window.height == 0 { return }
+  for (right, down, glyph) in straw_shape {
+    frame.put(toy.straw.x + right, toy.straw.y / 2 + down, glyph, style)
   }
 }
 
 fn draw_in_color(edit frame: Frame, toy: App) {
   shades = shading.shade(toy.soap, toy.tints)
-  for row in 0..toy.window.height / 2 {
-    for column in 0..toy.window.width {
+  for row in 0..frame.rows {
+    for column in 0..frame.columns {
       (upper, lower) = (shades[2 * row][column], shades[2 * row + 1][column])
       if upper == lower {
         frame.put(column, row, " ", Style { background: color(lower) })
@@ -38,23 +56,6 @@ fn draw_in_color(edit frame: Frame, toy: App) {
       }
     }
   }
-
-  for (column, row, glyph) in straw_characters(toy) {
-    style = Style {
-      color: color(shading.night),
-      background: color(shades[2 * row][column].mixed(shading.white, 60)),
-      bold: true,
-    }
-
-    frame.put(column, row, glyph, style)
-  }
-}
-
-// Returns the column, the row and the glyph of each part of the straw that's on the screen.
-fn straw_characters(toy: App) -> List<(Int, Int, Str)> {
-  straw_shape
-    .map(((right, down, glyph)) => (toy.straw.x + right, toy.straw.y / 2 + down, glyph))
-    .filter(((column, row, _)) => column < toy.window.width and 0 <= row < toy.window.height / 2)
 }
 
 fn color(shade: Rgb) -> tui.Color { :rgb(u8(shade.red), u8(shade.green), u8(shade.blue)) }
@@ -68,16 +69,12 @@ table half_blocks(has_upper: Bool, has_lower: Bool) -> Str {
 
 fn draw_outlines(edit frame: Frame, toy: App) {
   cells = toy.soap.cells
-  for row in 0..toy.window.height / 2 {
-    for column in 0..toy.window.width {
+  for row in 0..frame.rows {
+    for column in 0..frame.columns {
       upper = Spot { x: column, y: 2 * row }
       glyph = half_blocks(is_outline(cells, upper), is_outline(cells, upper.step(:down)))
       frame.put(column, row, glyph, Style {})
     }
-  }
-
-  for (column, row, glyph) in straw_characters(toy) {
-    frame.put(column, row, glyph, Style { bold: true })
   }
 }
 

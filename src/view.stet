@@ -28,7 +28,21 @@ table explain(refusal: Refusal) -> Str {
 // How long a refusal takes the place of the help.
 const notice_time = 1500ms
 
-pub data State { toy: App, refusal: Refusal? = none }
+// Painting the foam is most of the work, and the view runs several times for each key. So it's
+// painted once a tick, and kept in `painting`.
+pub type State {
+  toy: App,
+  palette: ColorSupport,
+  painting: Frozen<Frame>,
+  refusal: Refusal? = none,
+}
+
+pub fn State.new(screen: (Int, Int), palette: ColorSupport, seed: u64) -> State {
+  toy = App.new(window_for(screen), seed)
+  State { painting: Frozen.of(picture.paint(toy, palette)), toy, palette }
+}
+
+fn State.repaint(edit self) { @painting = Frozen.of(picture.paint(@toy, @palette)) }
 
 // The arrow, the letter and the capital that move the straw.
 table move_keys(direction: Direction) -> (Key, Char, Char) {
@@ -42,15 +56,19 @@ table move_keys(direction: Direction) -> (Key, Char, Char) {
 const stride = 4
 
 // The foam gets all of the screen that the help leaves.
-pub fn window_for(screen: (Int, Int)) -> Window {
+fn window_for(screen: (Int, Int)) -> Window {
   (columns, rows) = screen
   picture.window_for(Size(columns), Size(max(rows - help_rows(columns).size, 0)))
 }
 
 // This runs again after every key or timer, so change the state only inside a handler, such as
 // `if ui.is_pressed(…)` or `if ui.every(…)`.
-pub fn show(edit state: State, palette: ColorSupport) {
-  if ui.every("tick", app.tick_time) { state.toy.tick() }
+pub fn show(edit state: State) {
+  if ui.every("tick", app.tick_time) {
+    state.toy.tick()
+    state.repaint()
+  }
+
   move_straw(edit state.toy)
   for shortcut in shortcuts {
     if ui.is_pressed(:char(shortcut.key)) {
@@ -63,9 +81,14 @@ pub fn show(edit state: State, palette: ColorSupport) {
   if state.refusal is some(refusal) and ui.after(refusal.name, notice_time) { state.refusal = none }
   ui.with_size((columns, rows) => {
     window = window_for((columns, rows))
-    if window != state.toy.window { state.toy.resize(window) }
+    if window != state.toy.window {
+      state.toy.resize(window)
+      state.repaint()
+    }
+
     ui.canvas((edit frame) => {
-      picture.draw(edit frame, state.toy, palette)
+      frame.put_frame(0, 0, state.painting)
+      picture.draw_straw(edit frame, state.toy, state.palette)
       draw_footer(edit frame, window.height / 2, state.refusal)
     })
   })

@@ -1,16 +1,19 @@
 // A Session runs the view with no terminal.
 
-type Bench { state: State, session: ui.Session, palette: ColorSupport }
+type Bench { state: State, session: ui.Session }
 
 fn Bench.new(columns: Int, rows: Int, palette: ColorSupport = :true_color) -> Bench {
-  toy = App.new(window_for((columns, rows)), 1)
-  var bench = Bench { state: State { toy }, session: ui.Session.new((columns, rows)), palette }
+  var bench = Bench {
+    state: State.new((columns, rows), palette, 1),
+    session: ui.Session.new((columns, rows)),
+  }
+
   _ = bench.render()
   bench
 }
 
 fn Bench.render(edit self) -> Frame {
-  @session.render((edit provider) => with ui.View = edit provider { show(edit @state, @palette) })
+  @session.render((edit provider) => with ui.View = edit provider { show(edit @state) })
 }
 
 fn Bench.wait(edit self, ticks: Int) {
