@@ -5,6 +5,7 @@ import ./batch
 import ./foam { Foam }
 import ./grid { Direction, Grid, Id, Spot }
 import ./physics
+import ./spray { Spray }
 import ./stretch
 import ./tints { Tints }
 
@@ -38,6 +39,7 @@ pub type App {
   pub readonly tints: Tints,
   pub readonly window: Window,
   pub readonly straw: Spot,
+  pub readonly spray: Spray = Spray.new(),
   shake_ticks_left: Size = 0,
   rng: Rng,
 }
@@ -73,6 +75,7 @@ pub fn App.resize(edit self, window: Window) {
   soap = stretch.stretch(@soap, width, height)
   @straw = window.nearest(stretch.scaled_spot(@straw, @soap.cells, soap.cells))
   @window = window
+  @spray = Spray.new()
   @soap = soap
   @retint()
 }
@@ -84,6 +87,7 @@ pub fn App.tick(edit self) {
     physics.sweep(edit @soap, jitter, edit @rng)
   }
 
+  @spray.tick()
   if @shake_ticks_left > 0 { @shake_ticks_left -= 1 }
   @retint()
 }
@@ -110,6 +114,7 @@ pub fn App.act(edit self, action: Action) {
     }
     :pop => {
       (spot, side) = nearest_wall(@soap.cells, @target(), @straw) else fail Refusal.no_wall
+      @spray.burst(@soap.cells, spot, side, edit @rng)
       @soap.pop(spot, side)
     }
     :shake => @shake_ticks_left = shake_ticks

@@ -45,7 +45,11 @@ pub fn draw_straw(edit frame: Frame, toy: App, palette: ColorSupport) {
 }
 
 fn draw_in_color(edit frame: Frame, toy: App) {
-  shades = shading.shade(toy.soap, toy.tints)
+  var shades = shading.shade(toy.soap, toy.tints)
+  for (spot, percent) in toy.spray.visible_drops(toy.soap.cells) {
+    shades[spot.y][spot.x] = shades[spot.y][spot.x].mixed(shading.white, percent)
+  }
+
   for row in 0..frame.rows {
     for column in 0..frame.columns {
       (upper, lower) = (shades[2 * row][column], shades[2 * row + 1][column])

@@ -172,3 +172,25 @@ test "a screen of any size can be drawn, whatever is pressed" (
     if not bench.session.has_quit() { expect (bench.tip() is not none) == has_room }
   }
 }
+
+// Counts the characters that have some pure white in them, which a glint never is.
+fn Bench.white_characters(edit self) -> Int {
+  white = tui.Color.rgb(255, 255, 255)
+  @render()
+    .runs()
+    .sum(
+      row => row
+        .filter(run => run.style.color == white or run.style.background == white)
+        .sum(run => run.text.char_count())
+    )
+}
+
+test "a pop throws off a spray, which fades" {
+  var bench = settled()
+  straw = bench.white_characters()
+  bench.press("p")
+  bench.wait(1)
+  expect bench.white_characters() > straw
+  bench.wait(20)
+  expect bench.white_characters() == straw
+}
