@@ -81,9 +81,13 @@ pub fn App.resize(edit self, window: Window) {
 }
 
 pub fn App.tick(edit self) {
+  claim foam.keeps_air(old @soap.bubbles, @soap.bubbles, [])
+
   strength = F64(@shake_ticks_left) / F64(shake_ticks)
   jitter = physics.calm_jitter + shake_jitter * strength * strength
-  for _ in 0..=shake_sweeps * @shake_ticks_left / shake_ticks {
+  for _ in 0..1 + shake_sweeps * @shake_ticks_left / shake_ticks {
+    invariant foam.keeps_air(old @soap.bubbles, @soap.bubbles, [])
+
     physics.sweep(edit @soap, jitter, edit @rng)
   }
 
@@ -99,6 +103,20 @@ pub fn App.move_straw(edit self, direction: Direction, steps: Int) {
 
 // Fails with a Refusal, and then changes nothing.
 pub fn App.act(edit self, action: Action) {
+  claim if fails { identical(self, old self) }
+
+  // Short of a pop or a fresh batch, a bubble only ends when its last air is drawn out.
+  claim every id: Id {
+    if action != :pop
+        and action != :pour
+        and (old @soap.bubbles).has(id)
+        and not @soap.bubbles.has(id) {
+      action == :draw
+        and (old @soap.cells).owner(@straw) == id
+        and (old @soap.bubbles)[id].air <= batch.least_air
+    }
+  }
+
   usual = batch.usual_air(@soap.cells)
   match action {
     :blow => air.blow(edit @soap, @target(), usual / 4)

@@ -95,6 +95,11 @@ pub fn Foam.pop(edit self, spot: Spot, side: Direction) {
     and merged.air == (old @bubbles)[kept].air + (old @bubbles)[popped].air
     and not @bubbles.has(popped)
     and keeps_air(old @bubbles, @bubbles, [kept, popped])
+  claim every other: Spot {
+    was = (old @cells).owner(other)
+    @cells.owner(other)
+      == if was == (old @cells).owner(spot.step(side)) { (old @cells).owner(spot) } else { was }
+  }
 
   kept = @cells.owner(spot) else panic("a wall has a bubble on each side")
   popped = @cells.owner(spot.step(side)) else panic("a wall has a bubble on each side")
