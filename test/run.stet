@@ -1,38 +1,53 @@
 // Types into the built program, PROGRAM, on a terminal of its own, and checks what it draws.
 //
-// Keep this to starting, a key or two and quitting. Test whole screens with a ui.Session.
+// Whole screens are tested with a ui.Session, in src/view.tests.
 import exec
 import net
 import settings
 import tasks
 import extra/tui
 
-// Plays the program's output on `screen`, which is a terminal emulator, until that shows `text`.
-fn wait_for(terminal: net.Conn, edit screen: tui.Pane, text: Str) {
+// Plays the program's output on `screen`, which is a terminal emulator, and presses these keys five
+// times a second, until it shows `text`.
+fn press_until(terminal: net.Conn, edit screen: tui.Pane, keys: Str, text: Str) {
+  started = Clock.monotonic()
   while not screen.frame(0).text().contains(text) {
-    output = tasks.limit_waits(10s, () => terminal.next()) catch _ { none }
-    _ = screen.push(output else panic("it didn't show {text}, but {screen.frame(0).text()}"))
+    pressed = Clock.monotonic()
+    if pressed - started > 2m { panic("it didn't show {text}, but {screen.frame(0).text()}") }
+    terminal.add(keys.bytes)
+    while Clock.monotonic() - pressed < 200ms {
+      // A screen with one bubble has no walls to tremble, so there may be no output.
+      output = tasks.limit_waits(200ms, () => terminal.next()) catch _ { break }
+      _ = screen.push(output else panic("it ended before it showed {text}"))
+    }
   }
 }
 
-fn main() {
+// Presses every key, pops until one bubble is left, and quits.
+fn play(columns: tui.Dimension, rows: tui.Dimension) {
   program = settings.program("PROGRAM") else panic("PROGRAM isn't set")
   options = exec.Start {
     input: :terminal,
     output: :terminal,
-    rows: 24,
-    columns: 80,
+    rows: u16(rows),
+    columns: u16(columns),
     input_permit: exec.any_input(),
   }
 
-  // To pass arguments, write "{program} ARG" in place of `program`.
   :started(child) = exec.start(program, options) else panic("it didn't start")
   terminal = Exec.stream(child, :input) else panic("it has no terminal")
-  var screen = tui.Pane.new(80, 24, 0)
-  wait_for(terminal, edit screen, "quit")
+  var screen = tui.Pane.new(columns, rows, 0)
+  press_until(terminal, edit screen, "", "q quit")
+  terminal.add("fhjklHJKL gdns".bytes)
+  press_until(terminal, edit screen, "ppppd", "The last bubble")
   terminal.add("q".bytes)
 
   // Read to the end, since it can't end while the terminal's buffer is full.
   while tasks.limit_waits(10s, () => terminal.next()) is not none {}
   if not exec.wait_for_end(child) is :exited(0) { panic("it didn't end cleanly") }
+}
+
+fn main() {
+  play(80, 24)
+  play(400, 110)
 }
