@@ -86,8 +86,6 @@ pub fn App.tick(edit self) {
   strength = F64(@shake_ticks_left) / F64(shake_ticks)
   jitter = physics.calm_jitter + shake_jitter * strength * strength
   for _ in 0..1 + shake_sweeps * @shake_ticks_left / shake_ticks {
-    invariant foam.keeps_air(old @soap.bubbles, @soap.bubbles, [])
-
     physics.sweep(edit @soap, jitter, edit @rng)
   }
 

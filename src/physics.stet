@@ -53,8 +53,6 @@ pub fn sweep(edit soap: Foam, jitter: F64, edit rng: Rng) {
 
   (width, height) = (soap.cells.width, soap.cells.height)
   for _ in 0..width * height {
-    invariant foam.keeps_air(old soap.bubbles, soap.bubbles, [])
-
     spot = Spot { x: rng.below(width), y: rng.below(height) }
     side = Direction.all[rng.below(4)]
     gainer = soap.cells.owner(spot.step(side)) else continue

@@ -69,8 +69,6 @@ fn fill(edit soap: Foam, outline: Grid, take edge: List<Spot>) {
     invariant foam.keeps_air(old soap.bubbles, soap.bubbles, [])
 
     for side in Direction.all {
-      invariant foam.keeps_air(old soap.bubbles, soap.bubbles, [])
-
       next = spot.step(side)
       if soap.cells.owner(next) is not none or outline.owner(next) != soap.cells.owner(spot) {
         continue

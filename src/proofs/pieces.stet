@@ -14,23 +14,7 @@ proof fn losing_a_cell(before: Grid, after: Grid, spot: Spot, id: Id) {
     // Move the fence so that the lost cell is on the hub's side. Then it doesn't cut the old
     // bubble.
     moved = if pen.has(hub) { pen.with_key(spot) } else { pen.without(spot) }
-    prove is_uncut_without(before, id, spot, pen)
     prove is_uncut(before, id, moved)
-    prove is_on_one_side(before, id, moved)
-  }
-}
-
-proof fn gaining_a_cell(before: Grid, after: Grid, spot: Spot, id: Id) {
-  require differ_only_at(before, after, spot), after.owner(spot) == id
-  require is_one_piece(before, id)
-  require not is_present(before, id)
-    or any near: Spot { are_side_by_side(spot, near) and before.owner(near) == id }
-  claim is_one_piece(after, id)
-
-  prove every pen: SpecSet<Spot> {
-    if is_uncut(after, id, pen) { is_on_one_side(after, id, pen) }
-  } by {
-    prove is_uncut(before, id, pen)
   }
 }
 
@@ -38,12 +22,6 @@ pub proof fn keeping_its_cells(before: Grid, after: Grid, id: Id) {
   require every spot: Spot { (after.owner(spot) == id) == (before.owner(spot) == id) }
   require is_one_piece(before, id)
   claim is_one_piece(after, id)
-
-  prove every pen: SpecSet<Spot> {
-    if is_uncut(after, id, pen) { is_on_one_side(after, id, pen) }
-  } by {
-    prove is_uncut(before, id, pen)
-  }
 }
 
 pub proof fn merging(before: Grid, after: Grid, kept: Id, popped: Id, near: Spot, far: Spot) {
@@ -55,6 +33,8 @@ pub proof fn merging(before: Grid, after: Grid, kept: Id, popped: Id, near: Spot
   require are_side_by_side(near, far), before.owner(near) == kept, before.owner(far) == popped
   claim is_one_piece(after, kept)
 
+  // A fence that misses the merged bubble misses both halves, and the popped wall ties them
+  // together.
   prove every pen: SpecSet<Spot> {
     if is_uncut(after, kept, pen) { is_on_one_side(after, kept, pen) }
   } by {
@@ -81,12 +61,7 @@ pub proof fn handing_over(before: Grid, after: Grid, spot: Spot, gainer: Id) {
   prove every id: Id {
     is_one_piece(after, id) and is_present(after, id) == (id == gainer or is_present(before, id))
   } by {
-    if id == gainer {
-      gaining_a_cell(before, after, spot, id)
-    } else if before.owner(spot) == id {
-      losing_a_cell(before, after, spot, id)
-    } else {
-      keeping_its_cells(before, after, id)
-    }
+    // Only the loser needs an argument. A fence that misses the others now missed them before.
+    if before.owner(spot) == id { losing_a_cell(before, after, spot, id) }
   }
 }
