@@ -13,3 +13,20 @@
    off and calms down, and each bubble ends up with about its share of the screen.
 5. A pop makes two touching bubbles into one that holds the air of both.
 6. No key and no size of window crashes the toy or loses the straw.
+
+## Other rules that a user would notice
+- The screen holds a fixed amount of air. What one bubble gains, the others give up in proportion to
+  what they can spare, and what it loses they share.
+- No bubble holds less than 24 cells' worth of air, so blowing stops when all the others are that small.
+- The last bubble can't be deflated, since something has to fill the screen.
+- There's room for one bubble in every 48 cells, which is 76 on a terminal of 80 by 24.
+- A key that can't work says why for a second and a half, in place of the help.
+- A larger terminal gets more bubbles and larger ones, and a breath grows with them.
+- The edges of the screen aren't walls that can pop, and bubbles rest flat against them.
+- A new bubble starts on the nearest cell to the straw that wouldn't cut another in two. It may float
+  inside its host until it meets a wall.
+- A bubble keeps its tint until it touches another of the same, even at a corner. Then one of them
+  changes, usually the smaller.
+- A resize stretches the foam. If the window is too small for its bubbles, the foam runs off the
+  right and the bottom until the window grows again.
+- Ctrl-C exits with 130. With no terminal, the program says so and exits with 1.
