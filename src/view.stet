@@ -80,6 +80,7 @@ pub fn show(edit state: State) {
   if ui.is_pressed(:char('q')) { ui.quit() }
   if state.refusal is some(refusal) and ui.after(refusal.name, notice_time) { state.refusal = none }
   ui.with_size((columns, rows) => {
+    // This is safe outside a handler, since a second pass finds nothing to change.
     window = window_for((columns, rows))
     if window != state.toy.window {
       state.toy.resize(window)
