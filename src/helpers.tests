@@ -63,6 +63,21 @@ pub fn is_sound(soap: Foam) -> Bool {
   ) and cells.spots().filter_map(spot => cells.owner(spot)).all(id => soap.bubbles.has(id))
 }
 
+// Counts the bubbles that have no block of 3 by 3 cells, and so are too small or thin to read.
+pub fn count_specks(soap: Foam) -> Int {
+  var readable = Set<Id>()
+  for spot in soap.cells.spots() {
+    id = soap.cells.owner(spot) else continue
+    if not readable.has(id) and has_block_at(soap.cells, id, spot) { readable.add(id) }
+  }
+
+  soap.bubbles.size - readable.size
+}
+
+fn has_block_at(cells: Grid, id: Id, corner: Spot) -> Bool {
+  [0, 1, 2].all(dy => [0, 1, 2].all(dx => cells.owner(corner.moved(dx, dy)) == id))
+}
+
 // Counts the sides of cells that have a wall on them.
 pub fn wall_length(cells: Grid) -> Int {
   cells.spots().sum(spot => [Direction.right, :down].count(side => cells.has_wall(spot, side)))

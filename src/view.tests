@@ -1,4 +1,5 @@
 // A Session runs the view with no terminal.
+import ./helpers { count_specks }
 
 type Bench { state: State, session: ui.Session }
 
@@ -193,4 +194,58 @@ test "a pop throws off a spray, which fades" {
   expect bench.white_characters() > straw
   bench.wait(20)
   expect bench.white_characters() == straw
+}
+
+// Plays with a fresh batch that has had six seconds to settle, and looks at every frame.
+type Player { bench: Bench, most_specks: Int = 0 }
+
+fn Player.new(take bench: Bench) -> Player {
+  // Nobody is looking yet, so these ticks needn't be painted.
+  for _ in 0..182 { bench.state.toy.tick() }
+  Player { bench }
+}
+
+fn Player.bubbles(self) -> Int { @bench.state.toy.soap.bubbles.size }
+
+fn Player.look(edit self) {
+  _ = @bench.render()
+  @most_specks = max(@most_specks, count_specks(@bench.state.toy.soap))
+}
+
+fn Player.press(edit self, keys: Str) {
+  @bench.session.send_keys(keys)
+  @look()
+}
+
+// Lets time pass, with a frame for each timer, as on a terminal.
+fn Player.pause(edit self, time: Duration) {
+  var left = time
+  while @bench.session.next_timeout() is some(timeout) and timeout <= left {
+    @bench.session.advance(timeout)
+    left -= timeout
+    @look()
+  }
+
+  @bench.session.advance(left)
+}
+
+// Presses a key 30 times a second.
+fn Player.hold(edit self, key: Str, time: Duration) {
+  for _ in 0..30 * time.ms() / 1000 {
+    @press(key)
+    @pause(1s / 30)
+  }
+}
+
+test "holding n gives a stream of readable bubbles, which ends when it's let go" {
+  set_time_limit(120s)
+  var player = Player.new(Bench.new(80, 24))
+  expect player.bubbles() == 24
+  player.hold("n", 2s)
+  count = player.bubbles()
+  expect count >= 28
+
+  player.pause(1500ms)
+  expect player.bubbles() == count
+  expect player.most_specks <= 5
 }
