@@ -3,9 +3,9 @@ import ./helpers { count_specks }
 
 type Bench { state: State, session: ui.Session }
 
-fn Bench.new(columns: Int, rows: Int, palette: ColorSupport = :true_color) -> Bench {
+fn Bench.new(columns: Int, rows: Int, palette: ColorSupport = :true_color, seed: u64 = 1) -> Bench {
   var bench = Bench {
-    state: State.new((columns, rows), palette, 1),
+    state: State.new((columns, rows), palette, seed),
     session: ui.Session.new((columns, rows)),
   }
 
@@ -247,5 +247,38 @@ test "holding n gives a stream of readable bubbles, which ends when it's let go"
 
   player.pause(1500ms)
   expect player.bubbles() == count
+  expect player.most_specks <= 5
+}
+
+type Columns = Int where 40 <= it <= 80
+type Rows = Int where 12 <= it <= 24
+type PauseMs = Int where 0 <= it <= 600
+type Rhythm = List<PauseMs> where 1 <= it.size <= 4
+
+// Where the straw is. At an edge or in a corner, a new bubble has fewer ways to push the last
+// aside.
+table Place | keys: Str {
+  middle    | ""
+  side      | "HHHHHH"
+  top       | "KKKKKK"
+  corner    | "LLLLLLJJJJJJ"
+}
+
+test "at most five bubbles are specks, however n is pressed" (
+  columns: Columns,
+  rows: Rows,
+  seed: u32,
+  place: Place,
+  rhythm: Rhythm,
+) {
+  set_time_limit(120s)
+  var player = Player.new(Bench.new(columns, rows, seed: seed))
+  player.press(place.keys)
+  for press in 0..60 {
+    player.press("n")
+    player.pause(Duration.from_ms(rhythm[press % rhythm.size]))
+  }
+
+  player.pause(1s)
   expect player.most_specks <= 5
 }
