@@ -13,6 +13,7 @@
    off and calms down, and each bubble ends up with about its share of the screen.
 5. A pop makes two touching bubbles into one that holds the air of both.
 6. No key and no size of window crashes the toy or loses the straw.
+7. A press that starts no bubble moves no air.
 
 ## Other rules that a user would notice
 - The screen holds a fixed amount of air. What one bubble gains, the others give up in proportion to
@@ -20,7 +21,8 @@
 - No bubble holds less than 24 cells' worth of air, so blowing stops when all the others are that small.
 - The last bubble can't be deflated, since something has to fill the screen.
 - There's room for one bubble in every 48 cells, which is 76 on a terminal of 80 by 24.
-- A key that can't work says why for a second and a half, in place of the help.
+- A key that can't work says why for a second and a half, in place of the help. A press of `n` that
+  comes too soon says nothing, and isn't kept for later.
 - A larger terminal gets more bubbles and larger ones, and a breath grows with them.
 - The edges of the screen aren't walls that can pop, and bubbles rest flat against them.
 - A new bubble starts on the nearest cell to the straw that wouldn't cut another in two. It may float

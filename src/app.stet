@@ -18,6 +18,10 @@ const shake_ticks = 90
 const shake_jitter = 18.0
 const shake_sweeps = 8
 
+// The least time between new bubbles. A key that repeats at least twice a second then starts at
+// least two a second, which a longer pause wouldn't allow at every rate of repeats.
+const start_pause = 250ms
+
 // The part of the tray that's on the screen, in cells.
 pub data Window { width: Size, height: Size }
 
@@ -32,7 +36,7 @@ fn Window.nearest(self, spot: Spot) -> Spot {
 pub type Action = blow | gust | draw | start | pop | shake | pour
 
 // Why an action did nothing.
-pub type Refusal = no_bubble | last_bubble | no_room | no_wall
+pub type Refusal = no_bubble | last_bubble | no_room | too_soon | no_wall
 
 pub type App {
   pub readonly soap: Foam,
@@ -41,6 +45,7 @@ pub type App {
   pub readonly straw: Spot,
   pub readonly spray: Spray = Spray.new(),
   shake_ticks_left: Size = 0,
+  last_start: Duration? = none,
   rng: Rng,
 }
   // The straw is never off the screen.
@@ -99,8 +104,9 @@ pub fn App.move_straw(edit self, direction: Direction, steps: Int) {
   @straw = @window.nearest(@straw.moved(direction.dx * distance, direction.dy * distance))
 }
 
-// Fails with a Refusal, and then changes nothing.
-pub fn App.act(edit self, action: Action) {
+// Fails with a Refusal, and then changes nothing. `now` is how long the toy has been running, which
+// ticks can't tell, since a busy terminal skips some.
+pub fn App.act(edit self, action: Action, now: Duration) {
   claim if fails { identical(self, old self) }
 
   // Short of a pop or a fresh batch, a bubble only ends when its last air is drawn out.
@@ -125,8 +131,10 @@ pub fn App.act(edit self, action: Action) {
     }
     :start => {
       if not air.has_room(@soap) { fail Refusal.no_room }
+      if @last_start is some(last) and now - last < start_pause { fail Refusal.too_soon }
       id = 1 + (@soap.bubbles.keys().max() else panic("there's always a bubble"))
       air.start(edit @soap, id, @straw, usual / 2)
+      @last_start = now
     }
     :pop => {
       (spot, side) = nearest_wall(@soap.cells, @target(), @straw) else fail Refusal.no_wall

@@ -27,7 +27,7 @@ test "a shake roughens the foam, which then calms down with all of its bubbles" 
   calm_changes = toy.run(20)
   before = copy toy.soap
 
-  toy.act(:shake)
+  toy.act(:shake, 0s)
   expect toy.run(20) > 3 * calm_changes
   rough_walls = wall_length(toy.soap.cells)
   expect is_sound(toy.soap)
@@ -42,9 +42,9 @@ test "a fresh batch replaces the foam, and leaves the straw where it is" {
   var toy = App.new(Window { width: 32, height: 20 }, 1)
   first = copy toy.soap
   _ = toy.run(80)
-  toy.act(:pop)
+  toy.act(:pop, 0s)
   toy.move_straw(:left, 2)
-  toy.act(:pour)
+  toy.act(:pour, 0s)
   expect toy.soap.bubbles.size == first.bubbles.size and toy.soap.cells != first.cells
   expect toy.straw == Spot { x: 12, y: 10 }
 }
@@ -65,7 +65,7 @@ test "a gust squeezes the neighbors first, and the rest later" {
   near = before.bubbles.keys().filter(other => other != id and touched.has(other))
   far = before.bubbles.keys().filter(other => not touched.has(other))
 
-  toy.act(:gust)
+  toy.act(:gust, 0s)
   for _ in 0..9 { toy.tick() }
   (near_loss, far_loss) =
     (percent_lost(near, before, toy.soap), percent_lost(far, before, toy.soap))
@@ -89,10 +89,10 @@ fn expect_rules(toy: App) {
 }
 
 // Only the bubble under the straw is emptied, a pop ends one other, and a refusal changes nothing.
-fn expect_fair_action(edit toy: App, action: Action) {
+fn expect_fair_action(edit toy: App, action: Action, now: Duration) {
   before = copy toy
   target = toy.soap.cells.owner(toy.straw)
-  toy.act(action) catch _ {
+  toy.act(action, now) catch _ {
     expect toy.soap == before.soap
     return
   }
@@ -110,10 +110,12 @@ test "the rules hold whatever the user does" (steps: List<Step>, seed: u32) {
   set_time_limit(120s)
   var toy = App.new(Window { width: 20, height: 14 }, seed)
   _ = toy.run(20)
+  var now = 0s
   for step in steps {
     match step {
       :act(action, repeats) => for _ in 0..repeats {
-        expect_fair_action(edit toy, action)
+        now += 500ms  // No press is too soon, though the foam gets no ticks to recover in.
+        expect_fair_action(edit toy, action, now)
         expect_rules(toy)
       }
       :move(direction, distance) => toy.move_straw(direction, distance)

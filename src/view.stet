@@ -18,10 +18,12 @@ const shortcuts = [
   Shortcut { key: 'f', action: :pour, help: "fresh" },
 ]
 
-table explain(refusal: Refusal) -> Str {
+// Most presses of a held key come too soon, so saying that would make the help flicker.
+table explain(refusal: Refusal) -> Str? {
   :no_bubble   => "There's no bubble under the straw."
   :last_bubble => "The last bubble has to fill the tray."
   :no_room     => "There's no room for another bubble."
+  :too_soon    => none
   :no_wall     => "This bubble has no wall to pop."
 }
 
@@ -73,7 +75,7 @@ pub fn show(edit state: State) {
   for shortcut in shortcuts {
     if ui.is_pressed(:char(shortcut.key)) {
       state.refusal = none
-      state.toy.act(shortcut.action) catch refusal { state.refusal = refusal }
+      state.toy.act(shortcut.action, ui.elapsed()) catch refusal { state.refusal = refusal }
     }
   }
 
@@ -106,9 +108,10 @@ fn move_straw(edit toy: App) {
 }
 
 fn draw_footer(edit frame: Frame, top: Int, refusal: Refusal?) {
-  rows = match refusal {
-    some(reason) => tui.wrap([Run { text: explain(reason) }], frame.columns)
-    none => help_rows(frame.columns)
+  rows = if refusal is some(reason) and explain(reason) is some(text) {
+    tui.wrap([Run { text }], frame.columns)
+  } else {
+    help_rows(frame.columns)
   }
 
   for row, runs in rows { frame.put_row(0, top + row, runs) }

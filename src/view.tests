@@ -136,7 +136,11 @@ test "a key that can't work says why, for a moment" {
   expect bench.render().text().contains("The last bubble")
   bench.press("d".repeat(40))
   expect bench.state.toy.soap.bubbles.size == 1
-  bench.press("n".repeat(40))
+  for _ in 0..16 {
+    bench.press("n")
+    bench.wait(16)
+  }
+
   expect bench.state.toy.soap.bubbles.size == 16 and bench.render().text().contains("no room")
   bench.wait(50)
   expect bench.render().text().contains("q quit")
