@@ -14,6 +14,8 @@
 5. A pop makes two touching bubbles into one that holds the air of both.
 6. No key and no size of window crashes the toy or loses the straw.
 7. A press that starts no bubble moves no air.
+8. From a settled fresh batch, at most five bubbles are specks at any moment, however `n` is pressed.
+   A speck has no block of 3 by 3 cells.
 
 ## Other rules that a user would notice
 - The screen holds a fixed amount of air. What one bubble gains, the others give up in proportion to

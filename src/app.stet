@@ -22,6 +22,11 @@ const shake_sweeps = 8
 // least two a second, which a longer pause wouldn't allow at every rate of repeats.
 const start_pause = 250ms
 
+// A new bubble stretches the last one into a thin shell. At the usual pace those pile up, above all
+// at an edge, so for half a second each tick sweeps around the straw this many more times.
+const swell_ticks = 15
+const swell_sweeps = 6
+
 // The part of the tray that's on the screen, in cells.
 pub data Window { width: Size, height: Size }
 
@@ -45,6 +50,7 @@ pub type App {
   pub readonly straw: Spot,
   pub readonly spray: Spray = Spray.new(),
   shake_ticks_left: Size = 0,
+  swell_ticks_left: Size = 0,
   last_start: Duration? = none,
   rng: Rng,
 }
@@ -94,6 +100,16 @@ pub fn App.tick(edit self) {
     physics.sweep(edit @soap, jitter, edit @rng)
   }
 
+  if @swell_ticks_left > 0 {
+    // This reaches two bubbles each way, since the shells need somewhere to go.
+    reach = 2 * (batch.usual_air(@soap.cells) / foam.air_per_cell).isqrt()
+    for _ in 0..swell_sweeps {
+      physics.sweep_around(edit @soap, @straw, reach, jitter, edit @rng)
+    }
+
+    @swell_ticks_left -= 1
+  }
+
   @spray.tick()
   if @shake_ticks_left > 0 { @shake_ticks_left -= 1 }
   @retint()
@@ -135,6 +151,7 @@ pub fn App.act(edit self, action: Action, now: Duration) {
       id = 1 + (@soap.bubbles.keys().max() else panic("there's always a bubble"))
       air.start(edit @soap, id, @straw, usual / 2)
       @last_start = now
+      @swell_ticks_left = swell_ticks
     }
     :pop => {
       (spot, side) = nearest_wall(@soap.cells, @target(), @straw) else fail Refusal.no_wall
@@ -146,6 +163,7 @@ pub fn App.act(edit self, action: Action, now: Duration) {
       @soap = pour(@window, edit @rng)
       @tints = Tints()
       @shake_ticks_left = 0
+      @swell_ticks_left = 0
     }
   }
 

@@ -53,12 +53,29 @@ pub fn sweep(edit soap: Foam, jitter: F64, edit rng: Rng) {
 
   (width, height) = (soap.cells.width, soap.cells.height)
   for _ in 0..width * height {
-    spot = Spot { x: rng.below(width), y: rng.below(height) }
-    side = Direction.all[rng.below(4)]
-    gainer = soap.cells.owner(spot.step(side)) else continue
-    if soap.cells.owner(spot) == gainer { continue }
-
-    cost = shift_cost(soap, spot, gainer)
-    if cost <= 0.0 or rng.chance((-cost / jitter).exp()) { _ = soap.shift_wall(spot, side) }
+    offer_shift(edit soap, Spot { x: rng.below(width), y: rng.below(height) }, jitter, edit rng)
   }
+}
+
+// Sweeps only the square of cells that are within `reach` of its middle.
+pub fn sweep_around(edit soap: Foam, middle: Spot, reach: Size, jitter: F64, edit rng: Rng) {
+  claim foam.keeps_air(old soap.bubbles, soap.bubbles, [])
+
+  width = 2 * reach + 1
+  for _ in 0..width * width {
+    spot = middle.moved(rng.below(width) - reach, rng.below(width) - reach)
+    if soap.cells.has(spot) { offer_shift(edit soap, spot, jitter, edit rng) }
+  }
+}
+
+// Offers this cell to the bubble on one of its sides.
+fn offer_shift(edit soap: Foam, spot: Spot, jitter: F64, edit rng: Rng) {
+  claim foam.keeps_air(old soap.bubbles, soap.bubbles, [])
+
+  side = Direction.all[rng.below(4)]
+  gainer = soap.cells.owner(spot.step(side)) else return
+  if soap.cells.owner(spot) == gainer { return }
+
+  cost = shift_cost(soap, spot, gainer)
+  if cost <= 0.0 or rng.chance((-cost / jitter).exp()) { _ = soap.shift_wall(spot, side) }
 }

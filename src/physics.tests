@@ -74,3 +74,14 @@ test "undoing a shift refunds its cost" {
   expect soap.shift_wall(spot, :left)
   expect (cost + shift_cost(soap, spot, 2)).abs() < 1e-9
 }
+
+test "a sweep around a spot moves only the walls within reach" (seed: u32) {
+  var soap = block_in_square(14, 14, 26), rng = random.new(seed)
+  before = copy soap.cells
+  for _ in 0..20 {
+    sweep_around(edit soap, Spot { x: 3, y: 3 }, 5, calm_jitter, edit rng)
+  }
+
+  changed = before.spots().filter(spot => before.owner(spot) != soap.cells.owner(spot))
+  expect not changed.is_empty() and changed.all(spot => spot.x <= 8 and spot.y <= 8)
+}

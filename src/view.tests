@@ -286,3 +286,14 @@ test "at most five bubbles are specks, however n is pressed" (
   player.pause(1s)
   expect player.most_specks <= 5
 }
+
+test "bubbles that start at an edge don't pile up as thin shells" {
+  var player = Player.new(Bench.new(40, 24, seed: 2))
+  player.press(Place.top.keys)
+  for _ in 0..60 {
+    player.press("n")
+    player.pause(190ms)
+  }
+
+  expect player.most_specks <= 5
+}
