@@ -200,8 +200,9 @@ test "a pop throws off a spray, which fades" {
   expect bench.white_characters() == straw
 }
 
-// Plays with a fresh batch that has had six seconds to settle, and looks at every frame.
-type Player { bench: Bench, most_specks: Int = 0 }
+// Plays with a fresh batch that has had six seconds to settle, and looks at every frame. `footers`
+// has what the rows under the foam said, each time that changed.
+type Player { bench: Bench, most_specks: Int = 0, footers: List<Text> = [] }
 
 fn Player.new(take bench: Bench) -> Player {
   // Nobody is looking yet, so these ticks needn't be painted.
@@ -212,7 +213,9 @@ fn Player.new(take bench: Bench) -> Player {
 fn Player.bubbles(self) -> Int { @bench.state.toy.soap.bubbles.size }
 
 fn Player.look(edit self) {
-  _ = @bench.render()
+  text = @bench.render().text()
+  footer = text.lines()[@bench.state.toy.window.height / 2..].join("\n")
+  if @footers.last() != footer { @footers.push(footer) }
   @most_specks = max(@most_specks, count_specks(@bench.state.toy.soap))
 }
 
@@ -296,4 +299,13 @@ test "bubbles that start at an edge don't pile up as thin shells" {
   }
 
   expect player.most_specks <= 5
+}
+
+test "holding n fills the tray, and then says so without flickering" {
+  set_time_limit(120s)
+  var player = Player.new(Bench.new(80, 24))
+  player.hold("n", 30s)
+  expect player.bubbles() == 76 and player.most_specks <= 5
+  expect player.footers[0].contains("q quit")
+  expect player.footers[1..] == ["There's no room for another bubble."]
 }
