@@ -309,3 +309,20 @@ test "holding n fills the tray, and then says so without flickering" {
   expect player.footers[0].contains("q quit")
   expect player.footers[1..] == ["There's no room for another bubble."]
 }
+
+test "a refusal stays up for a second and a half after the last press" (rhythm: Rhythm) {
+  // This screen has room for just one bubble, so none of these keys can work.
+  var player = Player.new(Bench.new(14, 9))
+  (key, words) = each(("n", "room"), ("p", "wall"), ("d", "last"))
+  player.press(key)
+  for press in 0..12 {
+    player.pause(Duration.from_ms(2 * rhythm[press % rhythm.size]))
+    player.press(key)
+  }
+
+  player.pause(1450ms)
+  expect player.footers.size == 1 and player.footers[0].contains(words)
+
+  player.pause(100ms)
+  expect player.footers.size == 2 and player.footers[1].contains("q quit")
+}
