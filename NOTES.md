@@ -23,8 +23,8 @@
 - No bubble holds less than 24 cells' worth of air, so blowing stops when all the others are that small.
 - The last bubble can't be deflated, since something has to fill the screen.
 - There's room for one bubble in every 48 cells, which is 76 on a terminal of 80 by 24.
-- A key that can't work says why for a second and a half, in place of the help. A press of `n` that
-  comes too soon says nothing, and isn't kept for later.
+- A key that can't work says why in place of the help, until a second and a half after its last
+  press. A press of `n` that comes too soon says nothing, and isn't kept for later.
 - A larger terminal gets more bubbles and larger ones, and a breath grows with them.
 - The edges of the screen aren't walls that can pop, and bubbles rest flat against them.
 - A new bubble starts on the nearest cell to the straw that wouldn't cut another in two. It may float

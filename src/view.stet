@@ -27,7 +27,7 @@ table explain(refusal: Refusal) -> Str? {
   :no_wall     => "This bubble has no wall to pop."
 }
 
-// How long a refusal takes the place of the help.
+// How long a refusal takes the place of the help, counted from the last press.
 const notice_time = 1500ms
 
 // Painting the foam is most of the work, and the view runs several times for each key. So it's
@@ -37,6 +37,7 @@ pub type State {
   palette: ColorSupport,
   painting: Frozen<Frame>,
   refusal: Refusal? = none,
+  presses: Int = 0,
 }
 
 pub fn State.new(screen: (Int, Int), palette: ColorSupport, seed: u64) -> State {
@@ -75,12 +76,18 @@ pub fn show(edit state: State) {
   for shortcut in shortcuts {
     if ui.is_pressed(:char(shortcut.key)) {
       state.refusal = none
+      state.presses += 1
       state.toy.act(shortcut.action, ui.elapsed()) catch refusal { state.refusal = refusal }
     }
   }
 
   if ui.is_pressed(:char('q')) { ui.quit() }
-  if state.refusal is some(refusal) and ui.after(refusal.name, notice_time) { state.refusal = none }
+
+  // Each press gets a new timer, or the help would flash back while a key is held.
+  if state.refusal is not none and ui.after("notice {state.presses}", notice_time) {
+    state.refusal = none
+  }
+
   ui.with_size((columns, rows) => {
     // This is safe outside a handler, since a second pass finds nothing to change.
     window = window_for((columns, rows))
