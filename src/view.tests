@@ -326,3 +326,65 @@ test "a refusal stays up for a second and a half after the last press" (rhythm: 
   player.pause(100ms)
   expect player.footers.size == 2 and player.footers[1].contains("q quit")
 }
+
+test "one press of n starts a bubble at once, and so does each of a few slow taps" {
+  var player = Player.new(Bench.new(80, 24))
+  for tap in 1..=6 {
+    player.press("n")
+    id = player.bench.target()
+    expect player.bubbles() == 24 + tap and player.bench.state.toy.soap.bubble(id).area == 1
+
+    player.pause(600ms)
+    expect player.bench.target() == id and player.bench.state.toy.soap.bubble(id).area > 40
+  }
+
+  expect player.bubbles() == 30 and player.most_specks <= 5
+}
+
+test "a burst of n starts one bubble, and the other presses aren't kept for later" {
+  var once = Player.new(Bench.new(80, 24)), burst = Player.new(Bench.new(80, 24))
+  once.press("n")
+  burst.press("n".repeat(40))
+  once.pause(2s)
+  burst.pause(2s)
+  expect burst.bubbles() == 25 and burst.most_specks <= 5 and burst.footers.size == 1
+  expect burst.bench.state.toy.soap == once.bench.state.toy.soap
+}
+
+test "holding n on a larger screen gives readable bubbles too" {
+  set_time_limit(120s)
+  var player = Player.new(Bench.new(120, 36))
+  before = player.bubbles()
+  player.hold("n", 3s)
+  expect player.bubbles() >= before + 6 and player.most_specks <= 5
+}
+
+type RepeatMs = Int where 10 <= it <= 500
+
+test "n starts a bubble at least every half second, at any rate of repeats" (repeat_ms: RepeatMs) {
+  // The foam gets few ticks here, as on a terminal that's too busy to keep up.
+  var bench = Bench.new(40, 12), waited = 500ms
+  for _ in 0..1500 / repeat_ms {
+    before = bench.state.toy.soap.bubbles.size
+    bench.press("n")
+    if bench.state.toy.soap.bubbles.size > before { waited = 0s }
+    bench.session.advance(Duration.from_ms(repeat_ms))
+    waited += Duration.from_ms(repeat_ms)
+    expect waited <= 500ms
+  }
+}
+
+test "without color, a stream of new bubbles shows as outlines with space inside" {
+  var player = Player.new(Bench.new(80, 24, :no_color))
+  first = player.bench.state.toy.soap.bubbles.keys()
+  player.hold("n", 2s)
+  expect player.bubbles() >= 28 and player.most_specks <= 5
+
+  lines = player.bench.render().text().lines().map(line => line.pad_end(200).char_list())
+  soap = player.bench.state.toy.soap
+  for id in soap.bubbles.keys().filter(id => not first.has(id)) {
+    spots = soap.cells.spots().filter(spot => soap.cells.owner(spot) == id)
+    blank = spots.count(spot => lines[spot.y / 2][spot.x] == ' ')
+    expect 3 * blank > spots.size
+  }
+}
