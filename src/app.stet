@@ -81,6 +81,7 @@ fn tray_size(window: Window, bubbles: Int) -> (Size, Size) {
 
 pub fn App.resize(edit self, window: Window) {
   claim air.same_bubbles(old @soap.bubbles, @soap.bubbles)
+  claim @last_start == old @last_start
 
   (width, height) = tray_size(window, @soap.bubbles.size)
   soap = stretch.stretch(@soap, width, height)
@@ -93,6 +94,7 @@ pub fn App.resize(edit self, window: Window) {
 
 pub fn App.tick(edit self) {
   claim foam.keeps_air(old @soap.bubbles, @soap.bubbles, [])
+  claim @last_start == old @last_start
 
   strength = F64(@shake_ticks_left) / F64(shake_ticks)
   jitter = physics.calm_jitter + shake_jitter * strength * strength
@@ -116,6 +118,8 @@ pub fn App.tick(edit self) {
 }
 
 pub fn App.move_straw(edit self, direction: Direction, steps: Int) {
+  claim @last_start == old @last_start
+
   distance = steps * straw_step
   @straw = @window.nearest(@straw.moved(direction.dx * distance, direction.dy * distance))
 }
@@ -135,6 +139,18 @@ pub fn App.act(edit self, action: Action, now: Duration) {
         and (old @soap.cells).owner(@straw) == id
         and (old @soap.bubbles)[id].air <= batch.least_air
     }
+  }
+
+  // If there's room, a bubble starts unless the last one did less than a quarter second ago.
+  claim if action == :start {
+    succeeds
+      == (air.has_room(old @soap) and not (old @last_start is some(last) and now - last < 250ms))
+  }
+
+  claim if action == :start and succeeds {
+    @last_start == now and any id: Id { @soap.bubbles.has(id) and not (old @soap.bubbles).has(id) }
+  } else {
+    @last_start == old @last_start
   }
 
   usual = batch.usual_air(@soap.cells)
