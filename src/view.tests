@@ -388,3 +388,11 @@ test "without color, a stream of new bubbles shows as outlines with space inside
     expect 3 * blank > spots.size
   }
 }
+
+test "bubbles that start at the end of a long, low screen aren't crushed" {
+  set_time_limit(120s)
+  var player = Player.new(Bench.new(300, 5))
+  player.press("H".repeat(20))
+  player.hold("n", 9s)
+  expect player.most_specks <= 5
+}
