@@ -23,9 +23,11 @@ const shake_sweeps = 8
 const start_pause = 250ms
 
 // A new bubble stretches the last one into a thin shell. At the usual pace those pile up, above all
-// at an edge, so for half a second each tick sweeps around the straw this many more times.
+// at an edge, so for half a second each tick adds this many sweeps around the straw. They cover the
+// room of this many bubbles, since those near the straw need somewhere to go.
 const swell_ticks = 15
 const swell_sweeps = 6
+const swell_bubbles = 16
 
 // The part of the tray that's on the screen, in cells.
 pub data Window { width: Size, height: Size }
@@ -103,12 +105,9 @@ pub fn App.tick(edit self) {
   }
 
   if @swell_ticks_left > 0 {
-    // This reaches two bubbles each way, since the shells need somewhere to go.
-    reach = 2 * (batch.usual_air(@soap.cells) / foam.air_per_cell).isqrt()
-    for _ in 0..swell_sweeps {
-      physics.sweep_around(edit @soap, @straw, reach, jitter, edit @rng)
-    }
-
+    area = swell_bubbles * batch.usual_air(@soap.cells) / foam.air_per_cell
+    patch = @soap.cells.patch_around(@straw, area)
+    for _ in 0..swell_sweeps { physics.sweep_patch(edit @soap, patch, jitter, edit @rng) }
     @swell_ticks_left -= 1
   }
 

@@ -79,6 +79,24 @@ pub fn Grid.spots(self) -> List<Spot> {
   spots
 }
 
+// A rectangle of cells.
+pub data Patch { left: Int, top: Int, width: Int, height: Int }
+
+// Returns a patch of about this many cells around a spot, or the whole grid if that has fewer. At
+// an edge it's moved inward, and in a narrow grid it's made longer, so that it keeps its area.
+pub fn Grid.patch_around(self, middle: Spot, area: Int) -> Patch {
+  require area > 0, @width > 0, @height > 0
+
+  width = min(max(area.isqrt(), area / @height), @width)
+  height = min(area / width, @height)
+  Patch {
+    left: (middle.x - width / 2).clamp(0, @width - width),
+    top: (middle.y - height / 2).clamp(0, @height - height),
+    width,
+    height,
+  }
+}
+
 pub fn Grid.set(edit self, spot: Spot, owner: Id?) {
   require @has(spot)
   claim @width == old @width and @height == old @height

@@ -2,7 +2,7 @@
 // it if what that saves in wall outweighs what it costs in squeezed air, give or take some jitter.
 import random { Rng }
 import ./foam { Foam, air_per_cell }
-import ./grid { Direction, Grid, Id, Spot }
+import ./grid { Direction, Grid, Id, Patch, Spot }
 
 // Costs are in pairs of nearby cells that a wall separates. A cell's length of wall costs about 11.
 
@@ -46,36 +46,26 @@ fn added_wall(cells: Grid, spot: Spot, gainer: Id) -> Int {
   added
 }
 
-// Offers as many shifts as there are cells, at random. The more jitter, the dearer the shifts that
-// are taken.
+// Sweeps the whole tray.
 pub fn sweep(edit soap: Foam, jitter: F64, edit rng: Rng) {
   claim foam.keeps_air(old soap.bubbles, soap.bubbles, [])
 
-  (width, height) = (soap.cells.width, soap.cells.height)
-  for _ in 0..width * height {
-    offer_shift(edit soap, Spot { x: rng.below(width), y: rng.below(height) }, jitter, edit rng)
-  }
+  whole = Patch { left: 0, top: 0, width: soap.cells.width, height: soap.cells.height }
+  sweep_patch(edit soap, whole, jitter, edit rng)
 }
 
-// Sweeps only the square of cells that are within `reach` of its middle.
-pub fn sweep_around(edit soap: Foam, middle: Spot, reach: Size, jitter: F64, edit rng: Rng) {
+// Offers as many shifts as the patch has cells, at random. The more jitter, the dearer the shifts
+// that are taken.
+pub fn sweep_patch(edit soap: Foam, patch: Patch, jitter: F64, edit rng: Rng) {
   claim foam.keeps_air(old soap.bubbles, soap.bubbles, [])
 
-  width = 2 * reach + 1
-  for _ in 0..width * width {
-    spot = middle.moved(rng.below(width) - reach, rng.below(width) - reach)
-    if soap.cells.has(spot) { offer_shift(edit soap, spot, jitter, edit rng) }
+  for _ in 0..patch.width * patch.height {
+    spot = Spot { x: patch.left + rng.below(patch.width), y: patch.top + rng.below(patch.height) }
+    side = Direction.all[rng.below(4)]
+    gainer = soap.cells.owner(spot.step(side)) else continue
+    if soap.cells.owner(spot) == gainer { continue }
+
+    cost = shift_cost(soap, spot, gainer)
+    if cost <= 0.0 or rng.chance((-cost / jitter).exp()) { _ = soap.shift_wall(spot, side) }
   }
-}
-
-// Offers this cell to the bubble on one of its sides.
-fn offer_shift(edit soap: Foam, spot: Spot, jitter: F64, edit rng: Rng) {
-  claim foam.keeps_air(old soap.bubbles, soap.bubbles, [])
-
-  side = Direction.all[rng.below(4)]
-  gainer = soap.cells.owner(spot.step(side)) else return
-  if soap.cells.owner(spot) == gainer { return }
-
-  cost = shift_cost(soap, spot, gainer)
-  if cost <= 0.0 or rng.chance((-cost / jitter).exp()) { _ = soap.shift_wall(spot, side) }
 }

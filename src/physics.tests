@@ -75,13 +75,11 @@ test "undoing a shift refunds its cost" {
   expect (cost + shift_cost(soap, spot, 2)).abs() < 1e-9
 }
 
-test "a sweep around a spot moves only the walls within reach" (seed: u32) {
+test "sweeping a patch moves only the walls in it" (seed: u32) {
   var soap = block_in_square(14, 14, 26), rng = random.new(seed)
   before = copy soap.cells
-  for _ in 0..20 {
-    sweep_around(edit soap, Spot { x: 3, y: 3 }, 5, calm_jitter, edit rng)
-  }
-
+  patch = Patch { left: 2, top: 4, width: 7, height: 5 }
+  for _ in 0..20 { sweep_patch(edit soap, patch, calm_jitter, edit rng) }
   changed = before.spots().filter(spot => before.owner(spot) != soap.cells.owner(spot))
-  expect not changed.is_empty() and changed.all(spot => spot.x <= 8 and spot.y <= 8)
+  expect not changed.is_empty() and changed.all(spot => 2 <= spot.x <= 8 and 4 <= spot.y <= 8)
 }
