@@ -1,14 +1,13 @@
 # Notes
 
 ## Open questions
-- SPEC.md says that walls shift one character cell at a time, and leaves tall cells to the builder.
-  Here each character is two square cells, one above the other, and a wall shifts by one of those.
-  So a move changes one character on the screen, but only half of it.
+- Rule 8 can't hold when the foam has just one row of characters. That's two cells high, so every
+  bubble counts as a speck. `n` works there as it does elsewhere.
 
 ## Rules that must always hold
 1. A bubble never splits into scattered pieces.
 2. A bubble never vanishes while it still holds air.
-3. Touching bubbles are always easy to tell apart.
+3. Touching bubbles are always easy to tell apart, even while `n` is held.
 4. Walls move only by weighing their length against each bubble's air, so a disturbed foam rounds
    off and calms down, and each bubble ends up with about its share of the screen.
 5. A pop makes two touching bubbles into one that holds the air of both.
@@ -16,8 +15,12 @@
 7. A press that starts no bubble moves no air.
 8. From a settled fresh batch, at most five bubbles are specks at any moment, however `n` is pressed.
    A speck has no block of 3 by 3 cells.
+9. While there's room, holding `n` starts at least two bubbles a second, and a press that comes half
+   a second after the last new bubble starts one at once. Presses don't pile up.
 
 ## Other rules that a user would notice
+- Each character is two square cells, one above the other, and a wall shifts by one of those. The
+  owner has settled that this is how to allow for tall characters.
 - The screen holds a fixed amount of air. What one bubble gains, the others give up in proportion to
   what they can spare, and what it loses they share.
 - No bubble holds less than 24 cells' worth of air, so blowing stops when all the others are that small.
