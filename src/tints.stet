@@ -2,18 +2,19 @@
 import ./foam { Foam }
 import ./grid { Grid, Id }
 
-// These are all in the 256-color palette, so they stay apart on terminals that have only that.
+// Any two of these stay apart in every shade of wall, even when a terminal has only 256 colors. A
+// small change can make two round alike, so try it with shading.tests.
 pub table Tint | red: Int | green: Int | blue: Int {
-  rose         | 255      | 175        | 175
-  sky          | 135      | 215        | 255
-  lemon        | 255      | 255        | 175
+  rose         | 255      | 155        | 145
+  sky          | 135      | 215        | 250
+  lemon        | 255      | 255        | 145
   lilac        | 215      | 175        | 255
-  mint         | 175      | 255        | 175
+  mint         | 185      | 255        | 135
   peach        | 255      | 215        | 175
-  aqua         | 175      | 255        | 255
+  aqua         | 215      | 250        | 245
   pink         | 255      | 175        | 215
   jade         | 135      | 215        | 175
-  periwinkle   | 175      | 175        | 255
+  periwinkle   | 150      | 175        | 255
 }
 
 pub type Tints = Map<Id, Tint>

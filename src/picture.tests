@@ -1,0 +1,61 @@
+import ./grid { Direction }
+import ./screens { distance, least_face_gap, least_wall_gap, lightness, shown_cells, shown_color }
+
+fn expect_clear_walls(toy: App, palette: ColorSupport) {
+  cells = toy.soap.cells
+  shown = shown_cells(paint(toy, palette), palette)
+  faces = Map.of(toy.tints.keys(), id => {
+    tint = toy.tints[id]
+    (id, shown_color(tint.red, tint.green, tint.blue, palette))
+  })
+
+  var walls = 0
+  for spot in cells.spots() {
+    for side in Direction.all.filter(side => cells.has_wall(spot, side)) {
+      far = spot.step(side)
+      expect distance(shown[spot.y][spot.x], shown[far.y][far.x]) >= least_wall_gap
+
+      face = faces[cells.owner(spot) else panic("a wall has a bubble on each side")]
+      expect lightness(face) - lightness(shown[spot.y][spot.x]) >= least_face_gap
+      walls += 1
+    }
+  }
+
+  expect walls > 0
+}
+
+test "every wall reaches the screen as a dark line, with two sides that can be told apart" (
+  seed: u32,
+) {
+  palette = each(ColorSupport.true_color, :ansi256)
+  var toy = App.new(window_for(40, 10), seed)
+
+  // A foam that's still growing, one that's at rest, and then ones that are disturbed.
+  for ticks in [30, 60] {
+    for _ in 0..ticks { toy.tick() }
+    expect_clear_walls(toy, palette)
+  }
+
+  for action in [app.Action.gust, :start, :shake] {
+    toy.act(action, 0s) catch :no_bubble {}
+    for _ in 0..4 {
+      toy.tick()
+      expect_clear_walls(toy, palette)
+    }
+  }
+}
+
+test "a bubble's face reaches the screen in its tint, with a glint" {
+  palette = each(ColorSupport.true_color, :ansi256)
+  var toy = App.new(window_for(40, 10), 1)
+  for _ in 0..120 { toy.tick() }
+
+  shown = shown_cells(paint(toy, palette), palette)
+  for id, tint in toy.tints {
+    face = shown_color(tint.red, tint.green, tint.blue, palette)
+    own = toy.soap.cells.spots()
+      .filter(spot => toy.soap.cells.owner(spot) == id)
+      .map(spot => shown[spot.y][spot.x])
+    expect own.has(face) and own.any(color => lightness(color) > lightness(face))
+  }
+}
