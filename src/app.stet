@@ -58,6 +58,8 @@ pub type App {
 }
   // The straw is never off the screen.
   claim 0 <= @straw.x < max(@window.width, 1) and 0 <= @straw.y < max(@window.height, 1)
+  // Bubbles that touch never have the same tint.
+  claim tints.tell_apart(@soap.cells, @tints)
 
 pub fn App.new(window: Window, seed: u64) -> App {
   var rng = random.new(seed)
@@ -91,7 +93,7 @@ pub fn App.resize(edit self, window: Window) {
   @window = window
   @spray = Spray.new()
   @soap = soap
-  @retint()
+  @tints = tints.refresh(@soap, @tints)
 }
 
 pub fn App.tick(edit self) {
@@ -113,7 +115,7 @@ pub fn App.tick(edit self) {
 
   @spray.tick()
   if @shake_ticks_left > 0 { @shake_ticks_left -= 1 }
-  @retint()
+  @tints = tints.refresh(@soap, @tints)
 }
 
 pub fn App.move_straw(edit self, direction: Direction, steps: Int) {
@@ -182,7 +184,7 @@ pub fn App.act(edit self, action: Action, now: Duration) {
     }
   }
 
-  @retint()
+  @tints = tints.refresh(@soap, @tints)
 }
 
 // The bubble that's under the straw.
@@ -198,5 +200,3 @@ fn nearest_wall(cells: Grid, id: Id, straw: Spot) -> (Spot, Direction)? {
     )
     .min_by(((spot, side)) => spot.step(side).distance_squared(straw))
 }
-
-fn App.retint(edit self) { @tints = tints.refresh(@soap, @tints) }

@@ -71,9 +71,19 @@ pub fn Grid.has_wall(self, spot: Spot, side: Direction) -> Bool {
 
 // Lists every cell, row by row.
 pub fn Grid.spots(self) -> List<Spot> {
+  claim every spot: Spot { result.has(spot) == @has(spot) }
+
   var spots = List<Spot>()
   for y in 0..@height {
-    for x in 0..@width { spots.push(Spot { x, y }) }
+    invariant every spot: Spot { spots.has(spot) == (@has(spot) and spot.y < y) }
+
+    for x in 0..@width {
+      invariant every spot: Spot {
+        spots.has(spot) == (@has(spot) and (spot.y < y or (spot.y == y and spot.x < x)))
+      }
+
+      spots.push(Spot { x, y })
+    }
   }
 
   spots

@@ -1,6 +1,6 @@
 // Gives each bubble a tint that no bubble touching it has, and changes tints as seldom as it can.
 import ./foam { Foam }
-import ./grid { Grid, Id }
+import ./grid { Grid, Id, Spot }
 
 // Any two of these stay apart in every shade of wall, even when a terminal has only 256 colors. A
 // small change can make two round alike, so try it with shading.tests.
@@ -22,12 +22,50 @@ pub type Tints = Map<Id, Tint>
 // The bubbles that each bubble touches, even if only at a corner.
 type Contacts = Map<Id, Set<Id>>
 
+// Whether two cells meet at a side or at a corner.
+pub spec fn are_touching(a: Spot, b: Spot) -> Bool { -1 <= a.x - b.x <= 1 and -1 <= a.y - b.y <= 1 }
+
+// Whether every bubble has a tint, and no two that touch have the same one.
+pub spec fn tell_apart(cells: Grid, tints: Tints) -> Bool {
+  every a: Spot, b: Spot {
+    if are_touching(a, b) and cells.owner(a) is some(id) and cells.owner(b) is some(other) {
+      tints.has(id) and (id == other or tints.get(id) != tints.get(other))
+    }
+  }
+}
+
+spec fn is_listed(contacts: Contacts, id: Id, other: Id) -> Bool {
+  contacts.get(id) is some(others) and others.has(other)
+}
+
+// Whether these two cells' bubbles, if there are two, are each among the other's contacts.
+spec fn are_listed(cells: Grid, contacts: Contacts, a: Spot, b: Spot) -> Bool {
+  if cells.owner(a) is some(id) and cells.owner(b) is some(other) and id != other {
+    is_listed(contacts, id, other) and is_listed(contacts, other, id)
+  } else {
+    true
+  }
+}
+
 // Returns tints for the foam as it is now. A bubble keeps its old one, unless it has come to touch
 // another of that tint.
 pub fn refresh(soap: Foam, old_tints: Tints) -> Tints {
+  claim tell_apart(soap.cells, result)
+
   contacts = find_contacts(soap)
+  order = tinting_order(soap, contacts)
   var tints = Tints()
-  for id in tinting_order(soap, contacts) {
+  for at, id in order {
+    invariant every done in order[..at] { tints.has(done) }
+    invariant every first: Id, second: Id {
+      if first != second
+          and is_listed(contacts, first, second)
+          and is_listed(contacts, second, first)
+          and tints.has(first) {
+        tints.get(first) != tints.get(second)
+      }
+    }
+
     taken = contacts[id].filter_map(other => tints.get(other))
     if old_tints.get(id) is some(tint) and not taken.has(tint) {
       tints[id] = tint
@@ -60,11 +98,41 @@ fn crowding(
   (touching, close, wearers.size)
 }
 
+// The cells that touch a cell, and come after it row by row.
+const ahead = [(1, 0), (-1, 1), (0, 1), (1, 1)]
+
+spec fn is_ahead(a: Spot, b: Spot) -> Bool {
+  are_touching(a, b) and (b.y > a.y or (b.y == a.y and b.x > a.x))
+}
+
 fn find_contacts(soap: Foam) -> Contacts {
+  claim every a: Spot, b: Spot {
+    if are_touching(a, b) { are_listed(soap.cells, result, a, b) }
+  }
+
   var contacts = Map.of(soap.bubbles.keys(), id => (id, Set<Id>()))
-  for spot in soap.cells.spots() {
+  spots = soap.cells.spots()
+  for at, spot in spots {
+    invariant every a in spots[..at] {
+      every b: Spot {
+        if is_ahead(a, b) { are_listed(soap.cells, contacts, a, b) }
+      }
+    }
+
     id = soap.cells.owner(spot) else continue
-    for (dx, dy) in [(1, 0), (-1, 1), (0, 1), (1, 1)] {
+    for done, (dx, dy) in ahead {
+      invariant every a in spots[..at] {
+        every b: Spot {
+          if is_ahead(a, b) { are_listed(soap.cells, contacts, a, b) }
+        }
+      }
+
+      invariant every b: Spot {
+        if any i in 0..done { b.x == spot.x + ahead[i].0 and b.y == spot.y + ahead[i].1 } {
+          are_listed(soap.cells, contacts, spot, b)
+        }
+      }
+
       if soap.cells.owner(spot.moved(dx, dy)) is some(other) and other != id {
         contacts[id].add(other)
         contacts[other].add(id)
@@ -81,9 +149,13 @@ fn find_contacts(soap: Foam) -> Contacts {
 // Such an order exists because each bubble is in one piece. The contacts then form a 1-planar
 // graph, so any set of bubbles has one that touches at most seven of the others, and can go last.
 fn tinting_order(soap: Foam, contacts: Contacts) -> List<Id> {
+  claim every id, _ in soap.bubbles { result.has(id) }
+
   var waiting = soap.bubbles.keys().sorted_by(id => soap.bubble(id).area)
   var placed = Set<Id>(), order = List<Id>()
   while not waiting.is_empty() {
+    invariant every id, _ in soap.bubbles { waiting.has(id) or order.has(id) }
+
     at = waiting.find_where(
       id => contacts[id].count(other => not placed.has(other)) < Tint.all.size
     ) else panic("some bubble touches at most seven of the others")
