@@ -16,6 +16,12 @@ pub type Foam { pub readonly cells: Grid, pub readonly bubbles: Map<Id, Bubble> 
   claim pieces.all_in_one_piece(@cells)
   // Whatever holds air has a cell, and whatever has a cell holds air.
   claim every id: Id { @bubbles.has(id) == pieces.is_present(@cells, id) }
+  // Each bubble's count of its cells is right.
+  claim counts_are_right(@cells, @bubbles)
+
+pub spec fn counts_are_right(cells: Grid, bubbles: Map<Id, Bubble>) -> Bool {
+  every id: Id { (bubbles.get(id)?.area else 0) == cells.area(id) }
+}
 
 // Whether the same bubbles hold the same air, leaving out those in `changed`.
 pub spec fn keeps_air(before: Map<Id, Bubble>, after: Map<Id, Bubble>, changed: [Id]) -> Bool {
@@ -74,6 +80,7 @@ pub fn Foam.shift_wall(edit self, spot: Spot, side: Direction) -> Bool {
 
 fn hand_over(edit cells: Grid, edit bubbles: Map<Id, Bubble>, spot: Spot, gainer: Id) {
   claim keeps_air(old bubbles, bubbles, [])
+  claim if counts_are_right(old cells, old bubbles) { counts_are_right(cells, bubbles) }
 
   if cells.owner(spot) is some(loser) { add_area(edit bubbles, loser, -1) }
   add_area(edit bubbles, gainer, 1)

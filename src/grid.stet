@@ -50,9 +50,13 @@ fn disk() -> List<(Int, Int)> {
 pub type Grid { pub readonly width: Size, pub readonly height: Size, rows: List<List<Id?>> }
   where rows.size == height and rows.all(row => row.size == width)
 
+// How many cells a bubble has.
+pub spec fn Grid.area(self, id: Id) -> Int { @rows.sum(row => row.count(owner => owner == id)) }
+
 pub fn Grid.new(width: Size, height: Size) -> Grid {
   claim result.width == width and result.height == height
   claim every spot: Spot { result.owner(spot) is none }
+  claim every id: Id { result.area(id) == 0 }
 
   Grid { width, height, rows: List.filled(height, List<Id?>.filled(width, none)) }
 }
@@ -115,6 +119,10 @@ pub fn Grid.set(edit self, spot: Spot, owner: Id?) {
     if other != spot { @owner(other) == (old self).owner(other) }
   }
 
+  claim every id: Id {
+    @area(id) == (old self).area(id) + Int(owner == id) - Int((old self).owner(spot) == id)
+  }
+
   @rows[spot.y][spot.x] = owner
 }
 
@@ -123,6 +131,12 @@ pub fn Grid.replace(edit self, id: Id, heir: Id?) {
   claim @width == old @width and @height == old @height
   claim every spot: Spot {
     @owner(spot) == if (old self).owner(spot) == id { heir } else { (old self).owner(spot) }
+  }
+
+  claim every other: Id {
+    @area(other)
+      == (if other == id { 0 } else { (old self).area(other) })
+        + (if heir == other { (old self).area(id) } else { 0 })
   }
 
   @rows = @rows.map(row => row.map(owner => if owner == id { heir } else { owner }))
