@@ -1,7 +1,9 @@
 // Moves air between bubbles. The tray always holds the same amount, so what one bubble gains
 // is a share that the others give up.
-import ./batch { capacity, least_air }
-import ./foam { Air, Bubble, Foam }
+part proofs/air
+
+import ./batch { all_have_enough, capacity, is_full, least_air }
+import ./foam { Air, Bubble, Foam, air_per_cell, total_air }
 import ./grid { Id, Spot }
 
 // Whether the same bubbles are in both.
@@ -11,10 +13,13 @@ pub spec fn same_bubbles(before: Map<Id, Bubble>, after: Map<Id, Bubble>) -> Boo
 
 // Adds a breath to a bubble, or as much of it as the others can make room for.
 pub fn blow(edit soap: Foam, id: Id, breath: Size) {
+  proved require is_full(soap)
+  claim is_full(soap) and soap.bubbles.size == (old soap.bubbles).size
   claim same_bubbles(old soap.bubbles, soap.bubbles)
   claim soap.bubbles[id].air >= (old soap.bubbles)[id].air
 
   air = soap.bubble(id).air
+  proof leaves_enough(soap.bubbles, id)
   soap.set_air(id, max(air, min(air + breath, most_air(soap))))
   share_the_rest(edit soap, id)
 }
@@ -23,6 +28,8 @@ pub fn blow(edit soap: Foam, id: Id, breath: Size) {
 // as it can be is emptied. There has to be another bubble, to fill the tray.
 pub fn draw(edit soap: Foam, id: Id, breath: Size) {
   require soap.bubbles.size > 1
+  proved require is_full(soap)
+  claim is_full(soap) and 1 <= soap.bubbles.size <= (old soap.bubbles).size
   claim every other: Id {
     if other != id or (old soap.bubbles)[id].air > least_air {
       soap.bubbles.has(other) == (old soap.bubbles).has(other)
@@ -30,6 +37,7 @@ pub fn draw(edit soap: Foam, id: Id, breath: Size) {
   }
 
   air = soap.bubble(id).air
+  proof leaves_enough(soap.bubbles, id)
   if air > least_air {
     soap.set_air(id, max(air - min(breath, air / 3), least_air))
   } else {
@@ -42,6 +50,8 @@ pub fn draw(edit soap: Foam, id: Id, breath: Size) {
 // Starts a bubble with one breath, on the free cell that's nearest to `spot`.
 pub fn start(edit soap: Foam, id: Id, spot: Spot, breath: Air) {
   require not soap.bubbles.has(id), has_room(soap)
+  proved require is_full(soap)
+  claim is_full(soap) and soap.bubbles.size == (old soap.bubbles).size + 1
   claim every other: Id {
     soap.bubbles.has(other) == (other == id or (old soap.bubbles).has(other))
   }
@@ -52,15 +62,31 @@ pub fn start(edit soap: Foam, id: Id, spot: Spot, breath: Air) {
 }
 
 pub fn has_room(soap: Foam) -> Bool {
+  claim result == (48 * (soap.bubbles.size + 1) <= soap.cells.width * soap.cells.height)
+
   soap.bubbles.size < batch.max_bubbles(soap.cells.width, soap.cells.height)
 }
 
 // The most that one bubble can hold, with all of the others as small as they can be.
 fn most_air(soap: Foam) -> Int { capacity(soap.cells) - (soap.bubbles.size - 1) * least_air }
 
+// Whether the tray has room for the fixed bubble with the others at their smallest, and there's
+// another to take up what's missing.
+spec fn can_be_filled(soap: Foam, fixed: Id?) -> Bool {
+  room = soap.cells.width * soap.cells.height * air_per_cell
+  if fixed is some(id) and soap.bubbles.get(id) is some(bubble) {
+    bubble.air + (soap.bubbles.size - 1) * least_air <= room
+      and (soap.bubbles.size > 1 or bubble.air == room)
+  } else {
+    soap.bubbles.size >= 1 and soap.bubbles.size * least_air <= room
+  }
+}
+
 // Adjusts the air of every bubble but `fixed`, so that the tray is full. They gain in proportion to
 // their air, and lose in proportion to what they can spare.
 pub fn share_the_rest(edit soap: Foam, fixed: Id?) {
+  proved require all_have_enough(soap.bubbles) and can_be_filled(soap, fixed)
+  claim is_full(soap) and soap.bubbles.size == (old soap.bubbles).size
   claim same_bubbles(old soap.bubbles, soap.bubbles)
   claim if fixed is some(kept) {
     soap.bubbles.get(kept)?.air == (old soap.bubbles).get(kept)?.air
@@ -70,7 +96,38 @@ pub fn share_the_rest(edit soap: Foam, fixed: Id?) {
   reserved = if missing < 0 { least_air } else { 0 }
   others = soap.bubbles.keys().filter(id => id != fixed)
   var weight_left = others.sum(id => soap.bubble(id).air - reserved)
-  for id in others {
+  spec before = soap.bubbles
+  prove every i in 0..others.size, j in 0..i { others[i] != others[j] }
+  proof weights_add_up(before, fixed, reserved)
+  prove weight_left == others.sum(id => weight(before, id, reserved))
+  prove every id in others { weight(before, id, 0) > 0 }
+  prove if reserved == 0 { weight_left >= others.size }
+  prove if fixed is some(id) and before.has(id) and before.size == 1 { missing == 0 } by {
+    if fixed is some(id) { leaves_enough(before, id) }
+  }
+
+  prove missing == 0 or others.size > 0 by {
+    if before.size > 1 {
+      prove before.keys()[0] != fixed or before.keys()[1] != fixed
+    } else {
+      prove before.has(before.keys()[0])
+    }
+  }
+
+  for at, id in others {
+    invariant all_have_enough(soap.bubbles) and soap.bubbles.size == before.size
+    invariant total_air(soap.bubbles) + missing == capacity(soap.cells)
+    invariant every i in at..others.size {
+      soap.bubbles.get(others[i])?.air == before.get(others[i])?.air
+    }
+
+    invariant weight_left == others[at..].sum(other => weight(before, other, reserved))
+    invariant if reserved == 0 {
+      missing == 0 or (missing > 0 and weight_left > 0)
+    } else {
+      -weight_left <= missing <= 0
+    }
+
     invariant same_bubbles(old soap.bubbles, soap.bubbles)
     invariant if fixed is some(kept) {
       soap.bubbles.get(kept)?.air == (old soap.bubbles).get(kept)?.air
@@ -80,7 +137,7 @@ pub fn share_the_rest(edit soap: Foam, fixed: Id?) {
 
     // Each takes its part of what's still missing, so that nothing is lost to rounding.
     air = soap.bubble(id).air
-    part = missing * (air - reserved) / weight_left
+    part = batch.portion(missing, air - reserved, weight_left)
     soap.set_air(id, air + part)
     missing -= part
     weight_left -= air - reserved

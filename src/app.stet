@@ -58,8 +58,19 @@ pub type App {
 }
   // The straw is never off the screen.
   claim 0 <= @straw.x < max(@window.width, 1) and 0 <= @straw.y < max(@window.height, 1)
+  // The air exactly fills the tray, and no bubble has less than 24 cells' worth.
+  claim batch.is_full(@soap)
+  claim fits(@soap, @window)
   // Bubbles that touch never have the same tint.
   claim tints.tell_apart(@soap.cells, @tints)
+
+// Whether the tray covers the window, and has a bubble, but no more than one for every 48 cells.
+spec fn fits(soap: Foam, window: Window) -> Bool {
+  window.width <= soap.cells.width
+    and window.height <= soap.cells.height
+    and 1 <= soap.bubbles.size
+    and 48 * soap.bubbles.size <= soap.cells.width * soap.cells.height
+}
 
 pub fn App.new(window: Window, seed: u64) -> App {
   var rng = random.new(seed)
@@ -69,12 +80,16 @@ pub fn App.new(window: Window, seed: u64) -> App {
 }
 
 fn pour(window: Window, edit rng: Rng) -> Foam {
+  claim batch.is_full(result) and fits(result, window)
+
   (width, height) = tray_size(window, 1)
   batch.pour(width, height, edit rng)
 }
 
 // The tray fills the window. If that's too small for the bubbles, it runs off the screen.
 fn tray_size(window: Window, bubbles: Int) -> (Size, Size) {
+  claim result.0 >= window.width and result.1 >= window.height
+
   var width = window.width, height = window.height
   while batch.max_bubbles(width, height) < bubbles {
     if width < height { width += 1 } else { height += 1 }
@@ -97,7 +112,7 @@ pub fn App.resize(edit self, window: Window) {
 }
 
 pub fn App.tick(edit self) {
-  claim foam.keeps_air(old @soap.bubbles, @soap.bubbles, [])
+  claim foam.same_air(old @soap.bubbles, @soap.bubbles)
   claim @last_start == old @last_start
 
   strength = F64(@shake_ticks_left) / F64(shake_ticks)

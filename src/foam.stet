@@ -30,6 +30,17 @@ pub spec fn keeps_air(before: Map<Id, Bubble>, after: Map<Id, Bubble>, changed: 
   }
 }
 
+pub spec fn total_air(bubbles: Map<Id, Bubble>) -> Int {
+  bubbles.values().sum(bubble => bubble.air)
+}
+
+// Whether no air has moved, and no bubble has started or ended.
+pub spec fn same_air(before: Map<Id, Bubble>, after: Map<Id, Bubble>) -> Bool {
+  keeps_air(before, after, [])
+    and total_air(after) == total_air(before)
+    and after.size == before.size
+}
+
 // Returns an empty tray.
 pub fn Foam.new(width: Size, height: Size) -> Foam {
   Foam { cells: Grid.new(width, height), bubbles: Map() }
@@ -57,6 +68,8 @@ pub fn Foam.nearest_free(self, spot: Spot) -> Spot {
 pub fn Foam.plant(edit self, id: Id, air: Air, spot: Spot) {
   require not @bubbles.has(id)
   claim @bubbles.get(id)?.air == air and keeps_air(old @bubbles, @bubbles, [id])
+  claim total_air(@bubbles) == total_air(old @bubbles) + air
+  claim @bubbles.size == (old @bubbles).size + 1
 
   if not @is_free(spot) { panic("a bubble can only start on a free cell") }
   @bubbles[id] = Bubble { air, area: 0 }
@@ -67,7 +80,7 @@ pub fn Foam.plant(edit self, id: Id, air: Air, spot: Spot) {
 // Shifts a wall by one cell: the bubble on this side of the cell takes it. Returns false if there's
 // no such wall, or if the cell isn't free.
 pub fn Foam.shift_wall(edit self, spot: Spot, side: Direction) -> Bool {
-  claim keeps_air(old @bubbles, @bubbles, [])
+  claim same_air(old @bubbles, @bubbles)
   claim pieces.differ_only_at(old @cells, @cells, spot)
 
   gainer = @cells.owner(spot.step(side)) else return false
@@ -79,7 +92,7 @@ pub fn Foam.shift_wall(edit self, spot: Spot, side: Direction) -> Bool {
 }
 
 fn hand_over(edit cells: Grid, edit bubbles: Map<Id, Bubble>, spot: Spot, gainer: Id) {
-  claim keeps_air(old bubbles, bubbles, [])
+  claim same_air(old bubbles, bubbles)
   claim if counts_are_right(old cells, old bubbles) { counts_are_right(cells, bubbles) }
 
   if cells.owner(spot) is some(loser) { add_area(edit bubbles, loser, -1) }
@@ -102,6 +115,7 @@ pub fn Foam.pop(edit self, spot: Spot, side: Direction) {
     and merged.air == (old @bubbles)[kept].air + (old @bubbles)[popped].air
     and not @bubbles.has(popped)
     and keeps_air(old @bubbles, @bubbles, [kept, popped])
+  claim total_air(@bubbles) == total_air(old @bubbles) and @bubbles.size == (old @bubbles).size - 1
   claim every other: Spot {
     was = (old @cells).owner(other)
     @cells.owner(other)
@@ -125,6 +139,7 @@ pub fn Foam.pop(edit self, spot: Spot, side: Direction) {
 
 pub fn Foam.set_air(edit self, id: Id, air: Air) {
   claim @bubbles.get(id)?.air == air and keeps_air(old @bubbles, @bubbles, [id])
+  claim total_air(@bubbles) == total_air(old @bubbles) - (old @bubbles)[id].air + air
 
   @bubbles[id] = Bubble { ..@bubble(id), air }
 }

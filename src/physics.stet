@@ -48,7 +48,7 @@ fn added_wall(cells: Grid, spot: Spot, gainer: Id) -> Int {
 
 // Sweeps the whole tray.
 pub fn sweep(edit soap: Foam, jitter: F64, edit rng: Rng) {
-  claim foam.keeps_air(old soap.bubbles, soap.bubbles, [])
+  claim foam.same_air(old soap.bubbles, soap.bubbles)
 
   whole = Patch { left: 0, top: 0, width: soap.cells.width, height: soap.cells.height }
   sweep_patch(edit soap, whole, jitter, edit rng)
@@ -57,7 +57,7 @@ pub fn sweep(edit soap: Foam, jitter: F64, edit rng: Rng) {
 // Offers as many shifts as the patch has cells, at random. The more jitter, the dearer the shifts
 // that are taken.
 pub fn sweep_patch(edit soap: Foam, patch: Patch, jitter: F64, edit rng: Rng) {
-  claim foam.keeps_air(old soap.bubbles, soap.bubbles, [])
+  claim foam.same_air(old soap.bubbles, soap.bubbles)
 
   for _ in 0..patch.width * patch.height {
     spot = Spot { x: patch.left + rng.below(patch.width), y: patch.top + rng.below(patch.height) }

@@ -8,7 +8,9 @@ import ./grid { Direction, Grid, Id, Spot }
 // off a bubble's outline. That part is left empty, for the physics to fill.
 pub fn stretch(soap: Foam, width: Size, height: Size) -> Foam {
   require batch.max_bubbles(width, height) >= soap.bubbles.size
-  claim same_bubbles(soap.bubbles, result.bubbles)
+  proved require soap.bubbles.size >= 1
+  claim same_bubbles(soap.bubbles, result.bubbles) and result.bubbles.size == soap.bubbles.size
+  claim batch.is_full(result) and result.cells.width == width and result.cells.height == height
 
   var stretched = Foam.new(width, height)
   outline = scaled(soap.cells, stretched.cells)
@@ -17,6 +19,9 @@ pub fn stretch(soap: Foam, width: Size, height: Size) -> Foam {
     invariant every other: Id {
       stretched.bubbles.has(other) == (soap.bubbles.has(other) and not _rest.has(other))
     }
+
+    invariant stretched.bubbles.size + _rest.size() == soap.bubbles.size
+    invariant batch.all_have_enough(stretched.bubbles)
 
     share = bubble.air * capacity(outline) / capacity(soap.cells)
     stretched.plant(id, max(share, least_air), stretched.nearest_free(seeds[id]))
@@ -63,10 +68,10 @@ fn spots_by_owner(cells: Grid) -> Map<Id, List<Spot>> {
 
 // Spreads the bubbles from these cells, as far as their outlines go.
 fn fill(edit soap: Foam, outline: Grid, take edge: List<Spot>) {
-  claim foam.keeps_air(old soap.bubbles, soap.bubbles, [])
+  claim foam.same_air(old soap.bubbles, soap.bubbles)
 
   while edge.pop() is some(spot) {
-    invariant foam.keeps_air(old soap.bubbles, soap.bubbles, [])
+    invariant foam.same_air(old soap.bubbles, soap.bubbles)
 
     for side in Direction.all {
       next = spot.step(side)

@@ -1,0 +1,44 @@
+// Why the other bubbles can always make up what one gains or loses.
+part of air
+
+// What a bubble has beyond `reserved`, which is its weight when air is shared.
+spec fn weight(bubbles: Map<Id, Bubble>, id: Id, reserved: Int) -> Int {
+  (bubbles.get(id)?.air else 0) - reserved
+}
+
+proof fn leaves_enough(bubbles: Map<Id, Bubble>, id: Id) {
+  require all_have_enough(bubbles), bubbles.has(id)
+  claim bubbles[id].air + (bubbles.size - 1) * least_air <= total_air(bubbles)
+  claim if bubbles.size == 1 { total_air(bubbles) == bubbles[id].air }
+}
+
+proof fn weights_add_up(bubbles: Map<Id, Bubble>, fixed: Id?, reserved: Int) {
+  require reserved == 0 or reserved == least_air
+
+  spec others = bubbles.keys().filter(id => id != fixed)
+  claim others.sum(id => weight(bubbles, id, reserved))
+    == total_air(bubbles)
+      - bubbles.size * reserved
+      - if fixed is some(id) and bubbles.has(id) { weight(bubbles, id, reserved) } else { 0 }
+
+  spec ids = bubbles.keys()
+  prove identical(
+    ids.map(id => weight(bubbles, id, 0)),
+    bubbles.values().map(bubble => Int(bubble.air)),
+  )
+  prove ids.sum(id => weight(bubbles, id, 0)) == total_air(bubbles)
+  prove ids.sum(id => weight(bubbles, id, reserved))
+      == total_air(bubbles) - bubbles.size * reserved by {
+    cases reserved == 0
+  }
+
+  filter_sum(ids, id => id != fixed, id => weight(bubbles, id, reserved))
+  if ids.find_where(id => id == fixed) is some(at) {
+    sum_differs_at(
+      ids,
+      at,
+      id => weight(bubbles, id, reserved),
+      id => if id != fixed { weight(bubbles, id, reserved) } else { 0 },
+    )
+  }
+}
