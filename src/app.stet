@@ -169,6 +169,22 @@ pub fn App.act(edit self, action: Action, now: Duration) {
     @last_start == old @last_start
   }
 
+  // A pop works whenever the bubble under the straw has a wall. That bubble then takes over the one
+  // beyond its nearest wall.
+  claim if action == :pop {
+    succeeds == ((old @soap.cells).owner(@straw) is some(id) and has_a_wall(old @soap.cells, id))
+  }
+
+  claim if action == :pop and succeeds {
+    (old @soap.cells).owner(@straw) is some(kept) and any spot: Spot, side: Direction {
+      is_nearest_wall(old @soap.cells, kept, @straw, spot, side)
+        and (old @soap.cells).owner(spot.step(side)) is some(popped)
+        and foam.is_merged(old @soap, @soap, kept, popped)
+    }
+  }
+
+  claim @straw == old @straw
+
   usual = batch.usual_air(@soap.cells)
   match action {
     :blow => air.blow(edit @soap, @target(), usual / 4)
@@ -205,13 +221,57 @@ pub fn App.act(edit self, action: Action, now: Duration) {
 // The bubble that's under the straw.
 fn App.target(self) -> Id { @soap.cells.owner(@straw) else fail Refusal.no_bubble }
 
+spec fn is_wall_of(cells: Grid, id: Id, spot: Spot, side: Direction) -> Bool {
+  cells.owner(spot) == id and cells.owner(spot.step(side)) is some(other) and other != id
+}
+
+spec fn has_a_wall(cells: Grid, id: Id) -> Bool {
+  any spot: Spot, side: Direction { is_wall_of(cells, id, spot, side) }
+}
+
+// Whether this is one of the bubble's walls, and none has a cell beyond it that's nearer the straw.
+spec fn is_nearest_wall(cells: Grid, id: Id, straw: Spot, spot: Spot, side: Direction) -> Bool {
+  is_wall_of(cells, id, spot, side) and every other: Spot, other_side: Direction {
+    if is_wall_of(cells, id, other, other_side) {
+      reach(straw, spot, side) <= reach(straw, other, other_side)
+    }
+  }
+}
+
+// The square of the distance from the straw to the cell beyond a wall.
+spec fn reach(straw: Spot, spot: Spot, side: Direction) -> Int {
+  (dx, dy) = (spot.x + side.dx - straw.x, spot.y + side.dy - straw.y)
+  dx * dx + dy * dy
+}
+
 // Of the walls that this bubble shares with others, returns the cell and the side that are nearest
 // to the straw.
 fn nearest_wall(cells: Grid, id: Id, straw: Spot) -> (Spot, Direction)? {
+  claim (result is not none) == has_a_wall(cells, id)
+  claim if result is some((spot, side)) { is_nearest_wall(cells, id, straw, spot, side) }
+
+  walls = walls_of(cells, id)
+  prove every spot: Spot, side: Direction {
+    if is_wall_of(cells, id, spot, side) { walls.has((spot, side)) }
+  }
+
+  walls.min_by(((spot, side)) => distance_to_wall(straw, spot, side))
+}
+
+fn distance_to_wall(straw: Spot, spot: Spot, side: Direction) -> Int {
+  claim result == reach(straw, spot, side)
+
+  spot.step(side).distance_squared(straw)
+}
+
+fn walls_of(cells: Grid, id: Id) -> List<(Spot, Direction)> {
+  claim every spot: Spot, side: Direction {
+    result.has((spot, side)) == is_wall_of(cells, id, spot, side)
+  }
+
   cells.spots()
     .filter(spot => cells.owner(spot) == id)
     .flat_map(
       spot => Direction.all.filter(side => cells.has_wall(spot, side)).map(side => (spot, side))
     )
-    .min_by(((spot, side)) => spot.step(side).distance_squared(straw))
 }

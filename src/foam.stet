@@ -105,22 +105,28 @@ fn add_area(edit bubbles: Map<Id, Bubble>, id: Id, cells: Int) {
   bubble.area += cells
 }
 
+// Whether `kept` now has the air and the cells of both bubbles, and no other bubble's have changed.
+pub spec fn is_merged(before: Foam, after: Foam, kept: Id, popped: Id) -> Bool {
+  before.bubbles.get(kept) is some(first)
+    and before.bubbles.get(popped) is some(second)
+    and after.bubbles.get(kept) is some(merged)
+    and merged.air == first.air + second.air
+    and not after.bubbles.has(popped)
+    and keeps_air(before.bubbles, after.bubbles, [kept, popped])
+    and every spot: Spot {
+      was = before.cells.owner(spot)
+      after.cells.owner(spot) == if was == popped { some(kept) } else { was }
+    }
+}
+
 // Removes the wall on this side of the cell. The cell's bubble takes over the other's cells and
 // air.
 pub fn Foam.pop(edit self, spot: Spot, side: Direction) {
   require @cells.has_wall(spot, side)
   claim (old @cells).owner(spot) is some(kept)
     and (old @cells).owner(spot.step(side)) is some(popped)
-    and @bubbles.get(kept) is some(merged)
-    and merged.air == (old @bubbles)[kept].air + (old @bubbles)[popped].air
-    and not @bubbles.has(popped)
-    and keeps_air(old @bubbles, @bubbles, [kept, popped])
+    and is_merged(old self, self, kept, popped)
   claim total_air(@bubbles) == total_air(old @bubbles) and @bubbles.size == (old @bubbles).size - 1
-  claim every other: Spot {
-    was = (old @cells).owner(other)
-    @cells.owner(other)
-      == if was == (old @cells).owner(spot.step(side)) { (old @cells).owner(spot) } else { was }
-  }
 
   kept = @cells.owner(spot) else panic("a wall has a bubble on each side")
   popped = @cells.owner(spot.step(side)) else panic("a wall has a bubble on each side")
