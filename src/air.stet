@@ -11,12 +11,41 @@ pub spec fn same_bubbles(before: Map<Id, Bubble>, after: Map<Id, Bubble>) -> Boo
   every id: Id { after.has(id) == before.has(id) }
 }
 
+// Whether no bubble in both has more air in `smaller` than in `larger`, leaving out `fixed`.
+pub spec fn at_most(smaller: Map<Id, Bubble>, larger: Map<Id, Bubble>, fixed: Id?) -> Bool {
+  every id: Id {
+    if id != fixed and smaller.has(id) and larger.has(id) { smaller[id].air <= larger[id].air }
+  }
+}
+
+// Whether `id` has gained air, unless the others had none to spare, and no other bubble has.
+pub spec fn is_blown(before: Map<Id, Bubble>, after: Map<Id, Bubble>, id: Id) -> Bool {
+  before.get(id) is some(was)
+    and after.get(id) is some(now)
+    and (now.air > was.air or (now.air == was.air and at_their_smallest(before, id)))
+    and at_most(after, before, id)
+}
+
+spec fn at_their_smallest(bubbles: Map<Id, Bubble>, id: Id) -> Bool {
+  every other: Id {
+    if other != id and bubbles.has(other) { bubbles[other].air == least_air }
+  }
+}
+
+// Whether `id` has lost air or ended, and no other bubble has lost any.
+pub spec fn is_drawn(before: Map<Id, Bubble>, after: Map<Id, Bubble>, id: Id) -> Bool {
+  before.get(id) is some(was)
+    and (after.get(id)?.air else 0) < was.air
+    and at_most(before, after, id)
+}
+
 // Adds a breath to a bubble, or as much of it as the others can make room for.
 pub fn blow(edit soap: Foam, id: Id, breath: Size) {
   proved require is_full(soap)
   claim is_full(soap) and soap.bubbles.size == (old soap.bubbles).size
   claim same_bubbles(old soap.bubbles, soap.bubbles)
   claim soap.bubbles[id].air >= (old soap.bubbles)[id].air
+  claim if breath > 0 { is_blown(old soap.bubbles, soap.bubbles, id) }
 
   air = soap.bubble(id).air
   proof leaves_enough(soap.bubbles, id)
@@ -30,6 +59,8 @@ pub fn draw(edit soap: Foam, id: Id, breath: Size) {
   require soap.bubbles.size > 1
   proved require is_full(soap)
   claim is_full(soap) and 1 <= soap.bubbles.size <= (old soap.bubbles).size
+  claim if breath > 0 { is_drawn(old soap.bubbles, soap.bubbles, id) }
+  claim if soap.bubbles.has(id) { identical(soap.cells, old soap.cells) }
   claim every other: Id {
     if other != id or (old soap.bubbles)[id].air > least_air {
       soap.bubbles.has(other) == (old soap.bubbles).has(other)
@@ -88,6 +119,16 @@ pub fn share_the_rest(edit soap: Foam, fixed: Id?) {
   proved require all_have_enough(soap.bubbles) and can_be_filled(soap, fixed)
   claim is_full(soap) and soap.bubbles.size == (old soap.bubbles).size
   claim same_bubbles(old soap.bubbles, soap.bubbles)
+  claim if total_air(old soap.bubbles) > capacity(soap.cells) {
+    at_most(soap.bubbles, old soap.bubbles, none)
+  } else {
+    at_most(old soap.bubbles, soap.bubbles, none)
+  }
+
+  claim if total_air(old soap.bubbles) == capacity(soap.cells) {
+    at_most(soap.bubbles, old soap.bubbles, none)
+  }
+
   claim if fixed is some(kept) {
     soap.bubbles.get(kept)?.air == (old soap.bubbles).get(kept)?.air
   }
@@ -126,6 +167,16 @@ pub fn share_the_rest(edit soap: Foam, fixed: Id?) {
       missing == 0 or (missing > 0 and weight_left > 0)
     } else {
       -weight_left <= missing <= 0
+    }
+
+    invariant if reserved == 0 {
+      at_most(before, soap.bubbles, none)
+    } else {
+      at_most(soap.bubbles, before, none)
+    }
+
+    invariant if total_air(before) == capacity(soap.cells) {
+      missing == 0 and at == 0 and at_most(soap.bubbles, before, none)
     }
 
     invariant same_bubbles(old soap.bubbles, soap.bubbles)

@@ -183,6 +183,31 @@ pub fn App.act(edit self, action: Action, now: Duration) {
     }
   }
 
+  // A breath works whenever there's a bubble under the straw, and goes into that one.
+  claim if action is :blow | :gust {
+    if (old @soap.cells).owner(@straw) is some(id) {
+      succeeds and air.is_blown(old @soap.bubbles, @soap.bubbles, id)
+    } else {
+      fails
+    }
+  }
+
+  // Drawing comes out of that bubble, unless it's the last.
+  claim if action == :draw {
+    if (old @soap.cells).owner(@straw) is some(id) and (old @soap.bubbles).size > 1 {
+      succeeds and air.is_drawn(old @soap.bubbles, @soap.bubbles, id)
+    } else {
+      fails
+    }
+  }
+
+  // These keys move no wall themselves, and leave that to the physics.
+  claim if action is :blow | :gust | :shake
+      or (action == :draw and @soap.bubbles.size == (old @soap.bubbles).size) {
+    identical(@soap.cells, old @soap.cells)
+  }
+
+  claim if action == :shake { succeeds and identical(@soap, old @soap) }
   claim @straw == old @straw
 
   usual = batch.usual_air(@soap.cells)

@@ -34,7 +34,11 @@ fn batch_size(cells: Grid) -> Int {
 }
 
 // The air of an average bubble in a fresh batch.
-pub fn usual_air(cells: Grid) -> Int { capacity(cells) / batch_size(cells) }
+pub fn usual_air(cells: Grid) -> Int {
+  claim if cells.width * cells.height >= 48 { result >= 48 * air_per_cell }
+
+  capacity(cells) / batch_size(cells)
+}
 
 // Returns the part of an amount that goes to one weight, out of all the weights that are left.
 pub fn portion(amount: Int, weight: Int, weight_left: Int) -> Int {

@@ -10,6 +10,9 @@ proof fn leaves_enough(bubbles: Map<Id, Bubble>, id: Id) {
   require all_have_enough(bubbles), bubbles.has(id)
   claim bubbles[id].air + (bubbles.size - 1) * least_air <= total_air(bubbles)
   claim if bubbles.size == 1 { total_air(bubbles) == bubbles[id].air }
+  claim if bubbles[id].air + (bubbles.size - 1) * least_air == total_air(bubbles) {
+    at_their_smallest(bubbles, id)
+  }
 }
 
 proof fn weights_add_up(bubbles: Map<Id, Bubble>, fixed: Id?, reserved: Int) {
