@@ -1,4 +1,5 @@
 import ./helpers { changed_cells, grid_of, is_sound, touching_bubbles_differ, wall_length }
+import ./shapes { average, boxiness, outline_ratio }
 
 test "the wall that pops is the bubble's own, and the nearest" {
   cells = grid_of(["211113", "211113", "4444.5"])
@@ -73,6 +74,88 @@ test "a gust squeezes the neighbors first, and the rest later" {
 
   for _ in 0..90 { toy.tick() }
   expect percent_lost(far, before, toy.soap) > max(10, 2 * far_loss)
+}
+
+type Upset = gust | three_gusts | pop | three_pops | shake | deflate | start | resize
+
+// A batch that has had five seconds to fill its tray.
+fn rested(width: Size, height: Size, seed: u64) -> App {
+  var toy = App.new(Window { width, height }, seed)
+  for _ in 0..150 { toy.tick() }
+  toy
+}
+
+// Returns once the foam is out of shape.
+fn App.upset(edit self, upset: Upset) {
+  match upset {
+    :gust => @act(:gust, 0s)
+    :three_gusts => for _ in 0..3 { @act(:gust, 0s) }
+    :pop => @act(:pop, 0s)
+    :three_pops => for _ in 0..3 { @act(:pop, 0s) }
+    :shake => @act(:shake, 0s)
+    :deflate => while @soap.cells.owner(@straw) is not none { @act(:draw, 0s) }
+    :start => @act(:start, 0s)
+    :resize => @resize(Window { width: @window.width * 3 / 2, height: @window.height * 2 / 3 })
+  }
+
+  if upset is :gust | :three_gusts | :shake {
+    for _ in 0..12 { @tick() }
+  }
+}
+
+// Waits ten seconds. By then the foam only trembles, with no gaps and each bubble near its share.
+fn expect_to_rest(edit toy: App) {
+  for _ in 0..280 { toy.tick() }
+  trembles = toy.run(20)
+  expect 0 < trembles < 20 * wall_length(toy.soap.cells) / 10
+  expect toy.soap.cells.spots().all(spot => toy.soap.cells.owner(spot) is not none)
+  for _, bubble in toy.soap.bubbles {
+    share = bubble.air / 256
+    expect (bubble.area - share).abs() <= 3 + share / 10
+  }
+}
+
+test "a whole foam rounds off and calms down, however it's upset" {
+  set_time_limit(120s)
+  calm = rested(80, 46, u64(each(0..2)))
+  for upset in Upset.all {
+    var toy = copy calm
+    toy.upset(upset)
+    rough = average(toy.soap, outline_ratio)
+    expect_to_rest(edit toy)
+
+    // A resize stretches every bubble the same way, which takes longer to undo.
+    round = average(toy.soap, outline_ratio)
+    expect round < (if upset == :resize { 1.2 } else { 1.16 })
+    expect average(toy.soap, boxiness) < 0.88
+    if upset is :gust | :three_gusts | :shake | :resize { expect round < rough - 0.04 }
+  }
+}
+
+// With so few bubbles, the tray's corners decide more of their shapes.
+test "any small foam rounds off and calms down too" (upset: Upset, seed: u32) {
+  set_time_limit(120s)
+  var toy = rested(40, 24, seed)
+  toy.upset(upset)
+  expect_to_rest(edit toy)
+  expect average(toy.soap, outline_ratio) < 1.25
+}
+
+test "the bubble that a pop leaves loses its waist" {
+  set_time_limit(120s)
+
+  // Some pairs are nearly round to begin with, so this takes the average of several.
+  var lumpy = 0.0, round = 0.0
+  for seed in 0..6 {
+    var toy = rested(80, 46, u64(seed))
+    id = toy.target()
+    toy.act(:pop, 0s)
+    lumpy += outline_ratio(toy.soap.cells, id) / 6.0
+    expect_to_rest(edit toy)
+    round += outline_ratio(toy.soap.cells, id) / 6.0
+  }
+
+  expect round < 1.13 and round < lumpy - 0.07
 }
 
 type Side = Size where it <= 24

@@ -1,4 +1,5 @@
 import ./helpers { changed_cells, foam_of, is_sound, wall_length }
+import ./shapes { boxiness }
 
 fn run(edit soap: Foam, sweeps: Int, jitter: F64, edit rng: Rng) {
   for _ in 0..sweeps { sweep(edit soap, jitter, edit rng) }
@@ -27,6 +28,13 @@ test "a long thin bubble becomes round, and keeps its size" (seed: u32) {
   run(edit soap, 400, calm_jitter, edit rng)
   expect roundness(soap.cells, 2) > 0.88
   expect 105 <= soap.bubble(2).area <= 125
+}
+
+// A square has nine tenths of its cells inside that circle, so the test above would pass one.
+test "a square bubble loses its corners" (seed: u32) {
+  var soap = block_in_square(12, 12, 24), rng = random.new(seed)
+  run(edit soap, 100, calm_jitter, edit rng)
+  expect boxiness(soap.cells, 2) < 0.9
 }
 
 test "air holds a wall back, and more air pushes it" (seed: u32) {
@@ -73,6 +81,48 @@ test "undoing a shift refunds its cost" {
   cost = shift_cost(soap, spot, 1)
   expect soap.shift_wall(spot, :left)
   expect (cost + shift_cost(soap, spot, 2)).abs() < 1e-9
+}
+
+// Counts the pairs of cells in the tray that are nearby, and have different owners.
+fn parted_pairs(cells: Grid) -> Int {
+  spots = cells.spots()
+  spots.sum(
+    a => spots.count(
+      b => (a.x - b.x).pow(2) + (a.y - b.y).pow(2) <= 5 and cells.owner(a) != cells.owner(b)
+    )
+  ) / 2
+}
+
+// The wall of the whole foam, and the work that it took to squeeze each bubble's air into its
+// cells.
+fn energy(soap: Foam) -> F64 {
+  squeeze = soap.bubbles.values().sum(bubble => -F64(bubble.air) / 256.0 * F64(bubble.area).ln())
+  F64(parted_pairs(soap.cells)) + stiffness * squeeze
+}
+
+// The most that taking the pressure halfway can be off by, for one more cell of this bubble.
+fn midpoint_error(bubble: foam.Bubble) -> F64 {
+  stiffness * F64(bubble.air) / 256.0 / (12.0 * F64(bubble.area).powi(3))
+}
+
+test "a shift costs what it adds to the whole foam's walls and squeezed air" (seed: u32) {
+  var soap = foam_of(List.filled(4, "1111122222"[..]) + List.filled(3, "3333333444"[..]))
+  var rng = random.new(seed)
+  run(edit soap, 3, 10.0, edit rng)
+  for id in 1..=4 { soap.set_air(id, rng.between(5, 40) * air_per_cell) }
+
+  before = energy(soap)
+  for spot in soap.cells.spots() {
+    side = Direction.all[rng.below(4)]
+    var shifted = copy soap
+    if not shifted.shift_wall(spot, side) { continue }
+
+    gainer = shifted.cells.owner(spot) else panic("it has just taken the cell")
+    loser = soap.cells.owner(spot) else panic("the tray has no gaps")
+    error = shift_cost(soap, spot, gainer) - (energy(shifted) - before)
+    expect error.abs()
+      <= midpoint_error(soap.bubble(gainer)) + midpoint_error(shifted.bubble(loser))
+  }
 }
 
 test "sweeping a patch moves only the walls in it" (seed: u32) {

@@ -1,0 +1,43 @@
+// Measures how round bubbles are, without the measure of walls that the physics uses.
+import math { pi }
+import ./foam { Foam }
+import ./grid { Grid, Id, Spot }
+
+fn spots_of(cells: Grid, id: Id) -> List<Spot> {
+  cells.spots().filter(spot => cells.owner(spot) == id)
+}
+
+// Returns the length of a bubble's outline, over that of a circle of its area. That's about 1.05
+// for a hexagon, and 1.25 for a bar that's three times as long as it's wide.
+//
+// The length is Crofton's estimate, from how often rows, columns and diagonals leave the bubble.
+pub fn outline_ratio(cells: Grid, id: Id) -> F64 {
+  spots = spots_of(cells, id)
+  straight = count_exits(cells, spots, 1, 0) + count_exits(cells, spots, 0, 1)
+  slanted = count_exits(cells, spots, 1, 1) + count_exits(cells, spots, 1, -1)
+  outline = pi / 4.0 * (F64(straight) + F64(slanted) / 2.0.sqrt())
+  outline / (4.0 * pi * F64(spots.size)).sqrt()
+}
+
+fn count_exits(cells: Grid, spots: [Spot], dx: Int, dy: Int) -> Int {
+  spots.count(spot => cells.owner(spot.moved(dx, dy)) != cells.owner(spot))
+}
+
+// Returns how much of the box around it a bubble fills. That's 0.79 for a circle, and 1 for a
+// square, whose outline is hardly longer.
+pub fn boxiness(cells: Grid, id: Id) -> F64 {
+  spots = spots_of(cells, id)
+  (columns, rows) = (Set.of(spots.map(spot => spot.x)), Set.of(spots.map(spot => spot.y)))
+  F64(spots.size) / F64(columns.size * rows.size)
+}
+
+// Averages a measure over the tray, so that large bubbles count for more.
+pub fn average(soap: Foam, measure: fn(Grid, Id) -> F64) -> F64 {
+  var sum = 0.0, cells = 0
+  for id, bubble in soap.bubbles {
+    sum += F64(bubble.area) * measure(soap.cells, id)
+    cells += bubble.area
+  }
+
+  sum / F64(cells)
+}
