@@ -18,6 +18,24 @@ test "q quits, and the terminal is put back" {
   expect Stdout.out.contains("quit")
 }
 
+test "the foam is drawn in the colors that the terminal has" {
+  run_as_written()
+  Env.vars["TERM"] = "xterm-256color"
+  (name, value, is_true_color, is_numbered) = each(
+    ("COLORTERM", "truecolor", true, false),
+    ("COLORTERM", "", false, true),
+    ("NO_COLOR", "1", false, false),
+  )
+  Env.vars[name] = value
+  Stdin.after(1s, "q")
+  expect main() == 0
+  expect Stdout.out.contains("48;2;") == is_true_color
+    and Stdout.out.contains("48;5;") == is_numbered
+
+  // Only outlines have full blocks.
+  expect Stdout.out.contains("█") == (name == "NO_COLOR")
+}
+
 test "Ctrl-C isn't a success" {
   run_as_written()
   Stdin.after(1s, "\x03")

@@ -1,5 +1,5 @@
 // A Session runs the view with no terminal.
-import ./helpers { count_specks }
+import ./helpers { count_specks, wall_length }
 
 type Bench { state: State, session: ui.Session }
 
@@ -97,6 +97,52 @@ test "Space swells the bubble under the straw, and d shrinks it" {
   bench.press("dddddd")
   bench.wait(60)
   expect bench.state.toy.soap.bubble(id).area < before - 10
+}
+
+test "g blows far more than Space does" {
+  var puffed = settled(), gusted = settled()
+  id = puffed.target()
+  before = puffed.state.toy.soap.bubble(id).air
+  puffed.press(" ")
+  gusted.press("g")
+  puff = puffed.state.toy.soap.bubble(id).air - before
+  expect puff > 0 and gusted.state.toy.soap.bubble(id).air - before > 10 * puff
+}
+
+test "s roughens the walls, and moves no air" {
+  var bench = settled()
+  before = copy bench.state.toy.soap
+  bench.press("s")
+  bench.wait(12)
+  after = bench.state.toy.soap
+  expect 4 * wall_length(after.cells) > 5 * wall_length(before.cells)
+  expect before.bubbles.all((id, bubble) => after.bubble(id).air == bubble.air)
+}
+
+test "f pours a batch of new specks, which a shake from before doesn't reach" {
+  var calm = settled(), shaken = settled()
+  calm.press("f")
+  shaken.press("sf")
+  expect calm.state.toy.soap.bubbles.all((_, bubble) => bubble.area == 1)
+
+  calm.wait(10)
+  shaken.wait(10)
+  expect shaken.state.toy.soap == calm.state.toy.soap
+}
+
+test "the straw stands out from its background" {
+  var bench = Bench.new(40, 12)
+  run = bench.render().runs()[5].first_where(run => run.text.contains("◉")) else panic("no straw")
+  expect run.style.color == :rgb(48, 40, 88) and run.style.background == :rgb(255, 255, 255)
+}
+
+test "a resize redraws the foam at once, with the straw over the same bubble" {
+  var bench = settled()
+  id = bench.target()
+  bench.session.resize((80, 21))
+  rows = bench.render().runs()
+  expect rows[..20].all(row => tui.row_width(row) == 80)
+  expect bench.target() == id and bench.tip() == (41, 10)
 }
 
 test "the help names every key, even on a narrow screen" {
