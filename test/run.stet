@@ -29,6 +29,7 @@ fn play(columns: tui.Dimension, rows: tui.Dimension) {
   options = exec.Start {
     input: :terminal,
     output: :terminal,
+    error: :terminal,
     rows: u16(rows),
     columns: u16(columns),
     input_permit: exec.any_input(),
@@ -43,8 +44,15 @@ fn play(columns: tui.Dimension, rows: tui.Dimension) {
   terminal.add("q".bytes)
 
   // Read to the end, since it can't end while the terminal's buffer is full.
-  while tasks.limit_waits(10s, () => terminal.next()) is not none {}
+  var last_words = List<u8>()
+  while tasks.limit_waits(10s, () => terminal.next()) is some(output) { last_words.extend(output) }
   if not exec.wait_for_end(child) is :exited(0) { panic("it didn't end cleanly") }
+
+  // A panic in the view only undoes its event. It's printed at the end, and the exit code is 0.
+  if last_words.find_bytes("task stopped") is some(at) {
+    report = last_words[at..].utf8_lossy()
+    panic("it panicked: {report}")
+  }
 }
 
 fn main() {
