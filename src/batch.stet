@@ -67,7 +67,6 @@ pub fn pour(width: Size, height: Size, edit rng: Rng) -> Foam {
   prove every weight in weights { weight >= 10 }
   var spare_air = capacity(soap.cells) - weights.size * least_air
   for id, weight in weights {
-    invariant soap.cells.width == width and soap.cells.height == height
     invariant soap.bubbles.size == id and all_have_enough(soap.bubbles)
     invariant total_air(soap.bubbles) + spare_air + (weights.size - id) * least_air
       == capacity(soap.cells)

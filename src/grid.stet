@@ -79,8 +79,6 @@ pub fn Grid.spots(self) -> List<Spot> {
 
   var spots = List<Spot>()
   for y in 0..@height {
-    invariant every spot: Spot { spots.has(spot) == (@has(spot) and spot.y < y) }
-
     for x in 0..@width {
       invariant every spot: Spot {
         spots.has(spot) == (@has(spot) and (spot.y < y or (spot.y == y and spot.x < x)))

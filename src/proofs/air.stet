@@ -25,17 +25,8 @@ proof fn weights_add_up(bubbles: Map<Id, Bubble>, fixed: Id?, reserved: Int) {
       - if fixed is some(id) and bubbles.has(id) { weight(bubbles, id, reserved) } else { 0 }
 
   spec ids = bubbles.keys()
-  prove identical(
-    ids.map(id => weight(bubbles, id, 0)),
-    bubbles.values().map(bubble => Int(bubble.air)),
-  )
-  prove ids.sum(id => weight(bubbles, id, 0)) == total_air(bubbles)
-  prove ids.sum(id => weight(bubbles, id, reserved))
-      == total_air(bubbles) - bubbles.size * reserved by {
-    cases reserved == 0
-  }
+  prove ids.sum(id => weight(bubbles, id, reserved)) == total_air(bubbles) - bubbles.size * reserved
 
-  filter_sum(ids, id => id != fixed, id => weight(bubbles, id, reserved))
   if ids.find_where(id => id == fixed) is some(at) {
     sum_differs_at(
       ids,
