@@ -113,22 +113,19 @@ spec fn can_be_filled(soap: Foam, fixed: Id?) -> Bool {
   }
 }
 
+// Whether no bubble has lost air unless there was too much, or gained unless there was too little.
+spec fn all_move_one_way(before: Map<Id, Bubble>, after: Map<Id, Bubble>, room: Int) -> Bool {
+  (total_air(before) > room or at_most(before, after, none))
+    and (total_air(before) < room or at_most(after, before, none))
+}
+
 // Adjusts the air of every bubble but `fixed`, so that the tray is full. They gain in proportion to
 // their air, and lose in proportion to what they can spare.
 pub fn share_the_rest(edit soap: Foam, fixed: Id?) {
   proved require all_have_enough(soap.bubbles) and can_be_filled(soap, fixed)
   claim is_full(soap) and soap.bubbles.size == (old soap.bubbles).size
   claim same_bubbles(old soap.bubbles, soap.bubbles)
-  claim if total_air(old soap.bubbles) > capacity(soap.cells) {
-    at_most(soap.bubbles, old soap.bubbles, none)
-  } else {
-    at_most(old soap.bubbles, soap.bubbles, none)
-  }
-
-  claim if total_air(old soap.bubbles) == capacity(soap.cells) {
-    at_most(soap.bubbles, old soap.bubbles, none)
-  }
-
+  claim all_move_one_way(old soap.bubbles, soap.bubbles, capacity(soap.cells))
   claim if fixed is some(kept) {
     soap.bubbles.get(kept)?.air == (old soap.bubbles).get(kept)?.air
   }
@@ -138,23 +135,9 @@ pub fn share_the_rest(edit soap: Foam, fixed: Id?) {
   others = soap.bubbles.keys().filter(id => id != fixed)
   var weight_left = others.sum(id => soap.bubble(id).air - reserved)
   spec before = soap.bubbles
+  proof weights_can_cover(soap, fixed, missing, reserved)
   prove every i in 0..others.size, j in 0..i { others[i] != others[j] }
-  proof weights_add_up(before, fixed, reserved)
   prove weight_left == others.sum(id => weight(before, id, reserved))
-  prove every id in others { weight(before, id, 0) > 0 }
-  prove if reserved == 0 { weight_left >= others.size }
-  prove if fixed is some(id) and before.has(id) and before.size == 1 { missing == 0 } by {
-    if fixed is some(id) { leaves_enough(before, id) }
-  }
-
-  prove missing == 0 or others.size > 0 by {
-    if before.size > 1 {
-      prove before.keys()[0] != fixed or before.keys()[1] != fixed
-    } else {
-      prove before.has(before.keys()[0])
-    }
-  }
-
   for at, id in others {
     invariant all_have_enough(soap.bubbles) and soap.bubbles.size == before.size
     invariant total_air(soap.bubbles) + missing == capacity(soap.cells)
@@ -163,22 +146,9 @@ pub fn share_the_rest(edit soap: Foam, fixed: Id?) {
     }
 
     invariant weight_left == others[at..].sum(other => weight(before, other, reserved))
-    invariant if reserved == 0 {
-      missing == 0 or (missing > 0 and weight_left > 0)
-    } else {
-      -weight_left <= missing <= 0
-    }
-
-    invariant if reserved == 0 {
-      at_most(before, soap.bubbles, none)
-    } else {
-      at_most(soap.bubbles, before, none)
-    }
-
-    invariant if total_air(before) == capacity(soap.cells) {
-      missing == 0 and at == 0 and at_most(soap.bubbles, before, none)
-    }
-
+    invariant can_cover(weight_left, missing, reserved)
+    invariant all_move_one_way(before, soap.bubbles, capacity(soap.cells))
+    invariant missing == 0 or total_air(before) != capacity(soap.cells)
     invariant same_bubbles(old soap.bubbles, soap.bubbles)
     invariant if fixed is some(kept) {
       soap.bubbles.get(kept)?.air == (old soap.bubbles).get(kept)?.air

@@ -1,4 +1,6 @@
 // Gives each bubble a tint that no bubble touching it has, and changes tints as seldom as it can.
+part proofs/tints
+
 import ./foam { Foam }
 import ./grid { Grid, Id, Spot }
 
@@ -31,19 +33,6 @@ pub spec fn tell_apart(cells: Grid, tints: Tints) -> Bool {
     if are_touching(a, b) and cells.owner(a) is some(id) and cells.owner(b) is some(other) {
       tints.has(id) and (id == other or tints.get(id) != tints.get(other))
     }
-  }
-}
-
-spec fn is_listed(contacts: Contacts, id: Id, other: Id) -> Bool {
-  contacts.get(id) is some(others) and others.has(other)
-}
-
-// Whether these two cells' bubbles, if there are two, are each among the other's contacts.
-spec fn are_listed(cells: Grid, contacts: Contacts, a: Spot, b: Spot) -> Bool {
-  if cells.owner(a) is some(id) and cells.owner(b) is some(other) and id != other {
-    is_listed(contacts, id, other) and is_listed(contacts, other, id)
-  } else {
-    true
   }
 }
 
@@ -100,10 +89,6 @@ fn crowding(
 
 // The cells that touch a cell, and come after it row by row.
 const ahead = [(1, 0), (-1, 1), (0, 1), (1, 1)]
-
-spec fn is_ahead(a: Spot, b: Spot) -> Bool {
-  are_touching(a, b) and (b.y > a.y or (b.y == a.y and b.x > a.x))
-}
 
 fn find_contacts(soap: Foam) -> Contacts {
   claim every a: Spot, b: Spot {

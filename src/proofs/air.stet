@@ -36,3 +36,29 @@ proof fn weights_add_up(bubbles: Map<Id, Bubble>, fixed: Id?, reserved: Int) {
     )
   }
 }
+
+// Whether there's a bubble to take up a gain, or enough to spare for a loss.
+spec fn can_cover(weights: Int, missing: Int, reserved: Int) -> Bool {
+  if reserved == 0 {
+    missing == 0 or (missing > 0 and weights > 0)
+  } else {
+    -weights <= missing <= 0
+  }
+}
+
+proof fn weights_can_cover(soap: Foam, fixed: Id?, missing: Int, reserved: Int) {
+  require all_have_enough(soap.bubbles), can_be_filled(soap, fixed)
+  require missing == soap.cells.width * soap.cells.height * air_per_cell - total_air(soap.bubbles)
+  require reserved == if missing < 0 { least_air } else { 0 }
+
+  spec bubbles = soap.bubbles
+  spec others = bubbles.keys().filter(id => id != fixed)
+  claim can_cover(others.sum(id => weight(bubbles, id, reserved)), missing, reserved)
+
+  weights_add_up(bubbles, fixed, reserved)
+  if fixed is some(id) and bubbles.has(id) {
+    leaves_enough(bubbles, id)
+  } else {
+    leaves_enough(bubbles, bubbles.keys()[0])
+  }
+}

@@ -33,12 +33,13 @@ pub proof fn merging(before: Grid, after: Grid, kept: Id, popped: Id, near: Spot
   require are_side_by_side(near, far), before.owner(near) == kept, before.owner(far) == popped
   claim is_one_piece(after, kept)
 
-  // A fence that misses the merged bubble misses both halves, and the popped wall ties them
-  // together.
   prove every pen: SpecSet<Spot> {
     if is_uncut(after, kept, pen) { is_on_one_side(after, kept, pen) }
   } by {
+    // A fence that misses the merged bubble misses both halves.
     prove is_uncut(before, kept, pen) and is_uncut(before, popped, pen)
+
+    // The popped wall ties them together.
     prove pen.has(near) == pen.has(far)
   }
 }
