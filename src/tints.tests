@@ -2,6 +2,9 @@ import random
 import ./grid { Spot }
 import ./helpers { foam_of, settle, touching_bubbles_differ }
 
+// A bubble may come after seven of its neighbors, and with fewer tints `refresh` could panic.
+expect Tint.all.size >= 8
+
 test "when two of a tint meet, only the smaller changes" {
   soap = foam_of(["1112233", "1114433"])
   tints = refresh(soap, Map.of_pairs([(1, Tint.rose), (2, :rose), (3, :sky), (4, :mint)]))
