@@ -3,11 +3,17 @@
 ## Open questions
 - Rule 8 can't hold when the foam has just one row of characters. That's two cells high, so every
   bubble counts as a speck. `n` works there as it does elsewhere.
+- The spec doesn't say how far apart colors have to be. The distances under rule 3 are a choice, and
+  they're for normal color vision. Without that, two tints may look alike, with just the dark wall
+  to part them.
 
 ## Rules that must always hold
 1. A bubble never splits into scattered pieces.
 2. A bubble never vanishes while it still holds air.
-3. Touching bubbles are always easy to tell apart, even while `n` is held.
+3. Touching bubbles are always easy to tell apart, even while `n` is held. On the screen, in true
+   color or in 256 colors, their tints are at least 0.08 apart in Oklab, a wall is that much darker
+   than its bubble, and its two sides are at least 0.04 apart. The straw and a pop's spray may cover
+   a few cells.
 4. Walls move only by weighing their length against each bubble's air, so a disturbed foam rounds
    off and calms down, and each bubble ends up with about its share of the screen.
 5. A pop makes two touching bubbles into one that holds the air of both.
