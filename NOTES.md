@@ -12,8 +12,8 @@
 2. A bubble never vanishes while it still holds air.
 3. Touching bubbles are always easy to tell apart, even while `n` is held. On the screen, in true
    color or in 256 colors, their tints are at least 0.08 apart in Oklab, a wall is that much darker
-   than its bubble, and its two sides are at least 0.04 apart. The straw and a pop's spray may cover
-   a few cells.
+   than its bubble, and its two sides are at least 0.04 apart. The straw and a pop's spray may
+   cover a few cells.
 4. Walls move only by weighing their length against each bubble's air, so a disturbed foam rounds
    off and calms down, and each bubble ends up with about its share of the screen.
 5. A pop makes two touching bubbles into one that holds the air of both.

@@ -99,7 +99,7 @@ fn tray_size(window: Window, bubbles: Int) -> (Size, Size) {
 }
 
 pub fn App.resize(edit self, window: Window) {
-  claim air.same_bubbles(old @soap.bubbles, @soap.bubbles)
+  claim @window == window and air.same_bubbles(old @soap.bubbles, @soap.bubbles)
   claim @last_start == old @last_start
 
   (width, height) = tray_size(window, @soap.bubbles.size)
