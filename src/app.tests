@@ -1,5 +1,5 @@
 import ./helpers { changed_cells, grid_of, is_sound, touching_bubbles_differ, wall_length }
-import ./shapes { average, boxiness, outline_ratio }
+import ./shapes { average, boxiness, looking_split, outline_ratio }
 
 test "the wall that pops is the bubble's own, and the nearest" {
   cells = grid_of(["211113", "211113", "4444.5"])
@@ -156,6 +156,18 @@ test "the bubble that a pop leaves loses its waist" {
   }
 
   expect round < 1.13 and round < lumpy - 0.07
+}
+
+test "gusts don't leave a bubble looking like two" {
+  var toy = App.new(Window { width: 80, height: 46 }, 23)
+  for _ in 0..200 { toy.tick() }
+  for _ in 0..4 {
+    toy.act(:gust, 0s)
+    for _ in 0..5 { toy.tick() }
+  }
+
+  for _ in 0..300 { toy.tick() }
+  expect looking_split(toy.soap.cells) == []
 }
 
 type Side = Size where it <= 24

@@ -1,7 +1,8 @@
-// Measures how round bubbles are, without the measure of walls that the physics uses.
+// Measures the shapes of bubbles, without the measures that the physics uses.
 import math { pi }
 import ./foam { Foam }
-import ./grid { Grid, Id, Spot }
+import ./grid { Direction, Grid, Id, Spot }
+import ./helpers { grid_of }
 
 fn spots_of(cells: Grid, id: Id) -> List<Spot> {
   cells.spots().filter(spot => cells.owner(spot) == id)
@@ -41,3 +42,29 @@ pub fn average(soap: Foam, measure: fn(Grid, Id) -> F64) -> F64 {
 
   sum / F64(cells)
 }
+
+// Returns the bubbles that look like two or more. A cell beside a wall is drawn as wall, so these
+// are the ones whose other cells fall into several parts, of at least four cells each.
+pub fn looking_split(cells: Grid) -> List<Id> {
+  var seen = Set<Spot>(), parts = Map<Id, Int>()
+  for first in cells.spots() {
+    id = cells.owner(first) else continue
+    var waiting: List<Spot> = [first], size = 0
+    while waiting.pop() is some(spot) {
+      if cells.owner(spot) != id or seen.has(spot) { continue }
+      if Direction.all.any(side => cells.owner(spot.step(side)) != id) { continue }
+      seen.add(spot)
+      size += 1
+      for dy in -1..=1 {
+        for dx in -1..=1 { waiting.push(spot.moved(dx, dy)) }
+      }
+    }
+
+    if size >= 4 { parts.increment(id) }
+  }
+
+  parts.keys().filter(id => parts[id] > 1)
+}
+
+expect looking_split(grid_of(["11112221111", "11111111111", "11111111111", "11113331111"])) == [1]
+expect looking_split(grid_of(["11111111111", "11111111111", "11111111111", "11113331111"])) == []
