@@ -1,4 +1,4 @@
-import ./helpers { changed_cells, grid_of, is_sound, touching_bubbles_differ, wall_length }
+import ./helpers { changed_cells, foam_of, grid_of, is_sound, touching_bubbles_differ, wall_length }
 import ./shapes { average, boxiness, looking_split, outline_ratio }
 
 test "the wall that pops is the bubble's own, and the nearest" {
@@ -168,6 +168,68 @@ test "gusts don't leave a bubble looking like two" {
 
   for _ in 0..300 { toy.tick() }
   expect looking_split(toy.soap.cells) == []
+}
+
+// Lets time pass, and looks six times a second. `split_for` has the ticks for which each bubble has
+// looked like two.
+fn App.expect_whole(edit self, ticks: Int, edit split_for: Map<Id, Int>) {
+  for _ in 0..ticks / 5 {
+    for _ in 0..5 { @tick() }
+    split_for = Map.of(looking_split(@soap.cells), id => (id, 5 + (split_for.get(id) else 0)))
+    expect split_for.all((_, time) => time <= 90)
+  }
+}
+
+type Gusts = Int where 4 <= it <= 8
+type Plays = List<(Direction, Repeats, Action, Repeats)> where it.size <= 4
+
+test "no bubble looks like two for more than three seconds, whatever is pressed" (
+  gusts: Gusts,
+  plays: Plays,
+  seed: u32,
+) {
+  set_time_limit(120s)
+  var toy = rested(120, 70, seed), split_for = Map<Id, Int>(), now = 0s
+
+  // Gusts from the middle flatten the most bubbles against the edges.
+  for _ in 0..gusts {
+    toy.act(:gust, now)
+    toy.expect_whole(5, edit split_for)
+  }
+
+  for (direction, distance, action, repeats) in plays {
+    toy.move_straw(direction, 3 * distance)
+    for _ in 0..repeats {
+      now += 500ms
+      toy.act(action, now) catch _ {}
+      toy.expect_whole(5, edit split_for)
+    }
+  }
+
+  toy.expect_whole(200, edit split_for)
+}
+
+type LobeWidth = Int where 5 <= it <= 20
+type LobeHeight = Int where 5 <= it <= 12
+
+test "a bubble that hangs on both sides of another soon looks like one again" (
+  left: LobeWidth,
+  middle: LobeWidth,
+  right: LobeWidth,
+  height: LobeHeight,
+  seed: u32,
+) {
+  set_time_limit(120s)
+  width = left + middle + right
+  rows = List.filled(10, "3".repeat(width))
+    + List.filled(1, "1".repeat(width))
+    + List.filled(height, "1".repeat(left) + "2".repeat(middle) + "1".repeat(right))
+  soap = foam_of(rows.map(row => row[..]))
+  expect looking_split(soap.cells) == [1]
+
+  blank = App.new(Window { width, height: rows.size }, seed)
+  var toy = App { ..blank, tints: tints.refresh(soap, Tints()), soap }, split_for = Map<Id, Int>()
+  toy.expect_whole(150, edit split_for)
 }
 
 type Side = Size where it <= 24
