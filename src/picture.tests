@@ -45,17 +45,27 @@ test "every wall reaches the screen as a dark line, with two sides that can be t
   }
 }
 
-test "a bubble's face reaches the screen in its tint, with a glint" {
+// A glint is up and to the left of a bubble's middle, and is left out where a wall would shade it.
+// In under 63 cells it can be too faint for 256 colors.
+fn has_room_for_glint(spots: [Spot]) -> Bool {
+  area = F64(spots.size)
+  x = F64(spots.sum(spot => spot.x)) / area - 0.2 * area.sqrt()
+  y = F64(spots.sum(spot => spot.y)) / area - 0.2 * area.sqrt()
+  glint = spots.min_by(spot => (F64(spot.x) - x).hypot(F64(spot.y) - y)) else return false
+  spots.size >= 63 and spots.count(spot => spot.distance_squared(glint) <= 5) >= 18
+}
+
+test "a bubble's face reaches the screen in its tint, with a glint if there's room" (seed: u32) {
   palette = each(ColorSupport.true_color, :ansi256)
-  var toy = App.new(window_for(40, 10), 1)
+  var toy = App.new(window_for(40, 10), seed)
   for _ in 0..120 { toy.tick() }
 
   shown = shown_cells(paint(toy, palette), palette)
   for id, tint in toy.tints {
     face = shown_color(tint.red, tint.green, tint.blue, palette)
-    own = toy.soap.cells.spots()
-      .filter(spot => toy.soap.cells.owner(spot) == id)
-      .map(spot => shown[spot.y][spot.x])
-    expect own.has(face) and own.any(color => lightness(color) > lightness(face))
+    spots = toy.soap.cells.spots().filter(spot => toy.soap.cells.owner(spot) == id)
+    own = spots.map(spot => shown[spot.y][spot.x])
+    expect own.has(face)
+    if has_room_for_glint(spots) { expect own.any(color => lightness(color) > lightness(face)) }
   }
 }
