@@ -8,7 +8,8 @@
   to part them.
 
 ## Rules that must always hold
-1. A bubble never splits into scattered pieces.
+1. A bubble never splits into scattered pieces. One that's pinched so thin that it looks split
+   gathers itself within seconds.
 2. A bubble never vanishes while it still holds air.
 3. Touching bubbles are always easy to tell apart, even while `n` is held. On the screen, in true
    color or in 256 colors, their tints are at least 0.08 apart in Oklab, a wall is that much darker

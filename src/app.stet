@@ -4,6 +4,7 @@ import ./air
 import ./batch
 import ./foam { Foam }
 import ./grid { Direction, Grid, Id, Spot }
+import ./lobes
 import ./physics
 import ./spray { Spray }
 import ./stretch
@@ -117,14 +118,18 @@ pub fn App.tick(edit self) {
 
   strength = F64(@shake_ticks_left) / F64(shake_ticks)
   jitter = physics.calm_jitter + shake_jitter * strength * strength
+  pinched = lobes.find(@soap.cells)
   for _ in 0..1 + shake_sweeps * @shake_ticks_left / shake_ticks {
-    physics.sweep(edit @soap, jitter, edit @rng)
+    physics.sweep(edit @soap, pinched, jitter, edit @rng)
   }
 
   if @swell_ticks_left > 0 {
     area = swell_bubbles * batch.usual_air(@soap.cells) / foam.air_per_cell
     patch = @soap.cells.patch_around(@straw, area)
-    for _ in 0..swell_sweeps { physics.sweep_patch(edit @soap, patch, jitter, edit @rng) }
+    for _ in 0..swell_sweeps {
+      physics.sweep_patch(edit @soap, pinched, patch, jitter, edit @rng)
+    }
+
     @swell_ticks_left -= 1
   }
 

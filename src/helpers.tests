@@ -2,6 +2,7 @@
 import random { Rng }
 import ./foam { Foam, air_per_cell }
 import ./grid { Direction, Grid, Id, Spot }
+import ./lobes
 import ./physics
 import ./tints { Tints }
 
@@ -88,7 +89,9 @@ pub fn changed_cells(before: Grid, after: Grid) -> Int {
 }
 
 pub fn settle(edit soap: Foam, sweeps: Int, edit rng: Rng) {
-  for _ in 0..sweeps { physics.sweep(edit soap, physics.calm_jitter, edit rng) }
+  for _ in 0..sweeps {
+    physics.sweep(edit soap, lobes.find(soap.cells), physics.calm_jitter, edit rng)
+  }
 }
 
 pub fn touching_bubbles_differ(cells: Grid, tints: Tints) -> Bool {

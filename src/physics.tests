@@ -2,7 +2,7 @@ import ./helpers { changed_cells, foam_of, is_sound, wall_length }
 import ./shapes { boxiness }
 
 fn run(edit soap: Foam, sweeps: Int, jitter: F64, edit rng: Rng) {
-  for _ in 0..sweeps { sweep(edit soap, jitter, edit rng) }
+  for _ in 0..sweeps { sweep(edit soap, lobes.find(soap.cells), jitter, edit rng) }
 }
 
 // Returns a block of bubble 2, in the middle of a square of bubble 1.
@@ -78,9 +78,9 @@ test "bubbles fill the empty cells" (seed: u32) {
 test "undoing a shift refunds its cost" {
   var soap = foam_of(["11122", "11222", "13333"])
   spot = Spot { x: 2, y: 1 }
-  cost = shift_cost(soap, spot, 1)
+  cost = shift_cost(soap, Lobes(), spot, 1)
   expect soap.shift_wall(spot, :left)
-  expect (cost + shift_cost(soap, spot, 2)).abs() < 1e-9
+  expect (cost + shift_cost(soap, Lobes(), spot, 2)).abs() < 1e-9
 }
 
 // Counts the pairs of cells in the tray that are nearby, and have different owners.
@@ -119,17 +119,32 @@ test "a shift costs what it adds to the whole foam's walls and squeezed air" (se
 
     gainer = shifted.cells.owner(spot) else panic("it has just taken the cell")
     loser = soap.cells.owner(spot) else panic("the tray has no gaps")
-    error = shift_cost(soap, spot, gainer) - (energy(shifted) - before)
+    error = shift_cost(soap, Lobes(), spot, gainer) - (energy(shifted) - before)
     expect error.abs()
       <= midpoint_error(soap.bubble(gainer)) + midpoint_error(shifted.bubble(loser))
   }
+}
+
+test "a lobe's air gives way sooner and pushes less, by the same amount" {
+  var soap = foam_of(["11122211111", "11111111111", "11111111111", "11133311111"])
+  pinched = lobes.find(soap.cells)
+  (by_lobe, by_body) = (Spot { x: 2, y: 0 }, Spot { x: 6, y: 0 })
+  expect shift_cost(soap, pinched, by_body, 2) == shift_cost(soap, Lobes(), by_body, 2)
+
+  cost = shift_cost(soap, pinched, by_lobe, 2)
+  expect cost < shift_cost(soap, Lobes(), by_lobe, 2) - 5.0
+  expect soap.shift_wall(by_lobe, :right)
+  expect (cost + shift_cost(soap, pinched, by_lobe, 1)).abs() < 1e-9
 }
 
 test "sweeping a patch moves only the walls in it" (seed: u32) {
   var soap = block_in_square(14, 14, 26), rng = random.new(seed)
   before = copy soap.cells
   patch = Patch { left: 2, top: 4, width: 7, height: 5 }
-  for _ in 0..20 { sweep_patch(edit soap, patch, calm_jitter, edit rng) }
+  for _ in 0..20 {
+    sweep_patch(edit soap, lobes.find(soap.cells), patch, calm_jitter, edit rng)
+  }
+
   changed = before.spots().filter(spot => before.owner(spot) != soap.cells.owner(spot))
   expect not changed.is_empty() and changed.all(spot => 2 <= spot.x <= 8 and 4 <= spot.y <= 8)
 }

@@ -46,14 +46,15 @@ pub fn average(soap: Foam, measure: fn(Grid, Id) -> F64) -> F64 {
 // Returns the bubbles that look like two or more. A cell beside a wall is drawn as wall, so these
 // are the ones whose other cells fall into several parts, of at least four cells each.
 pub fn looking_split(cells: Grid) -> List<Id> {
-  var seen = Set<Spot>(), parts = Map<Id, Int>()
+  var seen = List.filled(cells.height, List.filled(cells.width, false)), parts = Map<Id, Int>()
   for first in cells.spots() {
+    if seen[first.y][first.x] { continue }
     id = cells.owner(first) else continue
     var waiting: List<Spot> = [first], size = 0
     while waiting.pop() is some(spot) {
-      if cells.owner(spot) != id or seen.has(spot) { continue }
+      if cells.owner(spot) != id or seen[spot.y][spot.x] { continue }
       if Direction.all.any(side => cells.owner(spot.step(side)) != id) { continue }
-      seen.add(spot)
+      seen[spot.y][spot.x] = true
       size += 1
       for dy in -1..=1 {
         for dx in -1..=1 { waiting.push(spot.moved(dx, dy)) }
