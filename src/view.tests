@@ -442,3 +442,15 @@ test "bubbles that start at the end of a long, low screen aren't crushed" {
   player.hold("n", 9s)
   expect player.most_specks <= 5
 }
+
+test "a breath that has nowhere to go says why" {
+  var bench = settled()
+  key = each(" ", "g")
+  bench.press("g".repeat(10))
+  before = copy bench.state.toy.soap
+  bench.press(key)
+  expect bench.state.toy.soap == before and bench.render().text().contains("no air to spare")
+
+  bench.press("p".repeat(20) + key)
+  expect bench.render().text().contains("The last bubble")
+}
