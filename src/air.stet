@@ -18,15 +18,16 @@ pub spec fn at_most(smaller: Map<Id, Bubble>, larger: Map<Id, Bubble>, fixed: Id
   }
 }
 
-// Whether `id` has gained air, unless the others had none to spare, and no other bubble has.
+// Whether `id` has gained air, and no other bubble has.
 pub spec fn is_blown(before: Map<Id, Bubble>, after: Map<Id, Bubble>, id: Id) -> Bool {
   before.get(id) is some(was)
     and after.get(id) is some(now)
-    and (now.air > was.air or (now.air == was.air and at_their_smallest(before, id)))
+    and now.air > was.air
     and at_most(after, before, id)
 }
 
-spec fn at_their_smallest(bubbles: Map<Id, Bubble>, id: Id) -> Bool {
+// Whether all of the bubbles but `id` have no air to spare.
+pub spec fn at_their_smallest(bubbles: Map<Id, Bubble>, id: Id) -> Bool {
   every other: Id {
     if other != id and bubbles.has(other) { bubbles[other].air == least_air }
   }
@@ -45,7 +46,9 @@ pub fn blow(edit soap: Foam, id: Id, breath: Size) {
   claim is_full(soap) and soap.bubbles.size == (old soap.bubbles).size
   claim same_bubbles(old soap.bubbles, soap.bubbles)
   claim soap.bubbles[id].air >= (old soap.bubbles)[id].air
-  claim if breath > 0 { is_blown(old soap.bubbles, soap.bubbles, id) }
+  claim if breath > 0 and not at_their_smallest(old soap.bubbles, id) {
+    is_blown(old soap.bubbles, soap.bubbles, id)
+  }
 
   air = soap.bubble(id).air
   proof leaves_enough(soap.bubbles, id)

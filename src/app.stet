@@ -188,9 +188,10 @@ pub fn App.act(edit self, action: Action, now: Duration) {
     }
   }
 
-  // A breath works whenever there's a bubble under the straw, and goes into that one.
+  // A breath goes into the bubble under the straw, and is refused if no other has air to spare.
   claim if action is :blow | :gust {
-    if (old @soap.cells).owner(@straw) is some(id) {
+    if (old @soap.cells).owner(@straw) is some(id)
+        and not air.at_their_smallest(old @soap.bubbles, id) {
       succeeds and air.is_blown(old @soap.bubbles, @soap.bubbles, id)
     } else {
       fails

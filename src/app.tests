@@ -246,6 +246,7 @@ fn expect_rules(toy: App) {
 }
 
 // Only the bubble under the straw is emptied, a pop ends one other, and a refusal changes nothing.
+// A key that isn't refused does something.
 fn expect_fair_action(edit toy: App, action: Action, now: Duration) {
   before = copy toy
   target = toy.soap.cells.owner(toy.straw)
@@ -254,6 +255,7 @@ fn expect_fair_action(edit toy: App, action: Action, now: Duration) {
     return
   }
 
+  if action is not :shake | :pour { expect toy.soap != before.soap }
   lost = before.soap.bubbles.keys().filter(id => not toy.soap.bubbles.has(id))
   match action {
     :blow | :gust | :start | :shake => expect lost.is_empty()
