@@ -101,6 +101,13 @@ pub fn has_room(soap: Foam) -> Bool {
   soap.bubbles.size < batch.max_bubbles(soap.cells.width, soap.cells.height)
 }
 
+// Whether any other bubble has air that it could give up to this one.
+pub fn others_can_spare(soap: Foam, id: Id) -> Bool {
+  claim result == not at_their_smallest(soap.bubbles, id)
+
+  soap.bubbles.any((other, bubble) => other != id and bubble.air != least_air)
+}
+
 // The most that one bubble can hold, with all of the others as small as they can be.
 fn most_air(soap: Foam) -> Int { capacity(soap.cells) - (soap.bubbles.size - 1) * least_air }
 

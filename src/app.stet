@@ -44,7 +44,7 @@ fn Window.nearest(self, spot: Spot) -> Spot {
 pub type Action = blow | gust | draw | start | pop | shake | pour
 
 // Why an action did nothing.
-pub type Refusal = no_bubble | last_bubble | no_room | too_soon | no_wall
+pub type Refusal = no_bubble | last_bubble | no_air | no_room | too_soon | no_wall
 
 pub type App {
   pub readonly soap: Foam,
@@ -218,8 +218,13 @@ pub fn App.act(edit self, action: Action, now: Duration) {
 
   usual = batch.usual_air(@soap.cells)
   match action {
-    :blow => air.blow(edit @soap, @target(), usual / 4)
-    :gust => air.blow(edit @soap, @target(), usual * 3)
+    :blow | :gust => {
+      if not air.others_can_spare(@soap, @target()) {
+        fail if @soap.bubbles.size == 1 { Refusal.last_bubble } else { Refusal.no_air }
+      }
+
+      air.blow(edit @soap, @target(), if action == :gust { usual * 3 } else { usual / 4 })
+    }
     :draw => {
       if @soap.bubbles.size == 1 { fail Refusal.last_bubble }
       air.draw(edit @soap, @target(), usual / 4)

@@ -89,7 +89,9 @@ fn rested(width: Size, height: Size, seed: u64) -> App {
 fn App.upset(edit self, upset: Upset) {
   match upset {
     :gust => @act(:gust, 0s)
-    :three_gusts => for _ in 0..3 { @act(:gust, 0s) }
+    :three_gusts => for _ in 0..3 {
+      @act(:gust, 0s) catch :no_air {}
+    }
     :pop => @act(:pop, 0s)
     :three_pops => for _ in 0..3 { @act(:pop, 0s) }
     :shake => @act(:shake, 0s)

@@ -22,6 +22,7 @@ const shortcuts = [
 table explain(refusal: Refusal) -> Str? {
   :no_bubble   => "There's no bubble under the straw."
   :last_bubble => "The last bubble has to fill the tray."
+  :no_air      => "The other bubbles have no air to spare."
   :no_room     => "There's no room for another bubble."
   :too_soon    => none
   :no_wall     => "This bubble has no wall to pop."
