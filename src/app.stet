@@ -139,6 +139,7 @@ pub fn App.tick(edit self) {
 }
 
 pub fn App.move_straw(edit self, direction: Direction, steps: Int) {
+  claim identical(@soap, old @soap)
   claim @last_start == old @last_start
 
   distance = steps * straw_step
@@ -159,6 +160,13 @@ pub fn App.act(edit self, action: Action, now: Duration) {
       action == :draw
         and (old @soap.cells).owner(@straw) == id
         and (old @soap.bubbles)[id].air <= batch.least_air
+    }
+  }
+
+  // Short of a fresh batch, only this one action starts a bubble.
+  claim if action is not :start | :pour {
+    every id: Id {
+      if @soap.bubbles.has(id) { (old @soap.bubbles).has(id) }
     }
   }
 
