@@ -1,11 +1,18 @@
 # Notes
 
 ## Open questions
+- Should a bubble have to shrink out of sight before `d` can end it? A held `d` draws air faster than
+  walls move, so an emptied bubble can still cover half of its cells, which turn into a dark gap at
+  once. Waiting for it to shrink has a cost: it would usually slip off the straw first, and `d` would
+  then empty a neighbor.
+- Should the help give way on a tiny screen? It comes first, so at 20 by 5 there's no row left for
+  the foam, and the straw of rule 6 is out of sight until the window grows.
 - Rule 8 can't hold when the foam has just one row of characters. That's two cells high, so every
   bubble counts as a speck. `n` works there as it does elsewhere.
 - The spec doesn't say how far apart colors have to be. The distances under rule 3 are a choice, and
-  they're for normal color vision. Without that, two tints may look alike, with just the dark wall
-  to part them.
+  they're for normal color vision. With red-green color blindness, five to seven of the 45 pairs of
+  tints are under 0.08, and the closest are about 0.025 apart, with just the dark wall to part them.
+  Should there be fewer tints, chosen for that? At least eight are needed.
 
 ## Rules that must always hold
 1. A bubble never splits into scattered pieces. One that's pinched so thin that it looks split
@@ -42,5 +49,6 @@
 - A bubble keeps its tint until it touches another of the same, even at a corner. Then one of them
   changes, usually the smaller.
 - A resize stretches the foam. If the window is too small for its bubbles, the foam runs off the
-  right and the bottom until the window grows again.
+  right and the bottom until the window grows again. Bubbles that a shrinking window would take
+  under 24 cells' worth get air from the others, and keep that share when it grows.
 - Ctrl-C exits with 130. With no terminal, the program says so and exits with 1.
