@@ -1,4 +1,6 @@
 // A Session runs the view with no terminal.
+import ./foam { Foam }
+import ./grid { Id }
 import ./helpers { count_specks, wall_length }
 
 type Bench { state: State, session: ui.Session }
@@ -453,4 +455,33 @@ test "a breath that has nowhere to go says why" {
 
   bench.press("p".repeat(20) + key)
   expect bench.render().text().contains("The last bubble")
+}
+
+const gone_message = "That bubble is gone. Let go before drawing from another."
+
+// Returns the bubbles that have less air than before, or have ended.
+fn Player.losers(self, before: Foam) -> List<Id> {
+  before.bubbles.keys()
+    .filter(id => (@bench.state.toy.soap.bubbles.get(id)?.air else 0) < before.bubble(id).air)
+}
+
+test "holding d ends just the bubble under the straw, and says so without flickering" {
+  set_time_limit(120s)
+  var player = Player.new(Bench.new(80, 24, seed: u64(each(1..=3))))
+  before = copy player.bench.state.toy.soap
+  id = player.bench.target()
+  var presses = 0
+  while player.bench.state.toy.soap.bubbles.has(id) {
+    expect presses < 3 * 30
+    player.press("d")
+    player.pause(1s / 30)
+    presses += 1
+  }
+
+  expect player.footers.size == 1 and player.footers[0].contains("q quit")
+  player.press("d")
+  first_said = copy player.footers[1..]
+  player.hold("d", 5s - 1s * presses / 30)
+  expect player.bubbles() == 23 and player.losers(before) == [id]
+  expect first_said == [gone_message] and player.footers[1..] == first_said
 }
