@@ -485,3 +485,64 @@ test "holding d ends just the bubble under the straw, and says so without flicke
   expect player.bubbles() == 23 and player.losers(before) == [id]
   expect first_said == [gone_message] and player.footers[1..] == first_said
 }
+
+type Taps = Int where 3 <= it <= 12
+
+// Half a second is the longest pause in a run, so that's tried exactly.
+table Pace | pause: Duration {
+  burst    | 0s
+  held     | 33ms
+  tapped   | 200ms
+  slowest  | 500ms
+  let_go   | 501ms
+}
+
+const other_keys: [Str; 11] = [" ", "g", "n", "p", "s", "f", "h", "J", "\x1b[A", "\x1b[1;2C", "LL"]
+
+type OtherKey = Int where 0 <= it < other_keys.size
+type Between = nothing | other_key(OtherKey) | unknown_key | resize(Columns)
+type Rounds = List<(Taps, Pace, Between)> where 4 <= it.size <= 8
+
+// Presses d, which should draw from this bubble and no other.
+fn Player.expect_to_draw(edit self, id: Id?) {
+  before = copy @bench.state.toy.soap
+  @press("d")
+  expect @losers(before).all(loser => loser == id)
+
+  drawn = id else return
+  if before.bubbles.get(drawn) is some(bubble) {
+    if bubble.air > 24 * foam.air_per_cell { expect @losers(before) == [drawn] }
+    expect @footers[@footers.size - 1].contains("q quit")
+  } else {
+    expect @bench.state.toy.soap == before
+    expect @footers[@footers.size - 1].contains("gone")
+  }
+}
+
+test "a run of d draws from the bubble that it began on, and no other" (rounds: Rounds, seed: u32) {
+  set_time_limit(120s)
+  var player = Player.new(Bench.new(40, 10, seed: seed))
+  var run: Id? = none
+  for (taps, pace, between) in rounds {
+    for _ in 0..taps {
+      toy = player.bench.state.toy
+      if run is none and player.bubbles() > 1 { run = toy.soap.cells.owner(toy.straw) }
+      player.expect_to_draw(run)
+      player.pause(pace.pause)
+      if pace == :let_go { run = none }
+    }
+
+    match between {
+      :nothing => {}
+      :other_key(at) => {
+        player.press(other_keys[at])
+        run = none
+      }
+      :unknown_key => player.press("x")
+      :resize(columns) => {
+        player.bench.session.resize((columns, 10))
+        player.look()
+      }
+    }
+  }
+}
