@@ -31,6 +31,7 @@
    A speck has no block of 3 by 3 cells.
 9. While there's room, holding `n` starts at least two bubbles a second, and a press that comes half
    a second after the last new bubble starts one at once. Presses don't pile up.
+10. One run of `d` takes air from one bubble only, and so ends one at most.
 
 ## Other rules that a user would notice
 - Each character is two square cells, one above the other, and a wall shifts by one of those. The
@@ -38,6 +39,12 @@
 - The screen holds a fixed amount of air. What one bubble gains, the others give up in proportion to
   what they can spare, and what it loses they share.
 - No bubble holds less than 24 cells' worth of air, so blowing stops when all the others are that small.
+- A press of `d` that draws on a bubble begins a run, which goes on while each press comes within
+  half a second of the one before, counting those that do nothing. A longer pause or any other key
+  of the toy ends it, even one that's refused. A resize doesn't, and nor does a key that the toy
+  doesn't use.
+- The whole run draws from the bubble that it began on, wherever that goes. Once it's gone, the rest
+  of the run changes nothing, and says to let go.
 - The last bubble can't be deflated, since something has to fill the screen.
 - There's room for one bubble in every 48 cells, which is 76 on a terminal of 80 by 24.
 - A key that can't work says why in place of the help, until a second and a half after its last

@@ -30,6 +30,13 @@ const swell_ticks = 15
 const swell_sweeps = 6
 const swell_bubbles = 16
 
+// A terminal doesn't say when a key is let go, so a run of draws ends at a pause longer than this.
+const run_pause = 500ms
+
+// Draws that follow one another closely. They all come out of the bubble that the first was on,
+// which may have slipped from under the straw since, or be gone.
+data Run { bubble: Id, last_press: Duration }
+
 // The part of the tray that's on the screen, in cells.
 pub data Window { width: Size, height: Size }
 
@@ -44,7 +51,7 @@ fn Window.nearest(self, spot: Spot) -> Spot {
 pub type Action = blow | gust | draw | start | pop | shake | pour
 
 // Why an action did nothing.
-pub type Refusal = no_bubble | last_bubble | no_air | no_room | too_soon | no_wall
+pub type Refusal = no_bubble | last_bubble | gone | no_air | no_room | too_soon | no_wall
 
 pub type App {
   pub readonly soap: Foam,
@@ -55,6 +62,7 @@ pub type App {
   shake_ticks_left: Size = 0,
   swell_ticks_left: Size = 0,
   last_start: Duration? = none,
+  draw_run: Run? = none,
   rng: Rng,
 }
   // The straw is never off the screen.
@@ -64,6 +72,8 @@ pub type App {
   claim fits(@soap, @window)
   // Bubbles that touch never have the same tint.
   claim tints.tell_apart(@soap.cells, @tints)
+  // A run is never on the last bubble.
+  claim if @draw_run is some(run) and @soap.bubbles.has(run.bubble) { @soap.bubbles.size > 1 }
 
 // Whether the tray covers the window, and has a bubble, but no more than one for every 48 cells.
 spec fn fits(soap: Foam, window: Window) -> Bool {
@@ -101,7 +111,7 @@ fn tray_size(window: Window, bubbles: Int) -> (Size, Size) {
 
 pub fn App.resize(edit self, window: Window) {
   claim @window == window and air.same_bubbles(old @soap.bubbles, @soap.bubbles)
-  claim @last_start == old @last_start
+  claim @last_start == old @last_start and @draw_run == old @draw_run
 
   (width, height) = tray_size(window, @soap.bubbles.size)
   soap = stretch.stretch(@soap, width, height)
@@ -114,7 +124,7 @@ pub fn App.resize(edit self, window: Window) {
 
 pub fn App.tick(edit self) {
   claim foam.same_air(old @soap.bubbles, @soap.bubbles)
-  claim @last_start == old @last_start
+  claim @last_start == old @last_start and @draw_run == old @draw_run
 
   strength = F64(@shake_ticks_left) / F64(shake_ticks)
   jitter = physics.calm_jitter + shake_jitter * strength * strength
@@ -140,16 +150,17 @@ pub fn App.tick(edit self) {
 
 pub fn App.move_straw(edit self, direction: Direction, steps: Int) {
   claim identical(@soap, old @soap)
-  claim @last_start == old @last_start
+  claim @last_start == old @last_start and @draw_run is none
 
+  @draw_run = none
   distance = steps * straw_step
   @straw = @window.nearest(@straw.moved(direction.dx * distance, direction.dy * distance))
 }
 
-// Fails with a Refusal, and then changes nothing. `now` is how long the toy has been running, which
-// ticks can't tell, since a busy terminal skips some.
+// Fails with a Refusal, and then changes nothing but the run. `now` is how long the toy has been
+// running, which ticks can't tell, since a busy terminal skips some.
 pub fn App.act(edit self, action: Action, now: Duration) {
-  claim if fails { identical(self, old self) }
+  claim if fails { identical(self, App { ..old self, draw_run: @draw_run }) }
 
   // Short of a pop or a fresh batch, a bubble only ends when its last air is drawn out.
   claim every id: Id {
@@ -158,7 +169,7 @@ pub fn App.act(edit self, action: Action, now: Duration) {
         and (old @soap.bubbles).has(id)
         and not @soap.bubbles.has(id) {
       action == :draw
-        and (old @soap.cells).owner(@straw) == id
+        and drawn_bubble(old self, now) == id
         and (old @soap.bubbles)[id].air <= batch.least_air
     }
   }
@@ -206,14 +217,25 @@ pub fn App.act(edit self, action: Action, now: Duration) {
     }
   }
 
-  // Drawing comes out of that bubble, unless it's the last.
+  // Drawing comes out of one bubble, and changes nothing once that's gone.
   claim if action == :draw {
-    if (old @soap.cells).owner(@straw) is some(id) and (old @soap.bubbles).size > 1 {
+    if drawn_bubble(old self, now) is some(id) and (old @soap.bubbles).has(id) {
       succeeds and air.is_drawn(old @soap.bubbles, @soap.bubbles, id)
     } else {
       fails
     }
   }
+
+  // A draw that has a bubble begins a run or keeps it going, even if it does nothing. Any other
+  // action ends the run, even if it's refused.
+  claim @draw_run
+    == if action != :draw {
+      none
+    } else if drawn_bubble(old self, now) is some(id) {
+      some(Run { bubble: id, last_press: now })
+    } else {
+      old @draw_run
+    }
 
   // These keys move no wall themselves, and leave that to the physics.
   claim if action is :blow | :gust | :shake
@@ -224,6 +246,7 @@ pub fn App.act(edit self, action: Action, now: Duration) {
   claim if action == :shake { succeeds and identical(@soap, old @soap) }
   claim @straw == old @straw
 
+  if action != :draw { @draw_run = none }
   usual = batch.usual_air(@soap.cells)
   match action {
     :blow | :gust => {
@@ -234,8 +257,10 @@ pub fn App.act(edit self, action: Action, now: Duration) {
       air.blow(edit @soap, @target(), if action == :gust { usual * 3 } else { usual / 4 })
     }
     :draw => {
-      if @soap.bubbles.size == 1 { fail Refusal.last_bubble }
-      air.draw(edit @soap, @target(), usual / 4)
+      id = @draw_target(now)
+      @draw_run = Run { bubble: id, last_press: now }
+      if not @soap.bubbles.has(id) { fail Refusal.gone }
+      air.draw(edit @soap, id, usual / 4)
     }
     :start => {
       if not air.has_room(@soap) { fail Refusal.no_room }
@@ -264,6 +289,24 @@ pub fn App.act(edit self, action: Action, now: Duration) {
 
 // The bubble that's under the straw.
 fn App.target(self) -> Id { @soap.cells.owner(@straw) else fail Refusal.no_bubble }
+
+fn App.draw_target(self, now: Duration) -> Id {
+  if @draw_run is some(run) and now - run.last_press <= run_pause { return run.bubble }
+  if @soap.bubbles.size == 1 { fail Refusal.last_bubble }
+  @target()
+}
+
+// Within half a second of a run's last press, a draw is on that run's bubble. Otherwise it's on the
+// one under the straw, unless that's the last.
+spec fn drawn_bubble(toy: App, now: Duration) -> Id? {
+  if toy.draw_run is some(run) and now - run.last_press <= 500ms {
+    run.bubble
+  } else if toy.soap.bubbles.size > 1 {
+    toy.soap.cells.owner(toy.straw)
+  } else {
+    none
+  }
+}
 
 spec fn is_wall_of(cells: Grid, id: Id, spot: Spot, side: Direction) -> Bool {
   cells.owner(spot) == id and cells.owner(spot.step(side)) is some(other) and other != id

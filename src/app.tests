@@ -247,11 +247,10 @@ fn expect_rules(toy: App) {
   expect total == 256 * toy.soap.cells.spots().size
 }
 
-// Only the bubble under the straw is emptied, a pop ends one other, and a refusal changes nothing.
-// A key that isn't refused does something.
-fn expect_fair_action(edit toy: App, action: Action, now: Duration) {
+// Only the target is emptied, a pop ends one other bubble, and a refusal changes nothing. A key
+// that isn't refused does something.
+fn expect_fair_action(edit toy: App, action: Action, target: Id?, now: Duration) {
   before = copy toy
-  target = toy.soap.cells.owner(toy.straw)
   toy.act(action, now) catch _ {
     expect toy.soap == before.soap
     return
@@ -271,15 +270,20 @@ test "the rules hold whatever the user does" (steps: List<Step>, seed: u32) {
   set_time_limit(120s)
   var toy = App.new(Window { width: 20, height: 14 }, seed)
   _ = toy.run(20)
-  var now = 0s
+  var now = 0s, drawn: Id? = none
   for step in steps {
     match step {
       :act(action, repeats) => for _ in 0..repeats {
         now += 500ms  // No press is too soon, though the foam gets no ticks to recover in.
-        expect_fair_action(edit toy, action, now)
+        under = toy.soap.cells.owner(toy.straw)
+        drawn = if action == :draw { drawn else under } else { none }
+        expect_fair_action(edit toy, action, drawn else under, now)
         expect_rules(toy)
       }
-      :move(direction, distance) => toy.move_straw(direction, distance)
+      :move(direction, distance) => {
+        toy.move_straw(direction, distance)
+        drawn = none
+      }
       :wait(ticks) => _ = toy.run(ticks)
       :resize(width, height) => toy.resize(Window { width, height })
     }

@@ -22,6 +22,7 @@ const shortcuts = [
 table explain(refusal: Refusal) -> Str? {
   :no_bubble   => "There's no bubble under the straw."
   :last_bubble => "The last bubble has to fill the tray."
+  :gone        => "That bubble is gone. Let go before drawing from another."
   :no_air      => "The other bubbles have no air to spare."
   :no_room     => "There's no room for another bubble."
   :too_soon    => none

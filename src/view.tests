@@ -486,6 +486,89 @@ test "holding d ends just the bubble under the straw, and says so without flicke
   expect first_said == [gone_message] and player.footers[1..] == first_said
 }
 
+// Holds d until the bubble under the straw is gone, which has to be within this time.
+fn Player.deflate(edit self, limit: Duration) {
+  id = @bench.target()
+  for _ in 0..30 * limit.ms() / 1000 {
+    @press("d")
+    if not @bench.state.toy.soap.bubbles.has(id) { return }
+    @pause(1s / 30)
+  }
+
+  panic("the bubble is still there")
+}
+
+test "letting go of d and holding it again ends a second bubble" {
+  set_time_limit(120s)
+  var player = Player.new(Bench.new(80, 24))
+  player.deflate(3s)
+  player.pause(2s)
+  player.hold("d", 5s)
+  expect player.bubbles() == 22
+}
+
+// Moves the straw to the right until one more step would take it to another bubble.
+fn Player.go_to_wall(edit self) {
+  while @bench.state.toy.soap.cells.owner(@bench.state.toy.straw.moved(2, 0)) == @bench.target() {
+    @press("l")
+  }
+}
+
+test "taps of d follow a bubble that slips from under the straw, until there's a pause" {
+  var player = Player.new(Bench.new(80, 24))
+  player.go_to_wall()
+  before = copy player.bench.state.toy.soap
+  id = player.bench.target()
+  var taps_after_slip = 0
+  while taps_after_slip < 3 {
+    player.pause(400ms)
+    toy = player.bench.state.toy
+    if toy.soap.cells.owner(toy.straw) is some(under) and under != id { taps_after_slip += 1 }
+    if taps_after_slip == 1 { expect toy.soap.bubbles.has(id) }
+    player.press("d")
+    expect player.losers(before) == [id]
+  }
+
+  player.pause(600ms)
+  later = copy player.bench.state.toy.soap
+  next = player.bench.target()
+  player.press("d")
+  expect next != id and player.losers(later) == [next]
+}
+
+test "moving the straw ends a run of d" {
+  var player = Player.new(Bench.new(80, 24))
+  player.go_to_wall()
+  id = player.bench.target()
+  player.press("dl")
+  before = copy player.bench.state.toy.soap
+  next = player.bench.target()
+  player.press("d")
+  expect next != id and player.losers(before) == [next]
+}
+
+test "a run of d begins with its first press on a bubble, and not over a gap" {
+  var player = Player.new(Bench.new(80, 24))
+  player.press("f")
+  before = copy player.bench.state.toy.soap
+  player.press("d")
+  expect player.footers.last() == "There's no bubble under the straw."
+
+  player.hold("d", 3s)
+  expect player.losers(before).size == 1
+}
+
+test "a run of d that leaves one bubble says that its own is gone" {
+  var player = Player.new(Bench.new(40, 12))
+  player.press("p".repeat(player.bubbles() - 2))
+  player.hold("d", 8s)
+  expect player.bubbles() == 1 and player.footers.size == 2 and player.footers[1].contains("gone")
+
+  player.pause(600ms)
+  player.press("d")
+  expect player.footers[2].contains("The last bubble")
+}
+
 type Taps = Int where 3 <= it <= 12
 
 // Half a second is the longest pause in a run, so that's tried exactly.
