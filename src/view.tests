@@ -1,7 +1,7 @@
 // A Session runs the view with no terminal.
 import ./foam { Foam }
 import ./grid { Id }
-import ./helpers { count_specks, wall_length }
+import ./helpers { area_of, count_specks, wall_length }
 
 type Bench { state: State, session: ui.Session }
 
@@ -486,22 +486,34 @@ test "holding d ends just the bubble under the straw, and says so without flicke
   expect first_said == [gone_message] and player.footers[1..] == first_said
 }
 
-// Holds d until the bubble under the straw is gone, which has to be within this time.
-fn Player.deflate(edit self, limit: Duration) {
+// Holds d until the bubble under the straw is gone, which has to be within this time. Returns how
+// many cells it covered when it went.
+fn Player.deflate(edit self, limit: Duration) -> Int {
   id = @bench.target()
   for _ in 0..30 * limit.ms() / 1000 {
+    area = area_of(@bench.state.toy.soap.cells, id)
     @press("d")
-    if not @bench.state.toy.soap.bubbles.has(id) { return }
+    if not @bench.state.toy.soap.bubbles.has(id) { return area }
     @pause(1s / 30)
   }
 
   panic("the bubble is still there")
 }
 
+test "holding d shrinks a big bubble to a bead before it goes, and says nothing meanwhile" {
+  set_time_limit(120s)
+  var player = Player.new(Bench.new(80, 24, seed: u64(each(1..=3))))
+  player.press("gg")
+  player.pause(8s)
+  expect area_of(player.bench.state.toy.soap.cells, player.bench.target()) > 800
+  expect player.deflate(4s) <= 32
+  expect player.bubbles() == 23 and player.footers.size == 1
+}
+
 test "letting go of d and holding it again ends a second bubble" {
   set_time_limit(120s)
   var player = Player.new(Bench.new(80, 24))
-  player.deflate(3s)
+  _ = player.deflate(3s)
   player.pause(2s)
   player.hold("d", 5s)
   expect player.bubbles() == 22
