@@ -162,7 +162,8 @@ pub fn App.move_straw(edit self, direction: Direction, steps: Int) {
 pub fn App.act(edit self, action: Action, now: Duration) {
   claim if fails { identical(self, App { ..old self, draw_run: @draw_run }) }
 
-  // Short of a pop or a fresh batch, a bubble only ends when its last air is drawn out.
+  // Short of a pop or a fresh batch, a bubble only ends when its last air is drawn out, and it has
+  // shrunk to at most 32 cells.
   claim every id: Id {
     if action != :pop
         and action != :pour
@@ -171,6 +172,7 @@ pub fn App.act(edit self, action: Action, now: Duration) {
       action == :draw
         and drawn_bubble(old self, now) == id
         and (old @soap.bubbles)[id].air <= batch.least_air
+        and (old @soap.cells).area(id) <= 32
     }
   }
 
