@@ -1,10 +1,6 @@
 # Notes
 
 ## Open questions
-- Should a bubble have to shrink out of sight before `d` can end it? A held `d` draws air faster than
-  walls move, so an emptied bubble can still cover half of its cells, which turn into a dark gap at
-  once. Waiting for it to shrink has a cost: it would usually slip off the straw first, and `d` would
-  then empty a neighbor.
 - Should the help give way on a tiny screen? It comes first, so at 20 by 5 there's no row left for
   the foam, and the straw of rule 6 is out of sight until the window grows.
 - Rule 8 can't hold when the foam has just one row of characters. That's two cells high, so every
@@ -17,7 +13,8 @@
 ## Rules that must always hold
 1. A bubble never splits into scattered pieces. One that's pinched so thin that it looks split
    gathers itself within seconds.
-2. A bubble never vanishes while it still holds air.
+2. A bubble never vanishes while it still holds air. Drawing never ends one that covers more than
+   32 cells.
 3. Touching bubbles are always easy to tell apart, even while `n` is held. On the screen, in true
    color or in 256 colors, their tints are at least 0.08 apart in Oklab, a wall is that much darker
    than its bubble, and its two sides are at least 0.04 apart. The straw and a pop's spray may
@@ -39,10 +36,12 @@
 - The screen holds a fixed amount of air. What one bubble gains, the others give up in proportion to
   what they can spare, and what it loses they share.
 - No bubble holds less than 24 cells' worth of air, so blowing stops when all the others are that small.
-- A press of `d` that draws on a bubble begins a run, which goes on while each press comes within
-  half a second of the one before, counting those that do nothing. A longer pause or any other key
-  of the toy ends it, even one that's refused. A resize doesn't, and nor does a key that the toy
-  doesn't use.
+- `d` ends a bubble only when it holds the least air and covers at most 32 cells. A press that comes
+  while its walls are still closing in moves no air, says nothing, and isn't kept for later.
+- A press of `d` that draws on a bubble, or waits for it, begins a run. That goes on while each
+  press comes within half a second of the one before, counting those that do nothing. A longer pause
+  or any other key of the toy ends it, even one that's refused. A resize doesn't, and nor does a key
+  that the toy doesn't use.
 - The whole run draws from the bubble that it began on, wherever that goes. Once it's gone, the rest
   of the run changes nothing, and says to let go.
 - The last bubble can't be deflated, since something has to fill the screen.

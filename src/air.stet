@@ -6,6 +6,9 @@ import ./batch { all_have_enough, capacity, is_full, least_air }
 import ./foam { Air, Bubble, Foam, air_per_cell, total_air }
 import ./grid { Id, Spot }
 
+// The most cells that a bubble may cover when it's emptied. A larger one would leave a hole.
+const bead_cells = 32
+
 // Whether the same bubbles are in both.
 pub spec fn same_bubbles(before: Map<Id, Bubble>, after: Map<Id, Bubble>) -> Bool {
   every id: Id { after.has(id) == before.has(id) }
@@ -40,6 +43,13 @@ pub spec fn is_drawn(before: Map<Id, Bubble>, after: Map<Id, Bubble>, id: Id) ->
     and at_most(before, after, id)
 }
 
+// Whether `id` holds the least air that it can, and still covers more than 32 cells.
+pub spec fn is_slack(soap: Foam, id: Id) -> Bool {
+  soap.bubbles.get(id) is some(bubble)
+    and bubble.air <= 24 * air_per_cell
+    and soap.cells.area(id) > 32
+}
+
 // Adds a breath to a bubble, or as much of it as the others can make room for.
 pub fn blow(edit soap: Foam, id: Id, breath: Size) {
   proved require is_full(soap)
@@ -57,13 +67,15 @@ pub fn blow(edit soap: Foam, id: Id, breath: Size) {
 }
 
 // Takes a breath from a bubble, or a smaller one from a small bubble. One that's already as small
-// as it can be is emptied. There has to be another bubble, to fill the tray.
+// as it can be is emptied, so its walls have to have closed in. There has to be another bubble, to
+// fill the tray.
 pub fn draw(edit soap: Foam, id: Id, breath: Size) {
-  require soap.bubbles.size > 1
+  require soap.bubbles.size > 1, not is_closing_in(soap, id)
   proved require is_full(soap)
   claim is_full(soap) and 1 <= soap.bubbles.size <= (old soap.bubbles).size
   claim if breath > 0 { is_drawn(old soap.bubbles, soap.bubbles, id) }
   claim if soap.bubbles.has(id) { identical(soap.cells, old soap.cells) }
+  claim soap.bubbles.has(id) == (soap.bubbles.size == (old soap.bubbles).size)
   claim every other: Id {
     if other != id or (old soap.bubbles)[id].air > least_air {
       soap.bubbles.has(other) == (old soap.bubbles).has(other)
@@ -79,6 +91,14 @@ pub fn draw(edit soap: Foam, id: Id, breath: Size) {
   }
 
   share_the_rest(edit soap, id)
+}
+
+// Whether a bubble has no more air to give, but is still too large to be emptied.
+pub fn is_closing_in(soap: Foam, id: Id) -> Bool {
+  claim result == is_slack(soap, id)
+
+  bubble = soap.bubble(id)
+  bubble.air <= least_air and bubble.area > bead_cells
 }
 
 // Starts a bubble with one breath, on the free cell that's nearest to `spot`.

@@ -51,7 +51,15 @@ fn Window.nearest(self, spot: Spot) -> Spot {
 pub type Action = blow | gust | draw | start | pop | shake | pour
 
 // Why an action did nothing.
-pub type Refusal = no_bubble | last_bubble | gone | no_air | no_room | too_soon | no_wall
+pub type Refusal =
+  | no_bubble
+  | last_bubble
+  | closing_in
+  | gone
+  | no_air
+  | no_room
+  | too_soon
+  | no_wall
 
 pub type App {
   pub readonly soap: Foam,
@@ -219,9 +227,12 @@ pub fn App.act(edit self, action: Action, now: Duration) {
     }
   }
 
-  // Drawing comes out of one bubble, and changes nothing once that's gone.
+  // Drawing comes out of one bubble. It's refused while that one's walls close in on its last air,
+  // and once it's gone.
   claim if action == :draw {
-    if drawn_bubble(old self, now) is some(id) and (old @soap.bubbles).has(id) {
+    if drawn_bubble(old self, now) is some(id)
+        and (old @soap.bubbles).has(id)
+        and not air.is_slack(old @soap, id) {
       succeeds and air.is_drawn(old @soap.bubbles, @soap.bubbles, id)
     } else {
       fails
@@ -262,6 +273,7 @@ pub fn App.act(edit self, action: Action, now: Duration) {
       id = @draw_target(now)
       @draw_run = Run { bubble: id, last_press: now }
       if not @soap.bubbles.has(id) { fail Refusal.gone }
+      if air.is_closing_in(@soap, id) { fail Refusal.closing_in }
       air.draw(edit @soap, id, usual / 4)
     }
     :start => {

@@ -1,4 +1,6 @@
-import ./helpers { changed_cells, foam_of, grid_of, is_sound, touching_bubbles_differ, wall_length }
+import ./helpers {
+  area_of, changed_cells, foam_of, grid_of, is_sound, touching_bubbles_differ, wall_length,
+}
 import ./shapes { average, boxiness, looking_split, outline_ratio }
 
 test "the wall that pops is the bubble's own, and the nearest" {
@@ -95,7 +97,12 @@ fn App.upset(edit self, upset: Upset) {
     :pop => @act(:pop, 0s)
     :three_pops => for _ in 0..3 { @act(:pop, 0s) }
     :shake => @act(:shake, 0s)
-    :deflate => while @soap.cells.owner(@straw) is not none { @act(:draw, 0s) }
+    :deflate => {
+      id = @target()
+      while @soap.bubbles.has(id) {
+        @act(:draw, 0s) catch :closing_in { @tick() }
+      }
+    }
     :start => @act(:start, 0s)
     :resize => @resize(Window { width: @window.width * 3 / 2, height: @window.height * 2 / 3 })
   }
@@ -234,6 +241,18 @@ test "a bubble that hangs on both sides of another soon looks like one again" (
   toy.expect_whole(150, edit split_for)
 }
 
+test "a bubble of 32 cells can be emptied, and one of 33 has to wait" {
+  (last_row, is_emptied) = each(("112222222222222222", true), ("111222222222222222", false))
+  soap = foam_of(List.filled(5, "111111222222222222"[..]) + List.filled(1, last_row))
+  blank = App.new(Window { width: 18, height: 6 }, 1)
+  var toy = App { ..blank, tints: tints.refresh(soap, Tints()), soap, straw: Spot { x: 0, y: 0 } }
+  for _ in 0..10 {
+    toy.act(:draw, 0s) catch _ {}
+  }
+
+  expect toy.soap.bubbles.get(1)?.air == if is_emptied { none } else { some(24 * 256) }
+}
+
 type Side = Size where it <= 24
 type Repeats = Int where 1 <= it <= 6
 type Step = act(Action, Repeats) | move(Direction, Repeats) | wait(Repeats) | resize(Side, Side)
@@ -260,7 +279,7 @@ fn expect_fair_action(edit toy: App, action: Action, target: Id?, now: Duration)
   lost = before.soap.bubbles.keys().filter(id => not toy.soap.bubbles.has(id))
   match action {
     :blow | :gust | :start | :shake => expect lost.is_empty()
-    :draw => expect lost.all(id => id == target)
+    :draw => expect lost.all(id => id == target and area_of(before.soap.cells, id) <= 32)
     :pop => expect lost.size == 1 and lost[0] != target
     :pour => {}
   }

@@ -18,10 +18,12 @@ const shortcuts = [
   Shortcut { key: 'f', action: :pour, help: "fresh" },
 ]
 
-// Most presses of a held key come too soon, so saying that would make the help flicker.
+// Many presses of a held key come too soon, or have to wait for the walls, so saying that would
+// make the help flicker.
 table explain(refusal: Refusal) -> Str? {
   :no_bubble   => "There's no bubble under the straw."
   :last_bubble => "The last bubble has to fill the tray."
+  :closing_in  => none
   :gone        => "That bubble is gone. Let go before drawing from another."
   :no_air      => "The other bubbles have no air to spare."
   :no_room     => "There's no room for another bubble."

@@ -510,6 +510,18 @@ test "holding d shrinks a big bubble to a bead before it goes, and says nothing 
   expect player.bubbles() == 23 and player.footers.size == 1
 }
 
+test "presses of d that come while the walls close in aren't kept for later" {
+  var player = Player.new(Bench.new(80, 24))
+  id = player.bench.target()
+  player.press("d".repeat(40))
+  before = copy player.bench.state.toy.soap
+  player.press("d")
+  expect player.bench.state.toy.soap == before and before.bubble(id).air == 24 * foam.air_per_cell
+
+  player.pause(3s)
+  expect player.bench.state.toy.soap.bubble(id).area <= 32 and player.footers.size == 1
+}
+
 test "letting go of d and holding it again ends a second bubble" {
   set_time_limit(120s)
   var player = Player.new(Bench.new(80, 24))
