@@ -653,3 +653,48 @@ test "a run of d draws from the bubble that it began on, and no other" (rounds: 
     }
   }
 }
+
+// Returns how many rows at the top of the screen are all foam, and what the others say. The foam
+// has to be in color.
+fn Bench.layout(edit self) -> (Int, List<Text>) {
+  rows = @render().runs()
+  foam_rows = rows.find_where(
+    row => row.is_empty() or row.any(run => run.style.background is not :rgb(_, _, _))
+  ) else rows.size
+
+  (foam_rows, rows[foam_rows..].map(row => copy row.map(run => run.text).join("").trim_end()))
+}
+
+const whole_help =
+  "←↓↑→ move  space blow  g gust  d deflate  n new  p pop  s shake  f fresh  q quit"
+
+test "the help gives way on a small screen" {
+  expect Bench.new(20, 5).layout() == (4, ["←↓↑→ move  q quit"])
+  expect Bench.new(20, 10).layout() == (7, ["←↓↑→ move", "space blow  g gust", "d deflate  q quit"])
+  expect Bench.new(40, 6).layout()
+    == (4, ["←↓↑→ move  space blow  g gust  d deflate", "n new  p pop  s shake  f fresh  q quit"])
+  expect Bench.new(80, 3).layout() == (2, [whole_help])
+}
+
+test "a key that the help leaves out still works" {
+  var bench = Bench.new(20, 5)
+  bench.wait(120)
+  expect bench.tip() == (10, 2)
+  bench.press("p")
+  expect bench.state.toy.soap.bubbles.size == 2
+  bench.press("n")
+  expect bench.state.toy.soap.bubbles.size == 3
+}
+
+test "a window of under three rows is all foam, and the help comes back when it grows" {
+  var bench = Bench.new(80, 24)
+  bench.wait(60)
+  for (columns, rows) in [(80, 2), (80, 1), (1, 1)] {
+    bench.session.resize((columns, rows))
+    bench.wait(5)
+    expect bench.layout() == (rows, []) and bench.tip() is not none
+  }
+
+  bench.session.resize((80, 24))
+  expect bench.layout() == (23, [whole_help]) and bench.state.toy.soap.bubbles.size == 24
+}
