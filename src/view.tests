@@ -221,7 +221,7 @@ test "a screen of any size can be drawn, whatever is pressed" (
     events = bench.session.active_events()
     bench.session.send_event(events[choice % events.size])
     bench.wait(1)
-    has_room = bench.state.toy.window.width > 0 and bench.state.toy.window.height > 0
+    has_room = columns / 6 > 0 and rows / 16 > 0
     if not bench.session.has_quit() { expect (bench.tip() is not none) == has_room }
   }
 }
@@ -697,4 +697,59 @@ test "a window of under three rows is all foam, and the help comes back when it 
 
   bench.session.resize((80, 24))
   expect bench.layout() == (23, [whole_help]) and bench.state.toy.soap.bubbles.size == 24
+}
+
+// Breaks these entries into lines, with two spaces between those on a line.
+fn lines_of(entries: [Text], columns: Int) -> List<Text> {
+  var lines = List<Text>()
+  for entry in entries {
+    if lines.last() is some(last) and "{last}  {entry}".char_count() <= columns {
+      lines[lines.size - 1].add("  {entry}")
+    } else {
+      lines.push(entry)
+    }
+  }
+
+  lines
+}
+
+// Of the ways to show the first few entries and then q, returns the longest that fits.
+fn expected_help(columns: Int, rows: Int) -> List<Text> {
+  entries = whole_help.split_text("  ").map(entry => copy entry)
+  var longest = List<Text>()
+  for count in 0..entries.size {
+    lines = lines_of(entries[..count] + entries.last_items(1), columns)
+    if 3 * lines.size <= rows { longest = lines }
+  }
+
+  longest.map(
+    line => copy line.char_list().first_items(columns).map(c => "{c}").join("").trim_end()
+  )
+}
+
+test "every window has foam, the straw's tip, and as much help as fits in a third of it" {
+  set_time_limit(120s)
+  for columns in 1..=81 {
+    // The whole help takes nine rows at most.
+    for rows in [1, 2, 3, 5, 6, 8, 9, 12, 15, 18, 21, 24, 26, 27] {
+      var bench = Bench.new(columns, rows)
+      (foam_rows, help) = bench.layout()
+      expect bench.tip() is some((_, row)) and row < foam_rows
+      expect help == expected_help(columns, rows)
+    }
+  }
+}
+
+test "a message keeps to the help's rows, and is cut short" {
+  (columns, rows, said) = each(
+    (20, 2, ""),
+    (20, 5, "There's no bubble"),
+    (20, 6, "There's no bubble/under the straw."),
+    (10, 9, "There's no/bubble/under the"),
+  )
+  var bench = Bench.new(columns, rows)
+  (foam_rows, _) = bench.layout()
+  bench.press("fp")
+  after = bench.layout()
+  expect after.0 == foam_rows and after.1.join("/") == said and bench.tip() is not none
 }
