@@ -1,8 +1,6 @@
 # Notes
 
 ## Open questions
-- Should the help give way on a tiny screen? It comes first, so at 20 by 5 there's no row left for
-  the foam, and the straw of rule 6 is out of sight until the window grows.
 - Rule 8 can't hold when the foam has just one row of characters. That's two cells high, so every
   bubble counts as a speck. `n` works there as it does elsewhere.
 - The spec doesn't say how far apart colors have to be. The distances under rule 3 are a choice, and
@@ -22,7 +20,8 @@
 4. Walls move only by weighing their length against each bubble's air, so a disturbed foam rounds
    off and calms down, and each bubble ends up with about its share of the screen.
 5. A pop makes two touching bubbles into one that holds the air of both.
-6. No key and no size of window crashes the toy or loses the straw.
+6. No key and no size of window crashes the toy or loses the straw. Any window of at least one row
+   and one column has a row of foam, and shows the straw's tip.
 7. A press that starts no bubble moves no air.
 8. From a settled fresh batch, at most five bubbles are specks at any moment, however `n` is pressed.
    A speck has no block of 3 by 3 cells.
@@ -46,8 +45,13 @@
   of the run changes nothing, and says to let go.
 - The last bubble can't be deflated, since something has to fill the screen.
 - There's room for one bubble in every 48 cells, which is 76 on a terminal of 80 by 24.
+- The help takes at most a third of the rows, rounded down, and the foam gets all the rest. Under
+  three rows there's no help. If the whole help doesn't fit, it shows as many of its first entries
+  as do, and then `q quit`. It never skips one to fit in a shorter one, and an entry that's wider
+  than the window is cut off at the edge. Every key still works.
 - A key that can't work says why in place of the help, until a second and a half after its last
-  press. A press of `n` that comes too soon says nothing, and isn't kept for later.
+  press. The message uses only the help's rows, and is cut short if it needs more.
+- A press of `n` that comes too soon says nothing, and isn't kept for later.
 - A larger terminal gets more bubbles and larger ones, and a breath grows with them.
 - The edges of the screen aren't walls that can pop, and bubbles rest flat against them.
 - A new bubble starts on the nearest cell to the straw that wouldn't cut another in two. It may float

@@ -74,7 +74,7 @@ fn window_for(screen: (Int, Int)) -> Window {
   claim if screen.1 >= 1 { result.height >= 2 }
 
   (columns, rows) = screen
-  picture.window_for(Size(columns), Size(max(rows - help_rows(columns).size, 0)))
+  picture.window_for(Size(columns), Size(rows - help_rows(columns, rows).size))
 }
 
 // This runs again after every key or timer, so change the state only inside a handler, such as
@@ -127,24 +127,38 @@ fn move_straw(edit toy: App) {
   }
 }
 
+// The help's rows are the last of the frame, which cuts off a message that needs more.
 fn draw_footer(edit frame: Frame, top: Int, refusal: Refusal?) {
   rows = if refusal is some(reason) and explain(reason) is some(text) {
     tui.wrap([Run { text }], frame.columns)
   } else {
-    help_rows(frame.columns)
+    help_rows(frame.columns, frame.rows)
   }
 
   for row, runs in rows { frame.put_row(0, top + row, runs) }
 }
 
-// Lays out the keys in as many rows as they need, and never parts a key from its word.
-fn help_rows(columns: Int) -> List<List<Run>> {
+// The help takes at most a third of the screen's rows. It gives up entries from its end until it
+// fits, but keeps the one for quitting.
+fn help_rows(columns: Int, rows: Int) -> List<List<Run>> {
+  claim result.is_empty() or 3 * result.size <= rows
+
   var entries: List<(Text, Text)> = [("←↓↑→", "move")]
   for shortcut in shortcuts {
     entries.push((if shortcut.key == ' ' { "space" } else { "{shortcut.key}" }, shortcut.help))
   }
 
   entries.push(("q", "quit"))
+  loop {
+    help = lay_out(entries, columns)
+    if help.size <= rows / 3 { return help }
+    if entries.size == 1 { return [] }
+    _ = entries.remove(entries.size - 2)
+  }
+}
+
+// Lays out the keys in as many rows as they need, and never parts a key from its word.
+fn lay_out(entries: [(Text, Text)], columns: Int) -> List<List<Run>> {
   var rows = List<List<Run>>(), room = 0
   for (key, word) in entries {
     width = key.char_count() + 1 + word.size

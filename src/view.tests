@@ -360,7 +360,7 @@ test "holding n fills the tray, and then says so without flickering" {
 
 test "a refusal stays up for a second and a half after the last press" (rhythm: Rhythm) {
   // This screen has room for just one bubble, so none of these keys can work.
-  var player = Player.new(Bench.new(14, 9))
+  var player = Player.new(Bench.new(23, 3))
   (key, words) = each(("n", "room"), ("p", "wall"), ("d", "last"), (" ", "last"), ("g", "last"))
   player.press(key)
   for press in 0..12 {

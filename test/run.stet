@@ -56,6 +56,7 @@ fn play(columns: tui.Dimension, rows: tui.Dimension) {
 }
 
 fn main() {
+  play(20, 5)
   play(80, 24)
   play(400, 110)
 }
