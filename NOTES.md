@@ -1,12 +1,8 @@
 # Notes
 
 ## Open questions
-- Rule 8 can't hold when the foam has just one row of characters. That's two cells high, so every
-  bubble counts as a speck. `n` works there as it does elsewhere.
-- The spec doesn't say how far apart colors have to be. The distances under rule 3 are a choice, and
-  they're for normal color vision. With red-green color blindness, five to seven of the 45 pairs of
-  tints are under 0.08, and the closest are about 0.025 apart, with just the dark wall to part them.
-  Should there be fewer tints, chosen for that? At least eight are needed.
+- Should rule 8 also let off a window of one or two columns? Every bubble there counts as a speck,
+  and a fresh batch at 2 by 100 has seven. `n` works there as it does elsewhere.
 
 ## Rules that must always hold
 1. A bubble never splits into scattered pieces. One that's pinched so thin that it looks split
@@ -16,7 +12,8 @@
 3. Touching bubbles are always easy to tell apart, even while `n` is held. On the screen, in true
    color or in 256 colors, their tints are at least 0.08 apart in Oklab, a wall is that much darker
    than its bubble, and its two sides are at least 0.04 apart. The straw and a pop's spray may
-   cover a few cells.
+   cover a few cells. The owner has settled on the ten tints and these distances, which are for
+   normal color vision. The dark wall and `NO_COLOR` serve those without it.
 4. Walls move only by weighing their length against each bubble's air, so a disturbed foam rounds
    off and calms down, and each bubble ends up with about its share of the screen.
 5. A pop makes two touching bubbles into one that holds the air of both.
@@ -24,7 +21,8 @@
    and one column has a row of foam, and shows the straw's tip.
 7. A press that starts no bubble moves no air.
 8. From a settled fresh batch, at most five bubbles are specks at any moment, however `n` is pressed.
-   A speck has no block of 3 by 3 cells.
+   A speck has no block of 3 by 3 cells. The owner has settled that this limit doesn't apply where
+   the foam has just one row of characters.
 9. While there's room, holding `n` starts at least two bubbles a second, and a press that comes half
    a second after the last new bubble starts one at once. Presses don't pile up.
 10. One run of `d` takes air from one bubble only, and so ends one at most.
