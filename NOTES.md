@@ -1,8 +1,8 @@
 # Notes
 
 ## Open questions
-- Should rule 8 also let off a window of one or two columns? Every bubble there counts as a speck,
-  and a fresh batch at 2 by 100 has seven. `n` works there as it does elsewhere.
+- Should a drag end a run of `d`, as the arrows do? It doesn't now. If it did, a hand that wobbled
+  on the button after `d` had ended the held bubble would send `d` on to the neighbors.
 
 ## Rules that must always hold
 1. A bubble never splits into scattered pieces. One that's pinched so thin that it looks split
@@ -14,18 +14,24 @@
    than its bubble, and its two sides are at least 0.04 apart. The straw and a pop's spray may
    cover a few cells. The owner has settled on the ten tints and these distances, which are for
    normal color vision. The dark wall and `NO_COLOR` serve those without it.
-4. Walls move only by weighing their length against each bubble's air, so a disturbed foam rounds
-   off and calms down, and each bubble ends up with about its share of the screen.
+4. Walls move only by weighing their length against each bubble's air and the pull on a held
+   bubble. So a disturbed foam rounds off and calms down, even while a bubble is held still, and
+   each bubble ends up with about its share of the screen.
 5. A pop makes two touching bubbles into one that holds the air of both.
-6. No key and no size of window crashes the toy or loses the straw. Any window of at least one row
+6. No key, mouse or size of window crashes the toy or loses the straw. Any window of at least one row
    and one column has a row of foam, and shows the straw's tip.
 7. A press that starts no bubble moves no air.
 8. From a settled fresh batch, at most five bubbles are specks at any moment, however `n` is pressed.
    A speck has no block of 3 by 3 cells. The owner has settled that this limit doesn't apply where
-   the foam has just one row of characters.
+   the foam has just one row of characters, or in a window of one or two columns.
 9. While there's room, holding `n` starts at least two bubbles a second, and a press that comes half
    a second after the last new bubble starts one at once. Presses don't pile up.
 10. One run of `d` takes air from one bubble only, and so ends one at most.
+11. Grabbing, dragging and letting go move no air, and never start, end or split a bubble, however
+    wildly the straw moves.
+12. At most one bubble is held, and it's always one that exists. The hold never passes to another
+    without a new grab.
+13. In a settled fresh batch at 80 by 24, dragging never makes more than five specks at once.
 
 ## Other rules that a user would notice
 - Each character is two square cells, one above the other, and a wall shifts by one of those. The
@@ -37,10 +43,22 @@
   while its walls are still closing in moves no air, says nothing, and isn't kept for later.
 - A press of `d` that draws on a bubble, or waits for it, begins a run. That goes on while each
   press comes within half a second of the one before, counting those that do nothing. A longer pause
-  or any other key of the toy ends it, even one that's refused. A resize doesn't, and nor does a key
-  that the toy doesn't use.
+  or any other key of the toy ends it, even one that's refused, and so does grabbing or letting go.
+  A resize doesn't, and nor does a key that the toy doesn't use, or the mouse moving the straw.
 - The whole run draws from the bubble that it began on, wherever that goes. Once it's gone, the rest
   of the run changes nothing, and says to let go.
+- The held bubble's middle is pulled toward the straw, which never waits for it. In a settled fresh
+  batch at 80 by 24, a bubble of up to 300 cells reaches a straw 40 columns away within two seconds.
+  At 200 by 55, an average one goes 100 columns within five. It travels as a plump blob, within a
+  quarter of its size, and ends up with no neighbor trapped inside it.
+- A shake, a resize, a pop and a refused key keep the hold. `f` lets go, and so do an `n` that starts
+  a bubble and a `d` that ends the held one.
+- A left press on a gap lets go of what was held, and says that there's no bubble there.
+- A drag begins with a left press on the foam. On the help or outside the window it keeps the hold,
+  with the straw on the nearest character of the foam. If the hold ends, the rest of the drag only
+  moves the straw. Its release lets go of whatever is held, even a bubble that `b` has grabbed since.
+- A press or the wheel on the help does nothing, and nor do the drag and the release after that press.
+- The mouse does the same with Shift, Alt or Ctrl held, if the terminal passes it on.
 - The last bubble can't be deflated, since something has to fill the screen.
 - There's room for one bubble in every 48 cells, which is 76 on a terminal of 80 by 24.
 - The help takes at most a third of the rows, rounded down, and the foam gets all the rest. Under
