@@ -48,7 +48,7 @@ fn Window.nearest(self, spot: Spot) -> Spot {
   Spot { x: max(min(spot.x, @width - 1), 0), y: max(min(spot.y, @height - 1), 0) }
 }
 
-pub type Action = blow | gust | draw | start | pop | shake | pour
+pub type Action = grab | drop | blow | gust | draw | start | pop | shake | pour
 
 // Why an action did nothing.
 pub type Refusal =
@@ -66,6 +66,7 @@ pub type App {
   pub readonly tints: Tints,
   pub readonly window: Window,
   pub readonly straw: Spot,
+  pub readonly held: Id? = none,
   pub readonly spray: Spray = Spray.new(),
   shake_ticks_left: Size = 0,
   swell_ticks_left: Size = 0,
@@ -82,6 +83,9 @@ pub type App {
   claim tints.tell_apart(@soap.cells, @tints)
   // A run is never on the last bubble.
   claim if @draw_run is some(run) and @soap.bubbles.has(run.bubble) { @soap.bubbles.size > 1 }
+  // The held bubble exists, and no run is on another.
+  claim if @held is some(id) { @soap.bubbles.has(id) }
+  claim if @held is some(id) and @draw_run is some(run) { run.bubble == id }
 
 // Whether the tray covers the window, and has a bubble, but no more than one for every 48 cells.
 spec fn fits(soap: Foam, window: Window) -> Bool {
@@ -119,7 +123,7 @@ fn tray_size(window: Window, bubbles: Int) -> (Size, Size) {
 
 pub fn App.resize(edit self, window: Window) {
   claim @window == window and air.same_bubbles(old @soap.bubbles, @soap.bubbles)
-  claim @last_start == old @last_start and @draw_run == old @draw_run
+  claim @last_start == old @last_start and @draw_run == old @draw_run and @held == old @held
 
   (width, height) = tray_size(window, @soap.bubbles.size)
   soap = stretch.stretch(@soap, width, height)
@@ -132,7 +136,7 @@ pub fn App.resize(edit self, window: Window) {
 
 pub fn App.tick(edit self) {
   claim foam.same_air(old @soap.bubbles, @soap.bubbles)
-  claim @last_start == old @last_start and @draw_run == old @draw_run
+  claim @last_start == old @last_start and @draw_run == old @draw_run and @held == old @held
 
   strength = F64(@shake_ticks_left) / F64(shake_ticks)
   jitter = physics.calm_jitter + shake_jitter * strength * strength
@@ -158,7 +162,7 @@ pub fn App.tick(edit self) {
 
 pub fn App.move_straw(edit self, direction: Direction, steps: Int) {
   claim identical(@soap, old @soap)
-  claim @last_start == old @last_start and @draw_run is none
+  claim @last_start == old @last_start and @draw_run is none and @held == old @held
 
   @draw_run = none
   distance = steps * straw_step
@@ -203,24 +207,23 @@ pub fn App.act(edit self, action: Action, now: Duration) {
     @last_start == old @last_start
   }
 
-  // A pop works whenever the bubble under the straw has a wall. That bubble then takes over the one
-  // beyond its nearest wall.
+  // A pop works whenever the chosen bubble has a wall. That bubble then takes over the one beyond
+  // its nearest wall.
   claim if action == :pop {
-    succeeds == ((old @soap.cells).owner(@straw) is some(id) and has_a_wall(old @soap.cells, id))
+    succeeds == (chosen_bubble(old self) is some(id) and has_a_wall(old @soap.cells, id))
   }
 
   claim if action == :pop and succeeds {
-    (old @soap.cells).owner(@straw) is some(kept) and any spot: Spot, side: Direction {
+    chosen_bubble(old self) is some(kept) and any spot: Spot, side: Direction {
       is_nearest_wall(old @soap.cells, kept, @straw, spot, side)
         and (old @soap.cells).owner(spot.step(side)) is some(popped)
         and foam.is_merged(old @soap, @soap, kept, popped)
     }
   }
 
-  // A breath goes into the bubble under the straw, and is refused if no other has air to spare.
+  // A breath goes into the chosen bubble, and is refused if no other has air to spare.
   claim if action is :blow | :gust {
-    if (old @soap.cells).owner(@straw) is some(id)
-        and not air.at_their_smallest(old @soap.bubbles, id) {
+    if chosen_bubble(old self) is some(id) and not air.at_their_smallest(old @soap.bubbles, id) {
       succeeds and air.is_blown(old @soap.bubbles, @soap.bubbles, id)
     } else {
       fails
@@ -256,12 +259,31 @@ pub fn App.act(edit self, action: Action, now: Duration) {
     identical(@soap.cells, old @soap.cells)
   }
 
-  claim if action == :shake { succeeds and identical(@soap, old @soap) }
+  // Only a grab takes hold of a bubble. The hold lasts until a drop, a fresh batch, a new bubble or
+  // the end of the held one.
+  claim if action == :grab { succeeds == ((old @soap.cells).owner(@straw) is not none) }
+  claim if succeeds {
+    @held
+      == if action == :grab {
+        @soap.cells.owner(@straw)
+      } else if action is :drop | :pour | :start {
+        none
+      } else if action == :draw and old @held is some(id) and not @soap.bubbles.has(id) {
+        none
+      } else {
+        old @held
+      }
+  }
+
+  claim if action is :drop | :shake | :pour { succeeds }
+  claim if action is :grab | :drop | :shake { identical(@soap, old @soap) }
   claim @straw == old @straw
 
   if action != :draw { @draw_run = none }
   usual = batch.usual_air(@soap.cells)
   match action {
+    :grab => @held = @under_straw()
+    :drop => @held = none
     :blow | :gust => {
       if not air.others_can_spare(@soap, @target()) {
         fail if @soap.bubbles.size == 1 { Refusal.last_bubble } else { Refusal.no_air }
@@ -275,12 +297,14 @@ pub fn App.act(edit self, action: Action, now: Duration) {
       if not @soap.bubbles.has(id) { fail Refusal.gone }
       if air.is_closing_in(@soap, id) { fail Refusal.closing_in }
       air.draw(edit @soap, id, usual / 4)
+      if not @soap.bubbles.has(id) { @held = none }
     }
     :start => {
       if not air.has_room(@soap) { fail Refusal.no_room }
       if @last_start is some(last) and now - last < start_pause { fail Refusal.too_soon }
       id = 1 + (@soap.bubbles.keys().max() else panic("there's always a bubble"))
       air.start(edit @soap, id, @straw, usual / 2)
+      @held = none
       @last_start = now
       @swell_ticks_left = swell_ticks
     }
@@ -293,6 +317,7 @@ pub fn App.act(edit self, action: Action, now: Duration) {
     :pour => {
       @soap = pour(@window, edit @rng)
       @tints = Tints()
+      @held = none
       @shake_ticks_left = 0
       @swell_ticks_left = 0
     }
@@ -301,8 +326,10 @@ pub fn App.act(edit self, action: Action, now: Duration) {
   @tints = tints.refresh(@soap, @tints)
 }
 
-// The bubble that's under the straw.
-fn App.target(self) -> Id { @soap.cells.owner(@straw) else fail Refusal.no_bubble }
+fn App.under_straw(self) -> Id { @soap.cells.owner(@straw) else fail Refusal.no_bubble }
+
+// The bubble that a breath, a draw or a pop acts on.
+fn App.target(self) -> Id { @held else @under_straw() }
 
 fn App.draw_target(self, now: Duration) -> Id {
   if @draw_run is some(run) and now - run.last_press <= run_pause { return run.bubble }
@@ -310,13 +337,18 @@ fn App.draw_target(self, now: Duration) -> Id {
   @target()
 }
 
+// The held bubble is chosen wherever it is. With none held, it's the one under the straw.
+spec fn chosen_bubble(toy: App) -> Id? {
+  if toy.held is none { toy.soap.cells.owner(toy.straw) } else { toy.held }
+}
+
 // Within half a second of a run's last press, a draw is on that run's bubble. Otherwise it's on the
-// one under the straw, unless that's the last.
+// chosen one, unless that's the last.
 spec fn drawn_bubble(toy: App, now: Duration) -> Id? {
   if toy.draw_run is some(run) and now - run.last_press <= 500ms {
     run.bubble
   } else if toy.soap.bubbles.size > 1 {
-    toy.soap.cells.owner(toy.straw)
+    chosen_bubble(toy)
   } else {
     none
   }

@@ -260,6 +260,7 @@ type Step = act(Action, Repeats) | move(Direction, Repeats) | wait(Repeats) | re
 fn expect_rules(toy: App) {
   expect is_sound(toy.soap) and touching_bubbles_differ(toy.soap.cells, toy.tints)
   expect toy.soap.cells.has(toy.straw)
+  if toy.held is some(id) { expect toy.soap.bubbles.has(id) }
   expect toy.soap.cells.width >= toy.window.width and toy.soap.cells.height >= toy.window.height
 
   total = toy.soap.bubbles.values().sum(bubble => bubble.air)
@@ -271,14 +272,18 @@ fn expect_rules(toy: App) {
 fn expect_fair_action(edit toy: App, action: Action, target: Id?, now: Duration) {
   before = copy toy
   toy.act(action, now) catch _ {
-    expect toy.soap == before.soap
+    expect toy.soap == before.soap and toy.held == before.held
     return
   }
 
-  if action is not :shake | :pour { expect toy.soap != before.soap }
+  if action != :pour {
+    expect (toy.soap == before.soap) == (action is :grab | :drop | :shake)
+  }
+
+  if action != :grab { expect toy.held is none or toy.held == before.held }
   lost = before.soap.bubbles.keys().filter(id => not toy.soap.bubbles.has(id))
   match action {
-    :blow | :gust | :start | :shake => expect lost.is_empty()
+    :grab | :drop | :blow | :gust | :start | :shake => expect lost.is_empty()
     :draw => expect lost.all(id => id == target and area_of(before.soap.cells, id) <= 32)
     :pop => expect lost.size == 1 and lost[0] != target
     :pour => {}
@@ -294,9 +299,9 @@ test "the rules hold whatever the user does" (steps: List<Step>, seed: u32) {
     match step {
       :act(action, repeats) => for _ in 0..repeats {
         now += 500ms  // No press is too soon, though the foam gets no ticks to recover in.
-        under = toy.soap.cells.owner(toy.straw)
-        drawn = if action == :draw { drawn else under } else { none }
-        expect_fair_action(edit toy, action, drawn else under, now)
+        chosen = toy.held else toy.soap.cells.owner(toy.straw)
+        drawn = if action == :draw { drawn else chosen } else { none }
+        expect_fair_action(edit toy, action, drawn else chosen, now)
         expect_rules(toy)
       }
       :move(direction, distance) => {

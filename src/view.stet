@@ -8,15 +8,23 @@ import ./picture
 
 data Shortcut { key: Char, action: Action, help: Str }
 
-const shortcuts = [
-  Shortcut { key: ' ', action: :blow, help: "blow" },
-  Shortcut { key: 'g', action: :gust, help: "gust" },
-  Shortcut { key: 'd', action: :draw, help: "deflate" },
-  Shortcut { key: 'n', action: :start, help: "new" },
-  Shortcut { key: 'p', action: :pop, help: "pop" },
-  Shortcut { key: 's', action: :shake, help: "shake" },
-  Shortcut { key: 'f', action: :pour, help: "fresh" },
-]
+// "grab" and "drop" are equally wide, so a hold never changes how many rows the help takes.
+fn shortcuts(is_holding: Bool) -> List<Shortcut> {
+  [
+    if is_holding {
+      Shortcut { key: 'b', action: :drop, help: "drop" }
+    } else {
+      Shortcut { key: 'b', action: :grab, help: "grab" }
+    },
+    Shortcut { key: ' ', action: :blow, help: "blow" },
+    Shortcut { key: 'g', action: :gust, help: "gust" },
+    Shortcut { key: 'd', action: :draw, help: "draw" },
+    Shortcut { key: 'n', action: :start, help: "new" },
+    Shortcut { key: 'p', action: :pop, help: "pop" },
+    Shortcut { key: 's', action: :shake, help: "shake" },
+    Shortcut { key: 'f', action: :pour, help: "fresh" },
+  ]
+}
 
 // Many presses of a held key come too soon, or have to wait for the walls, so saying that would
 // make the help flicker.
@@ -51,6 +59,14 @@ pub fn State.new(screen: (Int, Int), palette: ColorSupport, seed: u64) -> State 
 
 fn State.repaint(edit self) { @painting = Frozen.of(picture.paint(@toy, @palette)) }
 
+fn State.is_holding(self) -> Bool { @toy.held is not none }
+
+fn State.act(edit self, action: Action) {
+  @refusal = none
+  @presses += 1
+  @toy.act(action, ui.elapsed()) catch refusal { @refusal = refusal }
+}
+
 // The arrow, the letter and the capital that move the straw.
 table move_keys(direction: Direction) -> (Key, Char, Char) {
   :left  => (:left, 'h', 'H')
@@ -74,7 +90,7 @@ fn window_for(screen: (Int, Int)) -> Window {
   claim if screen.1 >= 1 { result.height >= 2 }
 
   (columns, rows) = screen
-  picture.window_for(Size(columns), Size(rows - help_rows(columns, rows).size))
+  picture.window_for(Size(columns), Size(rows - help_rows(columns, rows, is_holding: false).size))
 }
 
 // This runs again after every key or timer, so change the state only inside a handler, such as
@@ -86,12 +102,8 @@ pub fn show(edit state: State) {
   }
 
   move_straw(edit state.toy)
-  for shortcut in shortcuts {
-    if ui.is_pressed(:char(shortcut.key)) {
-      state.refusal = none
-      state.presses += 1
-      state.toy.act(shortcut.action, ui.elapsed()) catch refusal { state.refusal = refusal }
-    }
+  for shortcut in shortcuts(state.is_holding()) {
+    if ui.is_pressed(:char(shortcut.key)) { state.act(shortcut.action) }
   }
 
   if ui.is_pressed(:char('q')) { ui.quit() }
@@ -112,7 +124,7 @@ pub fn show(edit state: State) {
     ui.canvas((edit frame) => {
       frame.put_frame(0, 0, state.painting)
       picture.draw_straw(edit frame, state.toy, state.palette)
-      draw_footer(edit frame, window.height / 2, state.refusal)
+      draw_footer(edit frame, window.height / 2, state)
     })
   })
 }
@@ -128,11 +140,11 @@ fn move_straw(edit toy: App) {
 }
 
 // The help's rows are the last of the frame, which cuts off a message that needs more.
-fn draw_footer(edit frame: Frame, top: Int, refusal: Refusal?) {
-  rows = if refusal is some(reason) and explain(reason) is some(text) {
+fn draw_footer(edit frame: Frame, top: Int, state: State) {
+  rows = if state.refusal is some(reason) and explain(reason) is some(text) {
     tui.wrap([Run { text }], frame.columns)
   } else {
-    help_rows(frame.columns, frame.rows)
+    help_rows(frame.columns, frame.rows, state.is_holding())
   }
 
   for row, runs in rows { frame.put_row(0, top + row, runs) }
@@ -140,11 +152,11 @@ fn draw_footer(edit frame: Frame, top: Int, refusal: Refusal?) {
 
 // The help takes at most a third of the screen's rows. It gives up entries from its end until it
 // fits, but keeps the one for quitting.
-fn help_rows(columns: Int, rows: Int) -> List<List<Run>> {
+fn help_rows(columns: Int, rows: Int, is_holding: Bool) -> List<List<Run>> {
   claim result.is_empty() or 3 * result.size <= rows
 
-  var entries: List<(Text, Text)> = [("←↓↑→", "move")]
-  for shortcut in shortcuts {
+  var entries: List<(Text, Text)> = [("←↓↑→", "")]
+  for shortcut in shortcuts(is_holding) {
     entries.push((if shortcut.key == ' ' { "space" } else { "{shortcut.key}" }, shortcut.help))
   }
 
@@ -161,7 +173,8 @@ fn help_rows(columns: Int, rows: Int) -> List<List<Run>> {
 fn lay_out(entries: [(Text, Text)], columns: Int) -> List<List<Run>> {
   var rows = List<List<Run>>(), room = 0
   for (key, word) in entries {
-    width = key.char_count() + 1 + word.size
+    label = if word.is_empty() { "" } else { " {word}" }
+    width = key.char_count() + label.size
     if width > room {
       rows.push([])
       room = columns
@@ -169,7 +182,7 @@ fn lay_out(entries: [(Text, Text)], columns: Int) -> List<List<Run>> {
 
     rows[rows.size - 1].extend([
       Run { text: key, style: Style { bold: true } },
-      Run { text: " {word}  ", style: Style { dim: true } },
+      Run { text: "{label}  ", style: Style { dim: true } },
     ])
     room -= width + 2
   }

@@ -150,7 +150,7 @@ test "a resize redraws the foam at once, with the straw over the same bubble" {
 test "the help names every key, even on a narrow screen" {
   var bench = Bench.new(each(24, 80), 24)
   text = bench.render().text()
-  expect shortcuts.all(shortcut => text.contains(shortcut.help)) and text.contains("q quit")
+  expect shortcuts(false).all(shortcut => text.contains(shortcut.help)) and text.contains("q quit")
 }
 
 test "n starts a bubble under the straw, which swells by itself" {
@@ -666,13 +666,13 @@ fn Bench.layout(edit self) -> (Int, List<Text>) {
 }
 
 const whole_help =
-  "←↓↑→ move  space blow  g gust  d deflate  n new  p pop  s shake  f fresh  q quit"
+  "←↓↑→  b grab  space blow  g gust  d draw  n new  p pop  s shake  f fresh  q quit"
 
 test "the help gives way on a small screen" {
-  expect Bench.new(20, 5).layout() == (4, ["←↓↑→ move  q quit"])
-  expect Bench.new(20, 10).layout() == (7, ["←↓↑→ move", "space blow  g gust", "d deflate  q quit"])
+  expect Bench.new(20, 5).layout() == (4, ["←↓↑→  b grab  q quit"])
+  expect Bench.new(20, 10).layout() == (7, ["←↓↑→  b grab", "space blow  g gust", "d draw  q quit"])
   expect Bench.new(40, 6).layout()
-    == (4, ["←↓↑→ move  space blow  g gust  d deflate", "n new  p pop  s shake  f fresh  q quit"])
+    == (4, ["←↓↑→  b grab  space blow  g gust  d draw", "n new  p pop  s shake  f fresh  q quit"])
   expect Bench.new(80, 3).layout() == (2, [whole_help])
 }
 
@@ -730,8 +730,8 @@ fn expected_help(columns: Int, rows: Int) -> List<Text> {
 test "every window has foam, the straw's tip, and as much help as fits in a third of it" {
   set_time_limit(120s)
   for columns in 1..=81 {
-    // The whole help takes nine rows at most.
-    for rows in [1, 2, 3, 5, 6, 8, 9, 12, 15, 18, 21, 24, 26, 27] {
+    // The whole help takes ten rows at most.
+    for rows in [1, 2, 3, 5, 6, 8, 9, 12, 15, 18, 21, 24, 26, 27, 29, 30] {
       var bench = Bench.new(columns, rows)
       (foam_rows, help) = bench.layout()
       expect bench.tip() is some((_, row)) and row < foam_rows
@@ -752,4 +752,109 @@ test "a message keeps to the help's rows, and is cut short" {
   bench.press("fp")
   after = bench.layout()
   expect after.0 == foam_rows and after.1.join("/") == said and bench.tip() is not none
+}
+
+fn Player.soap(self) -> read Foam { @bench.state.toy.soap }
+
+fn Player.held(self) -> Id? { @bench.state.toy.held }
+
+fn Player.says(self, words: Str) -> Bool {
+  @footers.last() is some(footer) and footer.contains(words)
+}
+
+// Presses keys that grab a bubble, and returns it.
+fn Player.grab(edit self, keys: Str) -> Id {
+  @press(keys)
+  expect @held() == @bench.target()
+  @bench.target()
+}
+
+// Returns the bubbles that have more air than before.
+fn Player.gainers(self, before: Foam) -> List<Id> {
+  @soap().bubbles.keys().filter(id => @soap().bubble(id).air > before.bubble(id).air)
+}
+
+test "b grabs and lets go, and the help says which comes next" {
+  var player = Player.new(Bench.new(80, 24))
+  before = copy player.soap()
+  _ = player.grab("b")
+  player.press("b")
+  expect player.held() is none and player.soap() == before
+  expect player.footers == [whole_help.replace("grab", "drop"), whole_help]
+
+  _ = player.grab("bbb")
+}
+
+test "b over a gap says that there's no bubble" {
+  var player = Player.new(Bench.new(80, 24))
+  player.press("fb")
+  expect player.held() is none and player.says("There's no bubble under the straw.")
+}
+
+test "Space, g, d and p act on the held bubble, wherever the straw is" {
+  var player = Player.new(Bench.new(80, 24))
+  before = copy player.soap()
+  id = player.grab("b")
+  player.press("LLLL")
+  expect player.bench.target() != id
+
+  key = each(" ", "g", "d", "p")
+  player.press(key)
+  expect (if key == "d" { player.losers(before) } else { player.gainers(before) }) == [id]
+  expect player.held() == id
+}
+
+test "n lets go only if it starts a bubble" {
+  var player = Player.new(Bench.new(40, 12))
+  player.press("bn")
+  expect player.held() is none
+
+  id = player.grab("b")
+  player.press("n")
+  expect player.held() == id
+}
+
+test "holding d ends the held bubble and the hold, and no other bubble loses air" {
+  var player = Player.new(Bench.new(80, 24))
+  before = copy player.soap()
+  id = player.grab("b")
+  player.hold("d", 5s)
+  expect player.bubbles() == 23 and player.losers(before) == [id]
+  expect player.held() is none and player.says(gone_message)
+
+  player.pause(1500ms)
+  expect player.says("b grab")
+}
+
+test "grabbing or letting go ends a run of d" {
+  var player = Player.new(Bench.new(80, 24))
+  first = player.grab("b")
+  player.press("LLLLdb")
+  before = copy player.soap()
+  second = player.bench.target()
+  _ = player.deflate(3s)
+  expect second != first and player.losers(before) == [second]
+
+  player.hold("d", 1s)
+  later = copy player.soap()
+  third = player.grab("b")
+  player.press("d")
+  expect player.losers(later) == [third]
+}
+
+test "a shake and a resize keep the hold, and f lets go" {
+  var player = Player.new(Bench.new(80, 24))
+  id = player.grab("b")
+  player.press("s")
+  player.pause(500ms)
+  player.bench.session.resize((20, 5))
+  player.pause(500ms)
+  expect player.held() == id and player.footers.last() == "←↓↑→  b drop  q quit"
+
+  player.bench.session.resize((80, 24))
+  player.pause(500ms)
+  expect player.held() == id and player.bubbles() == 24
+
+  player.press("f")
+  expect player.held() is none and player.says("b grab")
 }
