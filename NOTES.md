@@ -51,6 +51,8 @@
   batch at 80 by 24, a bubble of up to 300 cells reaches a straw 40 columns away within two seconds.
   At 200 by 55, an average one goes 100 columns within five. It travels as a plump blob, within a
   quarter of its size, and ends up with no neighbor trapped inside it.
+- A held bubble can get wedged short of the straw, if it's very large or spans a low or narrow window.
+  It then leans on the bubbles ahead, which stay a little under their share until it's let go.
 - A shake, a resize, a pop and a refused key keep the hold. `f` lets go, and so do an `n` that starts
   a bubble and a `d` that ends the held one.
 - A left press on a gap lets go of what was held, and says that there's no bubble there.

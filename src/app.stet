@@ -6,6 +6,7 @@ import ./foam { Foam }
 import ./grid { Direction, Grid, Id, Spot }
 import ./lobes
 import ./physics
+import ./pull { Pull }
 import ./spray { Spray }
 import ./stretch
 import ./tints { Tints }
@@ -29,6 +30,16 @@ const start_pause = 250ms
 const swell_ticks = 15
 const swell_sweeps = 6
 const swell_bubbles = 16
+
+// At the usual pace, a held bubble would take many seconds to cross the screen. So until it
+// arrives, each tick adds this many sweeps around it. They cover twice its width, and the room of
+// this many bubbles more, for its neighbors to part and close behind it.
+const haul_sweeps = 10
+const haul_bubbles = 8
+
+// Those sweeps go on for this many ticks after a grab or a move, which is time enough to cross the
+// window. A bubble that's still on its way is wedged, and mustn't keep the foam from calming down.
+fn Window.haul_ticks(self) -> Int { @width + @height }
 
 // A terminal doesn't say when a key is let go, so a run of draws ends at a pause longer than this.
 const run_pause = 500ms
@@ -70,6 +81,7 @@ pub type App {
   pub readonly spray: Spray = Spray.new(),
   shake_ticks_left: Size = 0,
   swell_ticks_left: Size = 0,
+  haul_ticks_left: Int = 0,
   last_start: Duration? = none,
   draw_run: Run? = none,
   rng: Rng,
@@ -129,6 +141,7 @@ pub fn App.resize(edit self, window: Window) {
   soap = stretch.stretch(@soap, width, height)
   @straw = window.nearest(stretch.scaled_spot(@straw, @soap.cells, soap.cells))
   @window = window
+  @haul_ticks_left = window.haul_ticks()
   @spray = Spray.new()
   @soap = soap
   @tints = tints.refresh(@soap, @tints)
@@ -141,15 +154,27 @@ pub fn App.tick(edit self) {
   strength = F64(@shake_ticks_left) / F64(shake_ticks)
   jitter = physics.calm_jitter + shake_jitter * strength * strength
   pinched = lobes.find(@soap.cells)
+  tug = if @held is some(id) { Pull.on(@soap.cells, id, @straw) } else { none }
   for _ in 0..1 + shake_sweeps * @shake_ticks_left / shake_ticks {
-    physics.sweep(edit @soap, pinched, jitter, edit @rng)
+    physics.sweep(edit @soap, pinched, jitter, edit @rng, tug)
+  }
+
+  if tug is some(hauled) and not hauled.has_arrived and @haul_ticks_left > 0 {
+    area = 4 * @soap.bubble(hauled.bubble).area
+      + haul_bubbles * batch.usual_air(@soap.cells) / foam.air_per_cell
+    patch = @soap.cells.patch_around(hauled.middle, area)
+    for _ in 0..haul_sweeps {
+      physics.sweep_patch(edit @soap, pinched, patch, jitter, edit @rng, tug)
+    }
+
+    @haul_ticks_left -= 1
   }
 
   if @swell_ticks_left > 0 {
     area = swell_bubbles * batch.usual_air(@soap.cells) / foam.air_per_cell
     patch = @soap.cells.patch_around(@straw, area)
     for _ in 0..swell_sweeps {
-      physics.sweep_patch(edit @soap, pinched, patch, jitter, edit @rng)
+      physics.sweep_patch(edit @soap, pinched, patch, jitter, edit @rng, tug)
     }
 
     @swell_ticks_left -= 1
@@ -166,7 +191,17 @@ pub fn App.move_straw(edit self, direction: Direction, steps: Int) {
 
   @draw_run = none
   distance = steps * straw_step
-  @straw = @window.nearest(@straw.moved(direction.dx * distance, direction.dy * distance))
+  @point_at(@straw.moved(direction.dx * distance, direction.dy * distance))
+}
+
+// Puts the straw on the nearest spot in the window. A hand on a mouse wobbles, so this doesn't end
+// a run of draws.
+pub fn App.point_at(edit self, spot: Spot) {
+  claim identical(self, App { ..old self, straw: @straw, haul_ticks_left: @haul_ticks_left })
+  claim if 0 <= spot.x < @window.width and 0 <= spot.y < @window.height { @straw == spot }
+
+  @straw = @window.nearest(spot)
+  @haul_ticks_left = @window.haul_ticks()
 }
 
 // Fails with a Refusal, and then changes nothing but the run. `now` is how long the toy has been
@@ -282,7 +317,10 @@ pub fn App.act(edit self, action: Action, now: Duration) {
   if action != :draw { @draw_run = none }
   usual = batch.usual_air(@soap.cells)
   match action {
-    :grab => @held = @under_straw()
+    :grab => {
+      @held = @under_straw()
+      @haul_ticks_left = @window.haul_ticks()
+    }
     :drop => @held = none
     :blow | :gust => {
       if not air.others_can_spare(@soap, @target()) {

@@ -1,9 +1,11 @@
 // Moves the walls. This is a cellular Potts model: a wall is offered a shift of one cell, and takes
 // it if what that saves in wall outweighs what it costs in squeezed air, give or take some jitter.
+// The pull on a held bubble is weighed along with those.
 import random { Rng }
 import ./foam { Foam, air_per_cell }
 import ./grid { Direction, Grid, Id, Patch, Spot }
 import ./lobes { Lobes }
+import ./pull { Pull }
 
 // Costs are in pairs of nearby cells that a wall separates. A cell's length of wall costs about 11.
 
@@ -23,7 +25,7 @@ pub const calm_jitter = 0.8
 
 // Returns what it would cost for `gainer` to take this cell. A shift that relaxes the foam costs
 // less than nothing.
-fn shift_cost(soap: Foam, pinched: Lobes, spot: Spot, gainer: Id) -> F64 {
+fn shift_cost(soap: Foam, pinched: Lobes, spot: Spot, gainer: Id, tug: Pull? = none) -> F64 {
   // Each pressure is taken halfway through the shift, so that undoing it refunds the cost exactly.
   resistance = match soap.cells.owner(spot) {
     some(loser) => pressure(soap.bubble(loser), -0.5) * flow(pinched, loser, spot)
@@ -31,7 +33,8 @@ fn shift_cost(soap: Foam, pinched: Lobes, spot: Spot, gainer: Id) -> F64 {
   }
 
   push = pressure(soap.bubble(gainer), 0.5) * flow(pinched, gainer, spot)
-  F64(added_wall(soap.cells, spot, gainer)) + stiffness * (resistance - push)
+  pulled = tug?.shift_cost(spot, soap.cells.owner(spot), gainer) else 0.0
+  F64(added_wall(soap.cells, spot, gainer)) + stiffness * (resistance - push) + pulled
 }
 
 fn pressure(bubble: foam.Bubble, extra_cells: F64) -> F64 {
@@ -56,16 +59,23 @@ fn added_wall(cells: Grid, spot: Spot, gainer: Id) -> Int {
 }
 
 // Sweeps the whole tray.
-pub fn sweep(edit soap: Foam, pinched: Lobes, jitter: F64, edit rng: Rng) {
+pub fn sweep(edit soap: Foam, pinched: Lobes, jitter: F64, edit rng: Rng, tug: Pull? = none) {
   claim foam.same_air(old soap.bubbles, soap.bubbles)
 
   whole = Patch { left: 0, top: 0, width: soap.cells.width, height: soap.cells.height }
-  sweep_patch(edit soap, pinched, whole, jitter, edit rng)
+  sweep_patch(edit soap, pinched, whole, jitter, edit rng, tug)
 }
 
 // Offers as many shifts as the patch has cells, at random. The more jitter, the dearer the shifts
 // that are taken.
-pub fn sweep_patch(edit soap: Foam, pinched: Lobes, patch: Patch, jitter: F64, edit rng: Rng) {
+pub fn sweep_patch(
+  edit soap: Foam,
+  pinched: Lobes,
+  patch: Patch,
+  jitter: F64,
+  edit rng: Rng,
+  tug: Pull? = none,
+) {
   claim foam.same_air(old soap.bubbles, soap.bubbles)
 
   for _ in 0..patch.width * patch.height {
@@ -74,7 +84,7 @@ pub fn sweep_patch(edit soap: Foam, pinched: Lobes, patch: Patch, jitter: F64, e
     gainer = soap.cells.owner(spot.step(side)) else continue
     if soap.cells.owner(spot) == gainer { continue }
 
-    cost = shift_cost(soap, pinched, spot, gainer)
+    cost = shift_cost(soap, pinched, spot, gainer, tug)
     if cost <= 0.0 or rng.chance((-cost / jitter).exp()) { _ = soap.shift_wall(spot, side) }
   }
 }

@@ -69,3 +69,25 @@ pub fn looking_split(cells: Grid) -> List<Id> {
 
 expect looking_split(grid_of(["11112221111", "11111111111", "11111111111", "11113331111"])) == [1]
 expect looking_split(grid_of(["11111111111", "11111111111", "11111111111", "11113331111"])) == []
+
+pub fn middle_of(cells: Grid, id: Id) -> Spot {
+  spots = spots_of(cells, id)
+  Spot { x: spots.sum(spot => spot.x) / spots.size, y: spots.sum(spot => spot.y) / spots.size }
+}
+
+// Returns whether some cell can't be reached from the tray's edge without crossing this bubble.
+pub fn traps_another(cells: Grid, id: Id) -> Bool {
+  var reached = Set<Spot>()
+  var waiting =
+    cells.spots().filter(spot => Direction.all.any(side => not cells.has(spot.step(side))))
+  while waiting.pop() is some(spot) {
+    if not cells.has(spot) or cells.owner(spot) == id or reached.has(spot) { continue }
+    reached.add(spot)
+    for side in Direction.all { waiting.push(spot.step(side)) }
+  }
+
+  reached.size + spots_of(cells, id).size < cells.width * cells.height
+}
+
+expect traps_another(grid_of(["1113", "1213", "1113"]), 1)
+expect not traps_another(grid_of(["1113", "1223", "1113"]), 1)

@@ -2,6 +2,7 @@
 import ./foam { Foam }
 import ./grid { Id }
 import ./helpers { area_of, count_specks, wall_length }
+import ./shapes { middle_of }
 
 type Bench { state: State, session: ui.Session }
 
@@ -857,4 +858,19 @@ test "a shake and a resize keep the hold, and f lets go" {
 
   player.press("f")
   expect player.held() is none and player.says("b grab")
+}
+
+test "a bubble follows the straw from one press of b to the next" {
+  var player = Player.new(Bench.new(80, 24))
+  id = player.grab("b")
+  expect player.bench.tip() == (40, 11) and player.soap().bubble(id).area <= 300
+
+  player.press("LLLL")
+  expect player.bench.tip() == (72, 11)
+  player.pause(2s)
+  expect player.bench.target() == id and player.says("b drop")
+
+  player.press("bHHHH")
+  player.pause(2s)
+  expect player.says("b grab") and middle_of(player.soap().cells, id).x > 60
 }
