@@ -73,6 +73,11 @@ pub fn Grid.has_wall(self, spot: Spot, side: Direction) -> Bool {
   @owner(spot) is some(near) and @owner(spot.step(side)) is some(far) and near != far
 }
 
+// Returns whether a bubble's cell is beside another bubble or a gap. The grid's edges don't count.
+pub fn Grid.is_on_outline(self, spot: Spot) -> Bool {
+  Direction.all.any(side => @has(spot.step(side)) and @owner(spot.step(side)) != @owner(spot))
+}
+
 // Lists every cell, row by row.
 pub fn Grid.spots(self) -> List<Spot> {
   claim every spot: Spot { result.has(spot) == @has(spot) }

@@ -45,7 +45,7 @@ pub fn draw_straw(edit frame: Frame, toy: App, palette: ColorSupport) {
 }
 
 fn draw_in_color(edit frame: Frame, toy: App) {
-  var shades = shading.shade(toy.soap, toy.tints)
+  var shades = shading.shade(toy.soap, toy.tints, toy.held)
   for (spot, percent) in toy.spray.visible_drops(toy.soap.cells) {
     shades[spot.y][spot.x] = shades[spot.y][spot.x].mixed(shading.white, percent)
   }
@@ -71,13 +71,15 @@ table half_blocks(has_upper: Bool, has_lower: Bool) -> Str {
   false | false => " "
 }
 
+// The held bubble is shaded in, wherever that hides no wall.
 fn draw_outlines(edit frame: Frame, toy: App) {
   cells = toy.soap.cells
   for row in 0..frame.rows {
     for column in 0..frame.columns {
       upper = Spot { x: column, y: 2 * row }
       glyph = half_blocks(is_outline(cells, upper), is_outline(cells, upper.step(:down)))
-      frame.put(column, row, glyph, Style {})
+      is_marked = glyph == " " and toy.held is some(id) and cells.owner(upper) == id
+      frame.put(column, row, if is_marked { "░" } else { glyph }, Style {})
     }
   }
 }

@@ -36,7 +36,7 @@ test "every wall reaches the screen as a dark line, with two sides that can be t
     expect_clear_walls(toy, palette)
   }
 
-  for action in [app.Action.gust, :start, :shake] {
+  for action in [app.Action.gust, :start, :shake, :grab] {
     toy.act(action, 0s) catch :no_bubble {}
     for _ in 0..4 {
       toy.tick()
@@ -68,4 +68,29 @@ test "a bubble's face reaches the screen in its tint, with a glint if there's ro
     expect own.has(face)
     if has_room_for_glint(spots) { expect own.any(color => lightness(color) > lightness(face)) }
   }
+}
+
+test "a hold plainly changes the held bubble, which keeps its tint, and changes no other" (
+  seed: u32,
+) {
+  palette = each(ColorSupport.true_color, :ansi256)
+
+  // The second foam is one row high, and the third has only one bubble.
+  (columns, rows) = each((40, 10), (80, 1), (9, 5))
+  var toy = App.new(window_for(columns, rows), seed)
+  for _ in 0..200 { toy.tick() }
+
+  before = shown_cells(paint(toy, palette), palette)
+  toy.act(:grab, 0s)
+  after = shown_cells(paint(toy, palette), palette)
+  id = toy.held else panic("the grab wasn't refused")
+  cells = toy.soap.cells
+  for spot in cells.spots().filter(spot => cells.owner(spot) != id) {
+    expect after[spot.y][spot.x] == before[spot.y][spot.x]
+  }
+
+  own = cells.spots().filter(spot => cells.owner(spot) == id)
+  changes = own.map(spot => distance(before[spot.y][spot.x], after[spot.y][spot.x]))
+  expect 10 * changes.count(change => change >= 2.0 * least_face_gap) >= own.size
+  expect 5 * changes.count(change => change == 0.0) >= own.size
 }

@@ -48,7 +48,7 @@ pub type Pull {
 // Returns none if the bubble fills the tray, and so has no wall to move.
 pub fn Pull.on(cells: Grid, bubble: Id, straw: Spot) -> Pull? {
   spots = cells.spots().filter(spot => cells.owner(spot) == bubble)
-  outline = spots.filter(spot => is_on_outline(cells, spot))
+  outline = spots.filter(spot => cells.is_on_outline(spot))
   if outline.is_empty() { return none }
 
   (sum_x, sum_y, area) = (spots.sum(spot => spot.x), spots.sum(spot => spot.y), F64(spots.size))
@@ -67,12 +67,6 @@ pub fn Pull.on(cells: Grid, bubble: Id, straw: Spot) -> Pull? {
     // The wall is half a cell beyond the middle of an outline's cell.
     rim: 0.5 + outline.sum(spot => bottom.distance_to(Point.of(spot))) / F64(outline.size),
   }
-}
-
-fn is_on_outline(cells: Grid, spot: Spot) -> Bool {
-  Direction.all.any(
-    side => cells.has(spot.step(side)) and cells.owner(spot.step(side)) != cells.owner(spot)
-  )
 }
 
 // Returns what the pull adds to the cost of passing this cell from `loser` to `gainer`.

@@ -1,4 +1,5 @@
 // Works out the color of each cell: a pastel film that darkens toward the walls, with a glint.
+// The held bubble has an inked outline, and dots.
 import ./foam { Foam }
 import ./grid { Direction, Grid, Id, Spot }
 import ./tints { Tints }
@@ -7,6 +8,9 @@ pub data Rgb { red: Int, green: Int, blue: Int }
 
 pub const night = Rgb { red: 48, green: 40, blue: 88 }
 pub const white = Rgb { red: 255, green: 255, blue: 255 }
+
+// This is darker than any other wall, and than a gap.
+const ink = Rgb { red: 16, green: 12, blue: 32 }
 
 pub fn Rgb.mixed(self, other: Rgb, percent: Int) -> Rgb {
   Rgb {
@@ -29,6 +33,12 @@ table shadow(strangers: Int) -> Int {
 
 const least_wall_shadow = 24
 
+// Dots have to show in the shadow of the tray's edge too.
+const dot_shadow = 80
+
+// Every other row has dots, which fall between those of the last.
+fn is_dot(spot: Spot) -> Bool { spot.y % 2 == 0 and (spot.x + spot.y) % 4 == 0 }
+
 data Glint { x: F64, y: F64, radius: F64 }
 
 // Light comes from the top left. A glint has few steps, so that a tremble redraws few characters.
@@ -38,9 +48,12 @@ fn Glint.percent_at(self, spot: Spot) -> Int {
 }
 
 // What all of a bubble's cells share. `fewest_strangers` is the count at its deepest cell.
-data Look { film: Rgb, glint: Glint, fewest_strangers: Int }
+data Look { film: Rgb, glint: Glint, fewest_strangers: Int, is_held: Bool = false }
 
 fn Look.color_at(self, cells: Grid, spot: Spot, strangers: Int) -> Rgb {
+  // The tray's edges aren't inked, or a bubble in a foam of one row would be all ink.
+  if @is_held and cells.is_on_outline(spot) { return ink }
+
   // Strangers are counted from the deepest cell, or a small bubble would be dark all over.
   var darkness = shadow(strangers - @fewest_strangers)
 
@@ -49,6 +62,8 @@ fn Look.color_at(self, cells: Grid, spot: Spot, strangers: Int) -> Rgb {
       and Direction.all.any(side => cells.owner(spot.step(side)) != cells.owner(spot)) {
     darkness = max(darkness, least_wall_shadow)
   }
+
+  if @is_held and is_dot(spot) { darkness = dot_shadow }
 
   // A thin or bent bubble's glint can fall on its wall, and mustn't wash that out.
   if darkness > 0 {
@@ -60,7 +75,7 @@ fn Look.color_at(self, cells: Grid, spot: Spot, strangers: Int) -> Rgb {
 
 data Tally { x: Int = 0, y: Int = 0, fewest_strangers: Int }
 
-fn find_looks(soap: Foam, tints: Tints, strangers: [List<Int>]) -> Map<Id, Look> {
+fn find_looks(soap: Foam, tints: Tints, held: Id?, strangers: [List<Int>]) -> Map<Id, Look> {
   var tallies = Map<Id, Tally>()
   for spot in soap.cells.spots() {
     id = soap.cells.owner(spot) else continue
@@ -83,6 +98,7 @@ fn find_looks(soap: Foam, tints: Tints, strangers: [List<Int>]) -> Map<Id, Look>
         radius: min(offset, 5.0),
       },
       fewest_strangers: tally.fewest_strangers,
+      is_held: held == id,
     }
   }
 
@@ -90,13 +106,13 @@ fn find_looks(soap: Foam, tints: Tints, strangers: [List<Int>]) -> Map<Id, Look>
 }
 
 // Returns the colors of the cells, as rows.
-pub fn shade(soap: Foam, tints: Tints) -> List<List<Rgb>> {
+pub fn shade(soap: Foam, tints: Tints, held: Id? = none) -> List<List<Rgb>> {
   cells = soap.cells
   strangers = List.filled_by(
     cells.height,
     y => List.filled_by(cells.width, x => count_strangers(cells, Spot { x, y })),
   )
-  looks = find_looks(soap, tints, strangers)
+  looks = find_looks(soap, tints, held, strangers)
   List.filled_by(cells.height, y => List.filled_by(cells.width, x => {
     spot = Spot { x, y }
     id = cells.owner(spot) else return night

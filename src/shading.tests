@@ -48,12 +48,13 @@ fn shown_face(tint: Tint, palette: ColorSupport) -> Color {
 }
 
 // Every color that a cell beside a wall can have, with a glint right on it.
-fn shown_walls(tint: Tint, palette: ColorSupport) -> List<Color> {
+fn shown_walls(tint: Tint, palette: ColorSupport, is_held: Bool = false) -> List<Color> {
   cells = grid_of(["12"])
   look = Look {
     film: Rgb { red: tint.red, green: tint.green, blue: tint.blue },
     glint: Glint { x: 0.0, y: 0.0, radius: 1.0 },
     fewest_strangers: 0,
+    is_held,
   }
 
   var walls = List<Color>()
@@ -85,7 +86,14 @@ test "on the screen, any two tints stay apart in every shade of wall" {
 
 test "on the screen, every shade of wall is well darker than its bubble's face" {
   (palette, tint) = (each(ColorSupport.true_color, :ansi256), each(Tint.all))
-  for wall in shown_walls(tint, palette) {
+  for wall in shown_walls(tint, palette, is_held: each(false, true)) {
     expect lightness(shown_face(tint, palette)) - lightness(wall) >= least_face_gap
+  }
+}
+
+test "on the screen, the held bubble's wall is far darker than any other" {
+  (palette, held, other) = (each(ColorSupport.true_color, :ansi256), each(Tint.all), each(Tint.all))
+  for near in shown_walls(held, palette, is_held: true) {
+    for far in shown_walls(other, palette) { expect lightness(far) - lightness(near) >= 0.2 }
   }
 }

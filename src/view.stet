@@ -43,7 +43,7 @@ table explain(refusal: Refusal) -> Str? {
 const notice_time = 1500ms
 
 // Painting the foam is most of the work, and the view runs several times for each key. So it's
-// painted once a tick, and kept in `painting`.
+// painted once a tick, or when the hold changes, and kept in `painting`.
 pub type State {
   toy: App,
   palette: ColorSupport,
@@ -64,7 +64,9 @@ fn State.is_holding(self) -> Bool { @toy.held is not none }
 fn State.act(edit self, action: Action) {
   @refusal = none
   @presses += 1
+  was_held = @toy.held
   @toy.act(action, ui.elapsed()) catch refusal { @refusal = refusal }
+  if @toy.held != was_held { @repaint() }
 }
 
 // The arrow, the letter and the capital that move the straw.

@@ -62,15 +62,27 @@ test "the foam grows until it fills the screen with color, and keeps trembling" 
   expect bench.render().runs() != rows
 }
 
-test "without enough colors, every wall is drawn as a line" {
-  var bench = settled(each(ColorSupport.ansi16, :no_color, :plain))
-  lines = bench.render().text().lines().map(line => line.pad_end(200).char_list())
-  cells = bench.state.toy.soap.cells
+// Every wall has to be a line, and the rest of the held bubble shaded, apart from under the straw.
+fn Bench.expect_outlines(edit self) {
+  lines = @render().text().lines().map(line => line.pad_end(200).char_list())
+  cells = @state.toy.soap.cells
   for spot in cells.spots() {
     glyph = lines[spot.y / 2][spot.x]
     if glyph is '◉' | '\u{2571}' { continue }
     is_inked = glyph == '█' or glyph == if spot.y % 2 == 0 { '▀' } else { '▄' }
     expect is_inked == (cells.has_wall(spot, :right) or cells.has_wall(spot, :down))
+    if glyph is ' ' | '░' {
+      expect (glyph == '░') == (cells.owner(spot) == @state.toy.held)
+    }
+  }
+}
+
+test "without enough colors, every wall is drawn as a line, and the held bubble is shaded at once" {
+  var bench = settled(each(ColorSupport.ansi16, :no_color, :plain))
+  for is_held in [false, true, false] {
+    bench.expect_outlines()
+    expect bench.render().text().contains("░") == is_held
+    bench.press("b")
   }
 }
 
