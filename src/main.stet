@@ -6,6 +6,7 @@ import io
 import screen_io { ScreenIo }
 import terminal
 import extra/term_ui as ui
+import ./releases { Filtered }
 import ./view
 
 // Inflate, shrink and pop bubbles in a colorful foam.
@@ -19,11 +20,14 @@ fn run_on_screen() -> ui.Ending {
   (ending, received) = terminal.full_screen(time_to_stop, screen => with ScreenIo = screen.io() {
     seed = Random.bytes(8).load_le64(0)
     var state = view.State.new(screen.size(), ScreenIo.palette(), seed)
-    ui.run(
-      edit state,
-      ui.Options { uses_mouse: false },
-      (edit draft, edit provider) => with ui.View = edit provider { view.show(edit draft) },
-    )
+    filtered = Filtered {}
+    with ScreenIo = filtered {
+      ui.run(
+        edit state,
+        ui.Options { uses_mouse: true },
+        (edit draft, edit provider) => with ui.View = edit provider { view.show(edit draft) },
+      )
+    }
   })
 
   // If a signal stopped the program, it exits by that signal once main has returned.

@@ -2,6 +2,7 @@
 import sockets { FakeSignals }
 import system { FakeEnv, FakeLog, FakeStdin, FakeStdout }
 import unix { FakeTerminal }
+import extra/tui
 
 with Env = FakeEnv.new(),
   Log = FakeLog.new(),
@@ -52,4 +53,38 @@ test "the terminal is put back after SIGTERM" {
 test "it says so if there's no terminal" {
   Terminal.attached = false
   expect main() == 1 and Log.lines.any(line => line.contains("can't use the terminal"))
+}
+
+// Whether a terminal that has been sent this output would report what the mouse does.
+fn is_reported(output: [u8], act: tui.MouseAction) -> Bool {
+  var pane = tui.Pane.new(80, 24, 0)
+  _ = pane.push(output)
+  event = tui.Event.mouse(tui.MouseEvent { act, column: 5, row: 5, mods: :plain })
+  not pane.encode_event(event, 0, 0).is_empty()
+}
+
+test "the terminal reports the mouse until q, Ctrl-C or SIGTERM" {
+  run_as_written()
+  key = each("q", "\x03", "")
+  if key.is_empty() { Signals.after(1s, :term) } else { Stdin.after(1s, key) }
+  _ = main()
+
+  first_frame = Stdout.out.find_bytes("quit") else panic("it never showed the help")
+  for act in [tui.MouseAction.press(:left), :drag(:left)] {
+    expect is_reported(Stdout.out[..first_frame], act) and not is_reported(Stdout.out, act)
+  }
+}
+
+test "a release outside the window lets go, even after a click of another button" {
+  run_as_written()
+  button = each(1, 2)
+  Stdin.after(4s, "\x1b[<0;20;10M")
+  Stdin.after(4100ms, "\x1b[<{button};20;10M")
+  Stdin.after(4200ms, "\x1b[<{button};20;10m")
+  Stdin.after(4300ms, "\x1b[<32;500;10M\x1b[<0;500;10m")
+  Stdin.after(4400ms, "q")
+  expect main() == 0 and Stdout.out.contains("drop")
+
+  (_, since_grab) = Stdout.out.cut_bytes("drop")
+  expect since_grab is some(output) and output.contains("grab")
 }

@@ -1,9 +1,9 @@
-// What the screen shows, and what each key does.
+// What the screen shows, and what each key and the mouse do.
 import colors { ColorSupport }
 import extra/term_ui as ui
-import extra/tui { Frame, Key, Run, Style }
+import extra/tui { Frame, Key, MouseEvent, Run, Style }
 import ./app { Action, App, Refusal, Window }
-import ./grid { Direction }
+import ./grid { Direction, Spot }
 import ./picture
 
 data Shortcut { key: Char, action: Action, help: Str }
@@ -50,6 +50,8 @@ pub type State {
   painting: Frozen<Frame>,
   refusal: Refusal? = none,
   presses: Int = 0,
+  // Whether the left button went down on the foam, and is still down.
+  is_dragging: Bool = false,
 }
 
 pub fn State.new(screen: (Int, Int), palette: ColorSupport, seed: u64) -> State {
@@ -108,6 +110,12 @@ pub fn show(edit state: State) {
     if ui.is_pressed(:char(shortcut.key)) { state.act(shortcut.action) }
   }
 
+  ui.on_event(event => {
+    :mouse(mouse) = event else return false
+    state.follow_mouse(mouse)
+    true
+  })
+
   if ui.is_pressed(:char('q')) { ui.quit() }
 
   // Each press gets a new timer, or the help would flash back while a key is held.
@@ -139,6 +147,38 @@ fn move_straw(edit toy: App) {
       toy.move_straw(direction, stride)
     }
   }
+}
+
+fn State.follow_mouse(edit self, mouse: MouseEvent) {
+  spot = nearest_upper_cell(@toy.window, mouse.column, mouse.row)
+  is_on_foam = spot.x == mouse.column and spot.y / 2 == mouse.row
+  match mouse.act {
+    :press(:left) if is_on_foam => {
+      @is_dragging = true
+      @act(:drop)  // Over a gap the grab is refused, which would keep the old hold.
+      @act_at(spot, :grab)
+    }
+    :press(:right) if is_on_foam => @act_at(spot, :pop)
+    :scroll_up if is_on_foam => @act_at(spot, :blow)
+    :scroll_down if is_on_foam => @act_at(spot, :draw)
+    :drag(:left) if @is_dragging => @toy.point_at(spot)
+    // The oldest terminals don't say which button was released.
+    :release(some(:left)) | :release(none) if @is_dragging => {
+      @is_dragging = false
+      if @is_holding() { @act(:drop) }
+    }
+    else => {}
+  }
+}
+
+fn State.act_at(edit self, spot: Spot, action: Action) {
+  @toy.point_at(spot)
+  @act(action)
+}
+
+// Returns the upper cell of the foam's character that's nearest to the pointer.
+fn nearest_upper_cell(window: Window, column: Int, row: Int) -> Spot {
+  Spot { x: max(min(column, window.width - 1), 0), y: 2 * max(min(row, window.height / 2 - 1), 0) }
 }
 
 // The help's rows are the last of the frame, which cuts off a message that needs more.

@@ -1,7 +1,7 @@
 // A Session runs the view with no terminal.
 import ./foam { Foam }
 import ./grid { Id }
-import ./helpers { area_of, count_specks, wall_length }
+import ./helpers { area_of, count_specks, changed_cells, is_sound, wall_length }
 import ./shapes { middle_of }
 
 type Bench { state: State, session: ui.Session }
@@ -885,4 +885,203 @@ test "a bubble follows the straw from one press of b to the next" {
   player.press("bHHHH")
   player.pause(2s)
   expect player.says("b grab") and middle_of(player.soap().cells, id).x > 60
+}
+
+// The numbers and the last letters of a terminal's mouse reports.
+table Mouse     | code: Int | ending: Str {
+  press         | 0         | "M"
+  drag          | 32        | "M"
+  release       | 0         | "m"
+  middle_press  | 1         | "M"
+  right_press   | 2         | "M"
+  right_drag    | 34        | "M"
+  right_release | 2         | "m"
+  hover         | 35        | "M"
+  wheel_up      | 64        | "M"
+  wheel_down    | 65        | "M"
+  wheel_left    | 66        | "M"
+}
+
+fn Mouse.at(self, column: Int, row: Int) -> Text { "\x1b[<{@code};{column + 1};{row + 1}{@ending}" }
+
+// Returns the bubbles that the screen shows with an inked outline.
+fn Player.marked(edit self) -> List<Id> {
+  var marked = List<Id>()
+  for row, runs in @bench.render().runs() {
+    var column = 0
+    for run in runs {
+      lower = @soap().cells.owner(Spot { x: column, y: 2 * row + 1 })
+      if run.style.background == :rgb(16, 12, 32) and not run.text.contains("\u{2571}") {
+        marked.push_unique(lower else panic("a gap is inked"))
+      }
+
+      column += run.text.char_count()
+    }
+  }
+
+  marked
+}
+
+test "the mouse hauls a bubble across the screen, and leaves it there" {
+  set_time_limit(120s)
+  var player = Player.new(Bench.new(80, 24, seed: 2))
+  before = copy player.soap()
+  id = player.grab(Mouse.press.at(20, 11))
+  area = before.bubble(id).area
+  expect before.cells.owner(Spot { x: 20, y: 22 }) == id and area <= 300
+
+  player.press(Mouse.drag.at(60, 11))
+  expect player.bench.tip() == (60, 11)
+  for _ in 0..60 {
+    expect player.marked() == [id] and 4 * (player.soap().bubble(id).area - area).abs() <= area
+    if player.bench.target() == id { break }
+    player.pause(app.tick_time)
+  }
+
+  expect player.bench.target() == id
+  player.pause(1s)
+  player.press(Mouse.release.at(60, 11))
+  expect player.marked() == [] and player.held() is none
+
+  player.pause(10s)
+  var trembles = 0
+  for _ in 0..20 {
+    last = copy player.soap().cells
+    player.pause(app.tick_time)
+    trembles += changed_cells(last, player.soap().cells)
+  }
+
+  rested = player.soap().cells
+  expect trembles < 20 * wall_length(rested) / 10
+  expect middle_of(rested, id).x > 45 and player.bubbles() == 24 and player.losers(before) == []
+}
+
+test "keys act on a bubble that's being dragged, and after n the drag only moves the straw" {
+  var player = Player.new(Bench.new(80, 24))
+  before = copy player.soap()
+  id = player.grab(Mouse.press.at(20, 11))
+  player.press(Mouse.drag.at(60, 11) + " ")
+  expect player.gainers(before) == [id]
+
+  player.press("p")
+  player.pause(2s)
+  expect player.bubbles() == 23 and player.bench.target() == id
+
+  player.press("n" + Mouse.drag.at(10, 5))
+  expect player.bubbles() == 24 and player.held() is none and player.bench.tip() == (10, 5)
+}
+
+test "a wild drag keeps the hold, and harms no bubble" {
+  set_time_limit(120s)
+  var player = Player.new(Bench.new(80, 24))
+  id = player.grab(Mouse.press.at(40, 11))
+  for turn in 0..100 {
+    (column, row) = [(0, 0), (79, 0), (0, 23), (79, 23)][turn % 4]
+    player.press(Mouse.drag.at(column, row))
+    player.pause(100ms)
+    expect player.bubbles() == 24 and is_sound(player.soap())
+  }
+
+  expect player.bench.tip() == (79, 22) and player.held() == id and player.most_specks <= 5
+}
+
+test "a drag goes on outside the window" {
+  var player = Player.new(Bench.new(40, 12))
+  id = player.grab(Mouse.press.at(20, 5))
+
+  // The right button's release doesn't reach the view, so a whole click is tried in main.tests.
+  player.press(each("", Mouse.right_press.at(20, 5), Mouse.wheel_up.at(20, 5)))
+  for (pointer, tip) in [((99, 3), (39, 3)), ((7, 50), (7, 9)), ((-1, -1), (0, 0))] {
+    player.bench.session.send_event(:mouse(MouseEvent {
+      act: :drag(:left),
+      column: pointer.0,
+      row: pointer.1,
+      mods: :plain,
+    }))
+
+    expect player.bench.tip() == tip and player.held() == id
+    expect player.bench.state.toy.straw.y == 2 * tip.1
+  }
+
+  player.press(Mouse.release.at(99, 50))
+  expect player.held() is none
+}
+
+test "a left press grabs in place of the held bubble, and over a gap it holds nothing" {
+  var player = Player.new(Bench.new(80, 24))
+  first = player.grab("b")
+  second = player.grab(Mouse.press.at(5, 3))
+  expect second != first and player.marked() == [second]
+
+  player.press(Mouse.release.at(5, 3))
+  _ = player.deflate(3s)
+  gap = player.soap().cells
+      .spots()
+      .first_where(spot => spot.y % 2 == 0 and player.soap().cells.owner(spot) is none)
+    else panic("the bubble left no gap")
+  _ = player.grab("LLLLb")
+  player.press(Mouse.press.at(gap.x, gap.y / 2))
+  expect player.held() is none and player.says("no bubble")
+}
+
+test "the wheel draws from one bubble though the hand wobbles, and a right press pops" {
+  set_time_limit(120s)
+  var player = Player.new(Bench.new(80, 24))
+  before = copy player.soap()
+  for notch in 0..150 {
+    player.press(Mouse.wheel_down.at(30 + notch % 2, 8))
+    player.pause(1s / 30)
+  }
+
+  expect player.bubbles() == 23 and player.losers(before).size == 1
+  player.pause(5s)
+  player.press(Mouse.right_press.at(60, 15))
+  expect player.bubbles() == 22 and player.bench.tip() == (60, 15)
+}
+
+test "the wheel and a right press do what their keys do at the pointer" {
+  (mouse, key) = each((Mouse.wheel_up, " "), (Mouse.wheel_down, "d"), (Mouse.right_press, "p"))
+  first = each("", "b")
+  var pointed = settled(), typed = settled()
+  pointed.press(first + mouse.at(4, 4))
+  typed.press("{first}HHk{key}")
+  expect pointed.state.toy.soap == typed.state.toy.soap and pointed.tip() == (4, 4)
+}
+
+test "once d has ended a dragged bubble, the rest of the drag doesn't send it on to another" {
+  var player = Player.new(Bench.new(40, 12))
+  before = copy player.soap()
+  id = player.grab(Mouse.press.at(20, 5))
+  player.hold(Mouse.drag.at(21, 5) + "d" + Mouse.drag.at(20, 5), 4s)
+  player.press(Mouse.release.at(20, 5) + "d")
+  expect player.losers(before) == [id] and player.says("gone")
+}
+
+test "the mouse does nothing on the help, and nor does anything else that it sends" {
+  var player = Player.new(Bench.new(80, 24))
+  player.press(each("", "b"))
+  (before, held, shown) = (copy player.soap(), player.held(), player.bench.render().runs())
+  strays = Mouse.all.filter(mouse => mouse is not :press | :right_press | :wheel_up | :wheel_down)
+  reports = Mouse.all.map(mouse => mouse.at(10, 23))
+    + [Mouse.press.at(10, 23)]
+    + strays.map(mouse => mouse.at(10, 5))
+  for report in reports {
+    player.press(report)
+    expect player.soap() == before and player.held() == held
+    expect player.bench.render().runs() == shown
+  }
+}
+
+test "no use of the mouse loses the straw, on a screen of any size" (
+  columns: u8,
+  rows: u8,
+  reports: List<(Mouse, u8, u8)>,
+) {
+  var bench = Bench.new(columns / 6, rows / 16, each(ColorSupport.true_color, :no_color))
+  bench.wait(20)
+  for (mouse, column, row) in reports.first_items(20) {
+    bench.press(mouse.at(column / 5, row / 14))
+    bench.wait(1)
+    expect (bench.tip() is not none) == (columns / 6 > 0 and rows / 16 > 0)
+  }
 }

@@ -23,7 +23,7 @@ fn press_until(terminal: net.Conn, edit screen: tui.Pane, keys: Str, text: Str) 
   }
 }
 
-// Presses every key, pops until one bubble is left, and quits.
+// Drags a bubble, presses every key, pops until one bubble is left, and quits.
 fn play(columns: tui.Dimension, rows: tui.Dimension) {
   program = settings.program("PROGRAM") else panic("PROGRAM isn't set")
   options = exec.Start {
@@ -39,7 +39,9 @@ fn play(columns: tui.Dimension, rows: tui.Dimension) {
   terminal = Exec.stream(child, :input) else panic("it has no terminal")
   var screen = tui.Pane.new(columns, rows, 0)
   press_until(terminal, edit screen, "", "q quit")
-  terminal.add("fhjklHJKL gdns".bytes)
+  press_until(terminal, edit screen, "\x1b[<0;3;2M\x1b[<32;{columns};{rows}M", "b drop")
+  press_until(terminal, edit screen, "\x1b[<0;{columns};{rows}m", "b grab")
+  terminal.add("bfhjklHJKL gdns".bytes)
   press_until(terminal, edit screen, "ppppd", "The last bubble")
   terminal.add("q".bytes)
 
