@@ -6,13 +6,8 @@ import ./app { App, Window }
 import ./grid { Grid, Spot }
 import ./shading { Rgb }
 
-// The straw's characters, as columns and rows from its tip.
-const straw_shape: [(Int, Int, Str); 4] = [
-  (0, 0, "◉"),
-  (1, -1, "\u{2571}"),
-  (2, -2, "\u{2571}"),
-  (3, -3, "\u{2571}"),
-]
+// The straw's shaft runs up and to the right of its tip, for this many characters.
+const shaft_length = 3
 
 pub fn window_for(columns: Size, rows: Size) -> Window {
   Window { width: columns, height: 2 * rows }
@@ -24,32 +19,57 @@ table has_pastels(palette: ColorSupport) -> Bool {
   :ansi16 or :no_color or :plain => false
 }
 
-// Returns the foam without the straw, on a frame of the window's size.
-pub fn paint(toy: App, palette: ColorSupport) -> Frame {
+// The foam without the straw, on a frame of the window's size. If it's in color, `shades` has the
+// colors of its cells.
+pub type Painting { pub readonly frame: Frame, shades: List<List<Rgb>>? }
+
+pub fn paint(toy: App, palette: ColorSupport) -> Painting {
   var frame = Frame.new((toy.window.width, toy.window.height / 2))
-  if has_pastels(palette) { draw_in_color(edit frame, toy) } else { draw_outlines(edit frame, toy) }
-  frame
-}
-
-pub fn draw_straw(edit frame: Frame, toy: App, palette: ColorSupport) {
-  style = if has_pastels(palette) {
-    Style { color: color(shading.night), background: color(shading.white), bold: true }
-  } else {
-    Style { bold: true }
+  if not has_pastels(palette) {
+    draw_outlines(edit frame, toy)
+    return Painting { frame, shades: none }
   }
 
-  if toy.window.height == 0 { return }
-  for (right, down, glyph) in straw_shape {
-    frame.put(toy.straw.x + right, toy.straw.y / 2 + down, glyph, style)
-  }
-}
-
-fn draw_in_color(edit frame: Frame, toy: App) {
   var shades = shading.shade(toy.soap, toy.tints, toy.held)
   for (spot, percent) in toy.spray.visible_drops(toy.soap.cells) {
     shades[spot.y][spot.x] = shades[spot.y][spot.x].mixed(shading.white, percent)
   }
 
+  draw_in_color(edit frame, shades)
+  Painting { frame, shades }
+}
+
+pub fn draw_straw(edit frame: Frame, toy: App, painting: Painting) {
+  if toy.window.height == 0 { return }
+  tip_style = if painting.shades is none {
+    Style { bold: true }
+  } else {
+    Style { color: color(shading.night), background: color(shading.white), bold: true }
+  }
+
+  frame.put(toy.straw.x, toy.straw.y / 2, "◉", tip_style)
+  for step in 1..=shaft_length {
+    (column, row) = (toy.straw.x + step, toy.straw.y / 2 - step)
+    if column >= toy.window.width or row < 0 { return }
+    frame.put(column, row, "\u{2571}", painting.shaft_style(column, row))
+  }
+}
+
+// A character has only one background, so the shaft gets the lighter of the two cells behind it.
+fn Painting.shaft_style(self, column: Int, row: Int) -> Style {
+  shades = @shades else return Style {}
+  (upper, lower) = (shades[2 * row][column], shades[2 * row + 1][column])
+  behind = if luma(upper) >= luma(lower) { upper } else { lower }
+
+  // It's white only on gaps and ink, or it would flicker as a wall trembles behind it.
+  line = if luma(behind) >= 96 { shading.ink } else { shading.white }
+  Style { color: color(line), background: color(behind) }
+}
+
+// About how light a color looks, from 0 to 255.
+fn luma(shade: Rgb) -> Int { (3 * shade.red + 6 * shade.green + shade.blue) / 10 }
+
+fn draw_in_color(edit frame: Frame, shades: [List<Rgb>]) {
   for row in 0..frame.rows {
     for column in 0..frame.columns {
       (upper, lower) = (shades[2 * row][column], shades[2 * row + 1][column])

@@ -3,7 +3,7 @@ import ./screens { distance, least_face_gap, least_wall_gap, lightness, shown_ce
 
 fn expect_clear_walls(toy: App, palette: ColorSupport) {
   cells = toy.soap.cells
-  shown = shown_cells(paint(toy, palette), palette)
+  shown = shown_cells(paint(toy, palette).frame, palette)
   faces = Map.of(toy.tints.keys(), id => {
     tint = toy.tints[id]
     (id, shown_color(tint.red, tint.green, tint.blue, palette))
@@ -60,7 +60,7 @@ test "a bubble's face reaches the screen in its tint, with a glint if there's ro
   var toy = App.new(window_for(40, 10), seed)
   for _ in 0..120 { toy.tick() }
 
-  shown = shown_cells(paint(toy, palette), palette)
+  shown = shown_cells(paint(toy, palette).frame, palette)
   for id, tint in toy.tints {
     face = shown_color(tint.red, tint.green, tint.blue, palette)
     spots = toy.soap.cells.spots().filter(spot => toy.soap.cells.owner(spot) == id)
@@ -80,9 +80,9 @@ test "a hold plainly changes the held bubble, which keeps its tint, and changes 
   var toy = App.new(window_for(columns, rows), seed)
   for _ in 0..200 { toy.tick() }
 
-  before = shown_cells(paint(toy, palette), palette)
+  before = shown_cells(paint(toy, palette).frame, palette)
   toy.act(:grab, 0s)
-  after = shown_cells(paint(toy, palette), palette)
+  after = shown_cells(paint(toy, palette).frame, palette)
   id = toy.held else panic("the grab wasn't refused")
   cells = toy.soap.cells
   for spot in cells.spots().filter(spot => cells.owner(spot) != id) {

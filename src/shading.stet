@@ -10,7 +10,7 @@ pub const night = Rgb { red: 48, green: 40, blue: 88 }
 pub const white = Rgb { red: 255, green: 255, blue: 255 }
 
 // This is darker than any other wall, and than a gap.
-const ink = Rgb { red: 16, green: 12, blue: 32 }
+pub const ink = Rgb { red: 16, green: 12, blue: 32 }
 
 pub fn Rgb.mixed(self, other: Rgb, percent: Int) -> Rgb {
   Rgb {

@@ -4,7 +4,7 @@ import extra/term_ui as ui
 import extra/tui { Frame, Key, MouseEvent, Run, Style }
 import ./app { Action, App, Refusal, Window }
 import ./grid { Direction, Spot }
-import ./picture
+import ./picture { Painting }
 
 data Shortcut { key: Char, action: Action, help: Str }
 
@@ -47,7 +47,7 @@ const notice_time = 1500ms
 pub type State {
   toy: App,
   palette: ColorSupport,
-  painting: Frozen<Frame>,
+  painting: Frozen<Painting>,
   refusal: Refusal? = none,
   presses: Int = 0,
   // Whether the left button went down on the foam, and is still down.
@@ -132,8 +132,8 @@ pub fn show(edit state: State) {
     }
 
     ui.canvas((edit frame) => {
-      frame.put_frame(0, 0, state.painting)
-      picture.draw_straw(edit frame, state.toy, state.palette)
+      frame.put_frame(0, 0, state.painting.frame)
+      picture.draw_straw(edit frame, state.toy, state.painting)
       draw_footer(edit frame, window.height / 2, state)
     })
   })

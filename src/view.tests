@@ -2,6 +2,8 @@
 import ./foam { Foam }
 import ./grid { Id }
 import ./helpers { area_of, count_specks, changed_cells, is_sound, wall_length }
+import ./screens
+import ./shading
 import ./shapes { middle_of }
 
 type Bench { state: State, session: ui.Session }
@@ -1083,5 +1085,28 @@ test "no use of the mouse loses the straw, on a screen of any size" (
     bench.press(mouse.at(column / 5, row / 14))
     bench.wait(1)
     expect (bench.tip() is not none) == (columns / 6 > 0 and rows / 16 > 0)
+  }
+}
+
+test "the straw's shaft is a thin line that shows on the foam's own color" {
+  // At first the foam is nearly all gaps.
+  var bench = Bench.new(40, 12)
+  bench.wait(each(0, 120))
+  bench.press(each("", "b"))
+  toy = bench.state.toy
+  shades = shading.shade(toy.soap, toy.tints, toy.held)
+  for column in 0..37 {
+    bench.state.toy.point_at(Spot { x: column, y: 12 })
+    rows = bench.render().runs()
+    for step in 1..=3 {
+      row = 6 - step
+      shaft = rows[row].first_where(run => run.text.contains("\u{2571}")) else panic("no shaft")
+      :rgb(red, green, blue) = shaft.style.background else panic("it has no background")
+      behind = shading.Rgb { red, green, blue }
+      expect [0, 1].any(half => shades[2 * row + half][column + step] == behind)
+      expect not shaft.style.bold
+        and shaft.style.color is :rgb(r, g, b)
+        and screens.distance(colors.rgb(r, g, b), colors.rgb(red, green, blue)) >= 0.25
+    }
   }
 }
