@@ -150,6 +150,20 @@ fn move_straw(edit toy: App) {
 }
 
 fn State.follow_mouse(edit self, mouse: MouseEvent) {
+  // Grabbing, dragging and letting go change nothing in the foam.
+  claim if mouse.act is not :press(:right) | :scroll_up | :scroll_down {
+    identical(@toy.soap, old @toy.soap)
+  }
+
+  // The hold never passes to another bubble without a left press.
+  claim mouse.act is :press(:left) or @toy.held is none or @toy.held == old @toy.held
+
+  // On the help, only the rest of a drag does anything.
+  claim if mouse.row >= max(old @toy.window.height / 2, 1)
+      and not (old @is_dragging and mouse.act is :drag(:left) | :release(_)) {
+    identical(self, old self)
+  }
+
   spot = nearest_upper_cell(@toy.window, mouse.column, mouse.row)
   is_on_foam = spot.x == mouse.column and spot.y / 2 == mouse.row
   match mouse.act {
