@@ -1110,3 +1110,15 @@ test "the straw's shaft is a thin line that shows on the foam's own color" {
     }
   }
 }
+
+test "without color, the foam shows which bubble is held while it trails the straw" {
+  var player = Player.new(Bench.new(80, 24, :no_color, seed: 2))
+  id = player.grab(Mouse.press.at(20, 11))
+  player.press(Mouse.drag.at(60, 11))
+  expect player.bench.target() != id
+  for _ in 0..10 {
+    player.bench.expect_outlines()
+    expect player.bench.render().text().contains("░")
+    player.pause(100ms)
+  }
+}
