@@ -6,7 +6,7 @@ import io
 import screen_io { ScreenIo }
 import terminal
 import extra/term_ui as ui
-import ./releases { Filtered }
+import ./reports { Filtered }
 import ./view
 
 // Inflate, shrink and pop bubbles in a colorful foam.
