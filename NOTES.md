@@ -1,8 +1,10 @@
 # Notes
 
 ## Open questions
-- Should a drag end a run of `d`, as the arrows do? It doesn't now. If it did, a hand that wobbled
-  on the button after `d` had ended the held bubble would send `d` on to the neighbors.
+- What should `c` do when its line would leave a side in several pieces, as it does across both arms
+  of a bent bubble, or along a ragged wall? Rule 1 forbids the pieces, and rule 14 a third bubble. It
+  now cuts anyway, and the stray pieces stay with the half that they hang on, across the line. It
+  could refuse instead, but then a wall's trembling would decide whether some cuts work.
 
 ## Rules that must always hold
 1. A bubble never splits into scattered pieces. One that's pinched so thin that it looks split
@@ -32,6 +34,9 @@
 12. At most one bubble is held, and it's always one that exists. The hold never passes to another
     without a new grab.
 13. In a settled fresh batch at 80 by 24, dragging never makes more than five specks at once.
+14. A cut leaves exactly one more bubble, and the two hold exactly the air that the one did.
+15. A cut changes no other bubble's air or cells.
+16. A refused cut changes nothing in the foam.
 
 ## Other rules that a user would notice
 - Each character is two square cells, one above the other, and a wall shifts by one of those. The
@@ -45,6 +50,7 @@
   press comes within half a second of the one before, counting those that do nothing. A longer pause
   or any other key of the toy ends it, even one that's refused, and so does grabbing or letting go.
   A resize doesn't, and nor does a key that the toy doesn't use, or the mouse moving the straw.
+  The owner has settled that a drag doesn't end it.
 - The whole run draws from the bubble that it began on, wherever that goes. Once it's gone, the rest
   of the run changes nothing, and says to let go.
 - The held bubble's middle is pulled toward the straw, which never waits for it. In a settled fresh
@@ -53,8 +59,16 @@
   quarter of its size, and ends up with no neighbor trapped inside it.
 - A held bubble can get wedged short of the straw, if it's very large or spans a low or narrow window.
   It then leans on the bubbles ahead, which stay a little under their share until it's let go.
-- A shake, a resize, a pop and a refused key keep the hold. `f` lets go, and so do an `n` that starts
-  a bubble and a `d` that ends the held one.
+- A shake, a resize, a pop and a refused key keep the hold. `f` lets go, and so do a cut, an `n` that
+  starts a bubble and a `d` that ends the held one.
+- `c` parts the cells to the left of the straw's column from the rest, and the new wall shows in the
+  next frame. The halves share the air in proportion to their cells. The one with more cells keeps
+  the tint, or the right one on a tie. It has no waiting time, and doesn't affect that of `n`.
+- `c` is refused for the first of these that applies: there's no bubble, there's no room for another,
+  or a side would have no cells or less than 24 cells' worth of air.
+- If the line leaves a side in pieces, the left half starts as the largest piece on the left. The
+  right half is the largest piece of all that remains, and anything else stays with the left. The
+  air and the tint go by those halves, and the cut is also refused if one of them is too small.
 - A left press on a gap lets go of what was held, and says that there's no bubble there.
 - A drag begins with a left press on the foam. On the help or outside the window it keeps the hold,
   with the straw on the nearest character of the foam. If the hold ends, the rest of the drag only
