@@ -96,6 +96,19 @@ pub fn Grid.spots(self) -> List<Spot> {
   spots
 }
 
+// Returns a bubble's cells to the left of a column, and the rest of them.
+pub fn Grid.sides(self, id: Id, column: Int) -> (Set<Spot>, Set<Spot>) {
+  var left = Set<Spot>(), right = Set<Spot>()
+  for y, row in @rows {
+    for x, owner in row {
+      if owner != id { continue }
+      if x < column { left.add(Spot { x, y }) } else { right.add(Spot { x, y }) }
+    }
+  }
+
+  (left, right)
+}
+
 // A rectangle of cells.
 pub data Patch { left: Int, top: Int, width: Int, height: Int }
 
