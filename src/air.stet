@@ -5,6 +5,7 @@ part proofs/air
 import ./batch { all_have_enough, capacity, is_full, least_air }
 import ./foam { Air, Bubble, Foam, air_per_cell, total_air }
 import ./grid { Id, Spot }
+import ./halves
 
 // The most cells that a bubble may cover when it's emptied. A larger one would leave a hole.
 const bead_cells = 32
@@ -114,6 +115,28 @@ pub fn start(edit soap: Foam, id: Id, spot: Spot, breath: Air) {
   soap.plant(id, air, soap.nearest_free(spot))
   share_the_rest(edit soap, id)
 }
+
+// Cuts a bubble to the left of a column. The half with fewer cells, or the left one on a tie,
+// becomes `new_id`. Returns false if a side would be too small.
+pub fn cut(edit soap: Foam, id: Id, new_id: Id, column: Int) -> Bool {
+  require not soap.bubbles.has(new_id), has_room(soap)
+
+  bubble = soap.bubble(id)
+  (left, right) = soap.cells.sides(id, column)
+  if share_of(bubble, min(left.size, right.size)) < least_air { return false }
+
+  // A side that loses a stray piece to the other may become too small.
+  (left_half, right_half) = halves.find(left, right)
+  smaller = if left_half.size <= right_half.size { left_half } else { right_half }
+  air = share_of(bubble, smaller.size)
+  if air < least_air { return false }
+
+  soap.split(id, new_id, smaller, air)
+  true
+}
+
+// The air that goes with this many of a bubble's cells, rounded down.
+fn share_of(bubble: Bubble, cells: Int) -> Int { bubble.air * cells / bubble.area }
 
 pub fn has_room(soap: Foam) -> Bool {
   claim result == (48 * (soap.bubbles.size + 1) <= soap.cells.width * soap.cells.height)

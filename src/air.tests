@@ -1,6 +1,6 @@
 import random
 import ./foam { air_per_cell }
-import ./helpers { foam_of, settle }
+import ./helpers { foam_of, is_sound, settle }
 
 // Three bubbles of 80, 40 and 120 cells.
 fn stripes() -> Foam { foam_of(List.filled(20, "111122333333"[..])) }
@@ -60,4 +60,57 @@ test "the tray stays full, and no bubble gets too small" (breaths: List<(Bool, u
     expect soap.bubbles.values().sum(bubble => bubble.air) == 240 * air_per_cell
     expect soap.bubbles.all((_, bubble) => bubble.air >= 24 * air_per_cell)
   }
+}
+
+// Draws each cell of a picture twelve times as tall, so that two of them hold the least air.
+fn tall(picture: [Str]) -> Foam { foam_of(picture.flat_map(row => List.filled(12, row))) }
+
+test "a cut shares the air by cells, and the smaller half is the new bubble, or the left on a tie" {
+  (column, row, air) = each(
+    (8, "111122443333", [80, 40, 80, 40]),
+    (9, "111122444333", [80, 40, 60, 60]),
+    (10, "111122333344", [80, 40, 80, 40]),
+  )
+  var soap = stripes()
+  expect cut(edit soap, 3, 4, column)
+  expect soap.cells == foam_of(List.filled(20, row)).cells and shares(soap) == air
+  expect is_sound(soap)
+}
+
+test "a cut is refused if a side has no cells, or less than 24 cells' worth of air" {
+  // Each column of bubble 3 has a sixth of its air.
+  (air, column, is_cut) = each(
+    (144 * air_per_cell, 7, true),
+    (144 * air_per_cell, 11, true),
+    (144 * air_per_cell - 1, 7, false),
+    (144 * air_per_cell - 1, 11, false),
+    (144 * air_per_cell, 6, false),
+    (144 * air_per_cell, 12, false),
+  )
+  var soap = stripes()
+  blow(edit soap, 3, air - soap.bubble(3).air)
+  before = copy soap
+  expect cut(edit soap, 3, 4, column) == is_cut
+  expect (soap == before) == not is_cut
+}
+
+test "a stray piece takes its air to the half that it hangs on" {
+  var soap = tall(["111122", "122222", "111112"])
+  expect cut(edit soap, 1, 3, 2)
+  expect soap.cells == tall(["111122", "122222", "113332"]).cells and is_sound(soap)
+  expect shares(soap) == [84, 96, 36]
+}
+
+test "a cut is refused if a side has enough air only with a piece that it would lose" {
+  var soap = tall(["11122", "12222", "11122"])
+  before = copy soap
+  expect not cut(edit soap, 1, 3, 2) and soap == before
+}
+
+test "a cut is refused if a side has enough air only with a piece that it would gain" {
+  // The spine has 36 cells, but just 18 cells' worth of air.
+  var soap = tall(["11111", "12222", "11111"])
+  blow(edit soap, 2, 66 * air_per_cell)
+  before = copy soap
+  expect not cut(edit soap, 1, 3, 1) and soap == before
 }

@@ -143,6 +143,16 @@ pub fn Foam.pop(edit self, spot: Spot, side: Direction) {
   }
 }
 
+// Makes a new bubble of some of another's cells and air. Those cells have to be in one piece, and
+// so do the rest.
+pub fn Foam.split(edit self, id: Id, new_id: Id, half: Set<Spot>, air: Air) {
+  require not @bubbles.has(new_id)
+
+  @set_air(id, @bubble(id).air - air)
+  @bubbles[new_id] = Bubble { air, area: 0 }
+  for spot in half { hand_over(edit @cells, edit @bubbles, spot, new_id) }
+}
+
 pub fn Foam.set_air(edit self, id: Id, air: Air) {
   claim @bubbles.get(id)?.air == air and keeps_air(old @bubbles, @bubbles, [id])
   claim total_air(@bubbles) == total_air(old @bubbles) - (old @bubbles)[id].air + air
