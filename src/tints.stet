@@ -37,12 +37,12 @@ pub spec fn tell_apart(cells: Grid, tints: Tints) -> Bool {
 }
 
 // Returns tints for the foam as it is now. A bubble keeps its old one, unless it has come to touch
-// another of that tint.
-pub fn refresh(soap: Foam, old_tints: Tints) -> Tints {
+// another of that tint. `keeper` keeps its own even then.
+pub fn refresh(soap: Foam, old_tints: Tints, keeper: Id? = none) -> Tints {
   claim tell_apart(soap.cells, result)
 
   contacts = find_contacts(soap)
-  order = tinting_order(soap, contacts)
+  order = tinting_order(soap, contacts, keeper)
   var tints = Tints()
   for at, id in order {
     invariant every done in order[..at] { tints.has(done) }
@@ -63,7 +63,7 @@ pub fn refresh(soap: Foam, old_tints: Tints) -> Tints {
 
     free = Tint.all.filter(tint => not taken.has(tint))
     tints[id] = free.min_by(tint => crowding(tint, id, contacts, tints, old_tints))
-      else panic("at most seven neighbors have their tints already")
+      else panic("fewer neighbors have their tints already than there are tints")
   }
 
   tints
@@ -129,17 +129,18 @@ fn find_contacts(soap: Foam) -> Contacts {
 }
 
 // Orders the bubbles so that each comes after fewer neighbors than there are tints, and otherwise
-// puts the large ones first, since a change shows least on a small one.
+// puts the large ones first, since a change shows least on a small one. `first` comes before all.
 //
 // Such an order exists because each bubble is in one piece. The contacts then form a 1-planar
 // graph, so any set of bubbles has one that touches at most seven of the others, and can go last.
-fn tinting_order(soap: Foam, contacts: Contacts) -> List<Id> {
+// With `first`, that's eight.
+fn tinting_order(soap: Foam, contacts: Contacts, first: Id?) -> List<Id> {
   claim every id, _ in soap.bubbles { result.has(id) }
 
-  var waiting = soap.bubbles.keys().sorted_by(id => soap.bubble(id).area)
+  var waiting = soap.bubbles.keys().filter(id => id != first).sorted_by(id => soap.bubble(id).area)
   var placed = Set<Id>(), order = List<Id>()
   while not waiting.is_empty() {
-    invariant every id, _ in soap.bubbles { waiting.has(id) or order.has(id) }
+    invariant every id, _ in soap.bubbles { id == first or waiting.has(id) or order.has(id) }
 
     at = waiting.find_where(
       id => contacts[id].count(other => not placed.has(other)) < Tint.all.size
@@ -148,5 +149,6 @@ fn tinting_order(soap: Foam, contacts: Contacts) -> List<Id> {
     order.push(waiting.remove(at))
   }
 
+  if first is some(id) { order.push(id) }
   order.reversed()
 }
