@@ -59,7 +59,7 @@ fn Window.nearest(self, spot: Spot) -> Spot {
   Spot { x: max(min(spot.x, @width - 1), 0), y: max(min(spot.y, @height - 1), 0) }
 }
 
-pub type Action = grab | drop | blow | gust | draw | start | pop | shake | pour
+pub type Action = grab | drop | blow | gust | draw | start | cut | pop | shake | pour
 
 // Why an action did nothing.
 pub type Refusal =
@@ -70,6 +70,7 @@ pub type Refusal =
   | no_air
   | no_room
   | too_soon
+  | too_small
   | no_wall
 
 pub type App {
@@ -223,8 +224,8 @@ pub fn App.act(edit self, action: Action, now: Duration) {
     }
   }
 
-  // Short of a fresh batch, only this one action starts a bubble.
-  claim if action is not :start | :pour {
+  // Short of a fresh batch, only these two actions start a bubble.
+  claim if action is not :start | :cut | :pour {
     every id: Id {
       if @soap.bubbles.has(id) { (old @soap.bubbles).has(id) }
     }
@@ -294,14 +295,14 @@ pub fn App.act(edit self, action: Action, now: Duration) {
     identical(@soap.cells, old @soap.cells)
   }
 
-  // Only a grab takes hold of a bubble. The hold lasts until a drop, a fresh batch, a new bubble or
-  // the end of the held one.
+  // Only a grab takes hold of a bubble. The hold lasts until a drop, a fresh batch, a new bubble, a
+  // cut or the end of the held one.
   claim if action == :grab { succeeds == ((old @soap.cells).owner(@straw) is not none) }
   claim if succeeds {
     @held
       == if action == :grab {
         @soap.cells.owner(@straw)
-      } else if action is :drop | :pour | :start {
+      } else if action is :drop | :pour | :start | :cut {
         none
       } else if action == :draw and old @held is some(id) and not @soap.bubbles.has(id) {
         none
@@ -316,6 +317,7 @@ pub fn App.act(edit self, action: Action, now: Duration) {
 
   if action != :draw { @draw_run = none }
   usual = batch.usual_air(@soap.cells)
+  var keeper: Id? = none
   match action {
     :grab => {
       @held = @under_straw()
@@ -340,11 +342,17 @@ pub fn App.act(edit self, action: Action, now: Duration) {
     :start => {
       if not air.has_room(@soap) { fail Refusal.no_room }
       if @last_start is some(last) and now - last < start_pause { fail Refusal.too_soon }
-      id = 1 + (@soap.bubbles.keys().max() else panic("there's always a bubble"))
-      air.start(edit @soap, id, @straw, usual / 2)
+      air.start(edit @soap, @unused_id(), @straw, usual / 2)
       @held = none
       @last_start = now
       @swell_ticks_left = swell_ticks
+    }
+    :cut => {
+      id = @target()
+      if not air.has_room(@soap) { fail Refusal.no_room }
+      if not air.cut(edit @soap, id, @unused_id(), @straw.x) { fail Refusal.too_small }
+      @held = none
+      keeper = id
     }
     :pop => {
       (spot, side) = nearest_wall(@soap.cells, @target(), @straw) else fail Refusal.no_wall
@@ -361,12 +369,16 @@ pub fn App.act(edit self, action: Action, now: Duration) {
     }
   }
 
-  @tints = tints.refresh(@soap, @tints)
+  @tints = tints.refresh(@soap, @tints, keeper)
+}
+
+fn App.unused_id(self) -> Id {
+  1 + (@soap.bubbles.keys().max() else panic("there's always a bubble"))
 }
 
 fn App.under_straw(self) -> Id { @soap.cells.owner(@straw) else fail Refusal.no_bubble }
 
-// The bubble that a breath, a draw or a pop acts on.
+// The bubble that a breath, a draw, a cut or a pop acts on.
 fn App.target(self) -> Id { @held else @under_straw() }
 
 fn App.draw_target(self, now: Duration) -> Id {

@@ -1,7 +1,8 @@
 import ./helpers {
-  area_of, changed_cells, foam_of, grid_of, is_sound, touching_bubbles_differ, wall_length,
+  area_of, changed_cells, count_pieces, foam_of, grid_of, is_sound, largest_bubble,
+  touching_bubbles_differ, wall_length,
 }
-import ./shapes { average, boxiness, looking_split, outline_ratio }
+import ./shapes { average, boxiness, looking_split, middle_of, outline_ratio }
 
 test "the wall that pops is the bubble's own, and the nearest" {
   cells = grid_of(["211113", "211113", "4444.5"])
@@ -78,7 +79,7 @@ test "a gust squeezes the neighbors first, and the rest later" {
   expect percent_lost(far, before, toy.soap) > max(10, 2 * far_loss)
 }
 
-type Upset = gust | three_gusts | pop | three_pops | shake | deflate | start | resize
+type Upset = gust | three_gusts | pop | three_pops | shake | deflate | start | cut | resize
 
 // A batch that has had five seconds to fill its tray.
 fn rested(width: Size, height: Size, seed: u64) -> App {
@@ -104,6 +105,10 @@ fn App.upset(edit self, upset: Upset) {
       }
     }
     :start => @act(:start, 0s)
+    :cut => {
+      @point_at(middle_of(@soap.cells, largest_bubble(@soap)))
+      @act(:cut, 0s)
+    }
     :resize => @resize(Window { width: @window.width * 3 / 2, height: @window.height * 2 / 3 })
   }
 
@@ -283,7 +288,7 @@ fn expect_fair_action(edit toy: App, action: Action, target: Id?, now: Duration)
   if action != :grab { expect toy.held is none or toy.held == before.held }
   lost = before.soap.bubbles.keys().filter(id => not toy.soap.bubbles.has(id))
   match action {
-    :grab | :drop | :blow | :gust | :start | :shake => expect lost.is_empty()
+    :grab | :drop | :blow | :gust | :start | :cut | :shake => expect lost.is_empty()
     :draw => expect lost.all(id => id == target and area_of(before.soap.cells, id) <= 32)
     :pop => expect lost.size == 1 and lost[0] != target
     :pour => {}
@@ -321,4 +326,63 @@ test "a resize loses no air to rounding" {
   _ = toy.run(20)
   toy.resize(Window { width: 2, height: 0 })
   expect_rules(toy)
+}
+
+// Cuts the chosen bubble, and checks the result against the ticket's words.
+fn expect_fair_cut(edit toy: App) {
+  before = copy toy
+  var refusal: Refusal? = none
+  toy.act(:cut, 0s) catch reason { refusal = reason }
+  expect_rules(toy)
+  if refusal is not none {
+    expect toy.soap == before.soap and toy.tints == before.tints and toy.held == before.held
+  }
+
+  id = before.held else before.soap.cells.owner(before.straw) else {
+    expect refusal == :no_bubble
+    return
+  }
+
+  spots = before.soap.cells.spots().filter(spot => before.soap.cells.owner(spot) == id)
+  var by_line = Grid.new(before.soap.cells.width, before.soap.cells.height)
+  for spot in spots { by_line.set(spot, Int(spot.x >= before.straw.x)) }
+  are_sides_whole = count_pieces(by_line, 0) == 1 and count_pieces(by_line, 1) == 1
+  whole_air = before.soap.bubble(id).air
+  if 48 * (before.soap.bubbles.size + 1) > by_line.width * by_line.height {
+    expect refusal == :no_room
+  } else if [0, 1].any(side => whole_air * area_of(by_line, side) < 24 * 256 * spots.size) {
+    expect refusal == :too_small
+  } else {
+    expect refusal is none or (refusal == :too_small and not are_sides_whole)
+  }
+
+  if refusal is not none { return }
+  expect toy.held is none and toy.soap.bubbles.size == before.soap.bubbles.size + 1
+  for spot in by_line.spots().filter(spot => by_line.owner(spot) is none) {
+    expect toy.soap.cells.owner(spot) == before.soap.cells.owner(spot)
+  }
+
+  expect before.soap.bubbles.all((other, was) => other == id or toy.soap.bubble(other) == was)
+
+  // Each half is wholly on its own side of the line, if that leaves both in one piece.
+  owners = Set.of(spots.filter_map(spot => toy.soap.cells.owner(spot)))
+  pairs = Set.of(spots.map(spot => (by_line.owner(spot), toy.soap.cells.owner(spot))))
+  expect owners.size == 2 and (pairs.size == 2) == are_sides_whole
+  for half in owners {
+    bubble = toy.soap.bubble(half)
+    expect (bubble.air * spots.size - whole_air * bubble.area).abs() < spots.size
+    if 2 * bubble.area > spots.size { expect toy.tints[half] == before.tints[id] }
+  }
+}
+
+test "any cut follows the rules, however bent or ragged the bubble is" (seed: u32) {
+  set_time_limit(120s)
+  var toy = rested(40, 24, seed), rng = random.new(seed)
+  for round in 0..40 {
+    toy.point_at(Spot { x: rng.below(40), y: rng.below(24) })
+    toy.act([Action.pop, :pop, :grab, :shake, :start][rng.below(5)], 1s * round) catch _ {}
+    for _ in 0..rng.below(3) { toy.tick() }
+    toy.point_at(toy.straw.moved(rng.below(7) - 3, 0))
+    expect_fair_cut(edit toy)
+  }
 }

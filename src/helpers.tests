@@ -56,6 +56,10 @@ pub fn foam_of(picture: [Str]) -> Foam {
 
 pub fn area_of(cells: Grid, id: Id) -> Int { cells.spots().count(spot => cells.owner(spot) == id) }
 
+pub fn largest_bubble(soap: Foam) -> Id {
+  soap.bubbles.keys().max_by(id => soap.bubble(id).area) else panic("there are no bubbles")
+}
+
 // Returns whether each bubble is in one piece, with the right area, and there are no stray cells.
 pub fn is_sound(soap: Foam) -> Bool {
   cells = soap.cells

@@ -36,6 +36,7 @@ table explain(refusal: Refusal) -> Str? {
   :no_air      => "The other bubbles have no air to spare."
   :no_room     => "There's no room for another bubble."
   :too_soon    => none
+  :too_small   => "One side would be too small."
   :no_wall     => "This bubble has no wall to pop."
 }
 
