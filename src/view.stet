@@ -6,6 +6,7 @@ import ./app { Action, App, Refusal, Window }
 import ./grid { Direction, Spot }
 import ./picture { Painting }
 
+// Shortcuts that follow one another with the same word share an entry in the help.
 data Shortcut { key: Char, action: Action, help: Str }
 
 // "grab" and "drop" are equally wide, so a hold never changes how many rows the help takes.
@@ -17,12 +18,13 @@ fn shortcuts(is_holding: Bool) -> List<Shortcut> {
       Shortcut { key: 'b', action: :grab, help: "grab" }
     },
     Shortcut { key: ' ', action: :blow, help: "blow" },
-    Shortcut { key: 'g', action: :gust, help: "gust" },
+    Shortcut { key: 'g', action: :gust, help: "blow" },
     Shortcut { key: 'd', action: :draw, help: "draw" },
     Shortcut { key: 'n', action: :start, help: "new" },
+    Shortcut { key: 'c', action: :cut, help: "cut" },
     Shortcut { key: 'p', action: :pop, help: "pop" },
     Shortcut { key: 's', action: :shake, help: "shake" },
-    Shortcut { key: 'f', action: :pour, help: "fresh" },
+    Shortcut { key: 'f', action: :pour, help: "pour" },
   ]
 }
 
@@ -44,7 +46,7 @@ table explain(refusal: Refusal) -> Str? {
 const notice_time = 1500ms
 
 // Painting the foam is most of the work, and the view runs several times for each key. So it's
-// painted once a tick, or when the hold changes, and kept in `painting`.
+// painted once a tick, or after a cut or a change of hold, and kept in `painting`.
 pub type State {
   toy: App,
   palette: ColorSupport,
@@ -69,7 +71,7 @@ fn State.act(edit self, action: Action) {
   @presses += 1
   was_held = @toy.held
   @toy.act(action, ui.elapsed()) catch refusal { @refusal = refusal }
-  if @toy.held != was_held { @repaint() }
+  if @toy.held != was_held or (action == :cut and @refusal is none) { @repaint() }
 }
 
 // The arrow, the letter and the capital that move the straw.
@@ -213,8 +215,9 @@ fn help_rows(columns: Int, rows: Int, is_holding: Bool) -> List<List<Run>> {
   claim result.is_empty() or 3 * result.size <= rows
 
   var entries: List<(Text, Text)> = [("←↓↑→", "")]
-  for shortcut in shortcuts(is_holding) {
-    entries.push((if shortcut.key == ' ' { "space" } else { "{shortcut.key}" }, shortcut.help))
+  for group in shortcuts(is_holding).chunks_by(shortcut => shortcut.help) {
+    keys = group.map(shortcut => if shortcut.key == ' ' { "space" } else { "{shortcut.key}" })
+    entries.push((keys.join("/"), group[0].help))
   }
 
   entries.push(("q", "quit"))

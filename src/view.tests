@@ -47,9 +47,9 @@ fn Bench.target(self) -> Int {
   @state.toy.soap.cells.owner(@state.toy.straw) else panic("there's a gap")
 }
 
-// A foam of 40 by 20 cells that has had time to fill its tray. The help takes two rows.
+// A foam of 40 by 20 cells that has had time to fill its tray. The help takes three rows.
 fn settled(palette: ColorSupport = :true_color) -> Bench {
-  var bench = Bench.new(40, 12, palette)
+  var bench = Bench.new(40, 13, palette)
   bench.wait(120)
   bench
 }
@@ -89,7 +89,7 @@ test "without enough colors, every wall is drawn as a line, and the held bubble 
 }
 
 test "arrows and letters move the straw, which stops at the edges" {
-  var bench = Bench.new(40, 12, each(ColorSupport.true_color, :no_color))
+  var bench = Bench.new(40, 13, each(ColorSupport.true_color, :no_color))
   expect bench.tip() == (20, 5)
   bench.press("\x1b[A\x1b[C\x1b[C")
   expect bench.tip() == (24, 4)
@@ -148,7 +148,7 @@ test "f pours a batch of new specks, which a shake from before doesn't reach" {
 }
 
 test "the straw stands out from its background" {
-  var bench = Bench.new(40, 12)
+  var bench = Bench.new(40, 13)
   run = bench.render().runs()[5].first_where(run => run.text.contains("◉")) else panic("no straw")
   expect run.style.color == :rgb(48, 40, 88) and run.style.background == :rgb(255, 255, 255)
 }
@@ -210,7 +210,7 @@ test "a key that can't work says why, for a moment" {
 }
 
 test "the foam isn't disturbed by being drawn" {
-  expect Bench.new(40, 12).state.toy.soap == App.new(window_for((40, 12)), 1).soap
+  expect Bench.new(40, 13).state.toy.soap == App.new(window_for((40, 13)), 1).soap
 }
 
 test "the foam follows the window, and survives one that's too small for it" {
@@ -354,7 +354,7 @@ test "at most five bubbles are specks, however n is pressed" (
 }
 
 test "bubbles that start at an edge don't pile up as thin shells" {
-  var player = Player.new(Bench.new(40, 24, seed: 2))
+  var player = Player.new(Bench.new(40, 25, seed: 2))
   player.press(Place.top.keys)
   for _ in 0..60 {
     player.press("n")
@@ -426,7 +426,7 @@ type RepeatMs = Int where 10 <= it <= 500
 
 test "n starts a bubble at least every half second, at any rate of repeats" (repeat_ms: RepeatMs) {
   // The foam gets few ticks here, as on a terminal that's too busy to keep up.
-  var bench = Bench.new(40, 12), waited = 500ms
+  var bench = Bench.new(40, 13), waited = 500ms
   for _ in 0..1500 / repeat_ms {
     before = bench.state.toy.soap.bubbles.size
     bench.press("n")
@@ -598,7 +598,7 @@ test "a run of d begins with its first press on a bubble, and not over a gap" {
 }
 
 test "a run of d that leaves one bubble says that its own is gone" {
-  var player = Player.new(Bench.new(40, 12))
+  var player = Player.new(Bench.new(40, 13))
   player.press("p".repeat(player.bubbles() - 2))
   player.hold("d", 8s)
   expect player.bubbles() == 1 and player.footers.size == 2 and player.footers[1].contains("gone")
@@ -619,7 +619,9 @@ table Pace | pause: Duration {
   let_go   | 501ms
 }
 
-const other_keys: [Str; 11] = [" ", "g", "n", "p", "s", "f", "h", "J", "\x1b[A", "\x1b[1;2C", "LL"]
+const other_keys: [Str; 12] = [
+  " ", "g", "n", "c", "p", "s", "f", "h", "J", "\x1b[A", "\x1b[1;2C", "LL",
+]
 
 type OtherKey = Int where 0 <= it < other_keys.size
 type Between = nothing | other_key(OtherKey) | unknown_key | resize(Columns)
@@ -643,7 +645,7 @@ fn Player.expect_to_draw(edit self, id: Id?) {
 
 test "a run of d draws from the bubble that it began on, and no other" (rounds: Rounds, seed: u32) {
   set_time_limit(120s)
-  var player = Player.new(Bench.new(40, 10, seed: seed))
+  var player = Player.new(Bench.new(40, 11, seed: seed))
   var run: Id? = none
   for (taps, pace, between) in rounds {
     for _ in 0..taps {
@@ -662,7 +664,7 @@ test "a run of d draws from the bubble that it began on, and no other" (rounds: 
       }
       :unknown_key => player.press("x")
       :resize(columns) => {
-        player.bench.session.resize((columns, 10))
+        player.bench.session.resize((columns, 11))
         player.look()
       }
     }
@@ -681,13 +683,14 @@ fn Bench.layout(edit self) -> (Int, List<Text>) {
 }
 
 const whole_help =
-  "←↓↑→  b grab  space blow  g gust  d draw  n new  p pop  s shake  f fresh  q quit"
+  "←↓↑→  b grab  space/g blow  d draw  n new  c cut  p pop  s shake  f pour  q quit"
 
 test "the help gives way on a small screen" {
   expect Bench.new(20, 5).layout() == (4, ["←↓↑→  b grab  q quit"])
-  expect Bench.new(20, 10).layout() == (7, ["←↓↑→  b grab", "space blow  g gust", "d draw  q quit"])
+  expect Bench.new(20, 10).layout()
+    == (7, ["←↓↑→  b grab", "space/g blow  d draw", "n new  c cut  q quit"])
   expect Bench.new(40, 6).layout()
-    == (4, ["←↓↑→  b grab  space blow  g gust  d draw", "n new  p pop  s shake  f fresh  q quit"])
+    == (4, ["←↓↑→  b grab  space/g blow  d draw", "n new  c cut  p pop  s shake  q quit"])
   expect Bench.new(80, 3).layout() == (2, [whole_help])
 }
 
@@ -820,7 +823,7 @@ test "Space, g, d and p act on the held bubble, wherever the straw is" {
 }
 
 test "n lets go only if it starts a bubble" {
-  var player = Player.new(Bench.new(40, 12))
+  var player = Player.new(Bench.new(40, 13))
   player.press("bn")
   expect player.held() is none
 
@@ -988,7 +991,7 @@ test "a wild drag keeps the hold, and harms no bubble" {
 }
 
 test "a drag goes on outside the window" {
-  var player = Player.new(Bench.new(40, 12))
+  var player = Player.new(Bench.new(40, 13))
   id = player.grab(Mouse.press.at(20, 5))
 
   // The right button's release doesn't reach the view, so a whole click is tried in main.tests.
@@ -1051,7 +1054,7 @@ test "the wheel and a right press do what their keys do at the pointer" {
 }
 
 test "once d has ended a dragged bubble, the rest of the drag doesn't send it on to another" {
-  var player = Player.new(Bench.new(40, 12))
+  var player = Player.new(Bench.new(40, 13))
   before = copy player.soap()
   id = player.grab(Mouse.press.at(20, 5))
   player.hold(Mouse.drag.at(21, 5) + "d" + Mouse.drag.at(20, 5), 4s)
@@ -1090,7 +1093,7 @@ test "no use of the mouse loses the straw, on a screen of any size" (
 
 test "the straw's shaft is a thin line that shows on the foam's own color" {
   // At first the foam is nearly all gaps.
-  var bench = Bench.new(40, 12)
+  var bench = Bench.new(40, 13)
   bench.wait(each(0, 120))
   bench.press(each("", "b"))
   toy = bench.state.toy

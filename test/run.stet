@@ -41,7 +41,7 @@ fn play(columns: tui.Dimension, rows: tui.Dimension) {
   press_until(terminal, edit screen, "", "q quit")
   press_until(terminal, edit screen, "\x1b[<0;3;2M\x1b[<32;{columns};{rows}M", "b drop")
   press_until(terminal, edit screen, "\x1b[<0;{columns};{rows}m", "b grab")
-  terminal.add("bfhjklHJKL gdns".bytes)
+  terminal.add("bfhjklHJKL gdncs".bytes)
   press_until(terminal, edit screen, "ppppd", "The last bubble")
   terminal.add("q".bytes)
 
