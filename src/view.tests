@@ -1,10 +1,11 @@
 // A Session runs the view with no terminal.
 import ./foam { Foam }
 import ./grid { Id }
-import ./helpers { area_of, count_specks, changed_cells, is_sound, wall_length }
+import ./helpers { area_of, count_specks, changed_cells, is_sound, largest_bubble, wall_length }
 import ./screens
 import ./shading
 import ./shapes { middle_of }
+import ./tints { Tint }
 
 type Bench { state: State, session: ui.Session }
 
@@ -927,6 +928,17 @@ fn Player.marked(edit self) -> List<Id> {
   marked
 }
 
+fn Player.expect_only_trembling(edit self) {
+  var trembles = 0
+  for _ in 0..20 {
+    last = copy @soap().cells
+    @pause(app.tick_time)
+    trembles += changed_cells(last, @soap().cells)
+  }
+
+  expect trembles < 20 * wall_length(@soap().cells) / 10
+}
+
 test "the mouse hauls a bubble across the screen, and leaves it there" {
   set_time_limit(120s)
   var player = Player.new(Bench.new(80, 24, seed: 2))
@@ -949,15 +961,8 @@ test "the mouse hauls a bubble across the screen, and leaves it there" {
   expect player.marked() == [] and player.held() is none
 
   player.pause(10s)
-  var trembles = 0
-  for _ in 0..20 {
-    last = copy player.soap().cells
-    player.pause(app.tick_time)
-    trembles += changed_cells(last, player.soap().cells)
-  }
-
+  player.expect_only_trembling()
   rested = player.soap().cells
-  expect trembles < 20 * wall_length(rested) / 10
   expect middle_of(rested, id).x > 45 and player.bubbles() == 24 and player.losers(before) == []
 }
 
@@ -1124,4 +1129,205 @@ test "without color, the foam shows which bubble is held while it trails the str
     expect player.bench.render().text().contains("░")
     player.pause(100ms)
   }
+}
+
+const too_small_message = "One side would be too small."
+
+// A settled batch that has been popped down to one bubble, which covers every cell.
+fn alone(rows: Int = 24, palette: ColorSupport = :true_color) -> Player {
+  var player = Player.new(Bench.new(80, rows, palette))
+  player.press("p".repeat(player.bubbles() - 1))
+  player.pause(1s)
+  expect player.bubbles() == 1
+    and player.soap().bubble(player.bench.target()).area == 160 * (rows - 1)
+  player
+}
+
+fn click(column: Int, row: Int) -> Text {
+  Mouse.press.at(column, row) + Mouse.release.at(column, row)
+}
+
+fn Player.bubble_in(self, column: Int) -> Id {
+  @soap().cells.owner(Spot { x: column, y: 0 }) else panic("there's a gap")
+}
+
+fn Player.tint_in(self, column: Int) -> Tint { @bench.state.toy.tints[@bubble_in(column)] }
+
+// Returns each bubble's first column and its air, to the nearest cell, from left to right. Every
+// wall has to be upright.
+fn Player.stripes(self) -> List<(Int, Int)> {
+  cells = @soap().cells
+  expect cells.spots().all(spot => cells.owner(spot) == @bubble_in(spot.x))
+
+  var stripes = List<(Int, Int)>()
+  for column in 0..cells.width {
+    if column > 0 and @bubble_in(column) == @bubble_in(column - 1) { continue }
+    stripes.push((column, (@soap().bubble(@bubble_in(column)).air + 128) / 256))
+  }
+
+  expect stripes.size == @bubbles()
+  stripes
+}
+
+test "c cuts a bubble at the straw, and p makes it whole again" {
+  var player = alone()
+  tint = player.tint_in(0)
+  player.press(click(20, 11) + "c")
+  expect player.stripes() == [(0, 920), (20, 2760)]
+  expect player.tint_in(20) == tint and player.tint_in(0) != tint
+
+  player.press("p")
+  expect player.stripes() == [(0, 3680)]
+}
+
+test "a cut's wall shows in the next frame, with color or without" {
+  palette = each(ColorSupport.true_color, :no_color)
+  var player = alone(palette: palette)
+  player.press(click(20, 11))
+  player.press("c")
+  if palette == :no_color {
+    player.bench.expect_outlines()
+    expect player.bench.render().text().count("█") == 23
+  } else {
+    // Each side of the wall is darker than the bubble that it belongs to.
+    var foam_only = Frame.new((80, 8))
+    foam_only.put_frame(0, 0, player.bench.render())
+    row = screens.shown_cells(foam_only, palette)[5].map(color => screens.lightness(color))
+    expect row[15] - row[19] >= screens.least_face_gap
+      and row[24] - row[20] >= screens.least_face_gap
+  }
+}
+
+test "on a tie the right side keeps the tint, and a second cut at the wall is refused" {
+  var player = alone()
+  tint = player.tint_in(0)
+  player.press(click(40, 11) + "c")
+  expect player.stripes() == [(0, 1840), (40, 1840)]
+  expect player.tint_in(40) == tint and player.tint_in(0) != tint
+
+  before = copy player.soap()
+  player.press("c")
+  expect player.footers.last() == too_small_message and player.soap() == before
+}
+
+test "c cuts the held bubble, and lets go" {
+  var player = alone()
+  tint = player.tint_in(0)
+  player.press(click(40, 11) + "bLLc")
+  expect player.stripes() == [(0, 2576), (56, 1104)] and player.tint_in(0) == tint
+  expect player.held() is none and player.says("b grab") and player.marked() == []
+}
+
+test "a cut shares out the air that a bubble has, and not its size" {
+  var player = alone()
+  player.press(click(20, 11) + "cg")
+  expect player.stripes() == [(0, 460), (20, 3220)]
+  player.press(click(50, 11) + "c")
+  expect player.stripes() == [(0, 460), (20, 1610), (50, 1610)]
+
+  player.press(click(1, 11) + "c")
+  expect player.footers.last() == too_small_message and player.bubbles() == 3
+  player.press(click(2, 11) + "c")
+  expect player.stripes() == [(0, 46), (2, 414), (20, 1610), (50, 1610)] and player.says("c cut")
+}
+
+test "a side of 24 cells' worth can be cut off, and one of 22 can't" {
+  var enough = alone(rows: 13), too_low = alone(rows: 12)
+  enough.press(click(1, 5) + "c")
+  expect enough.stripes() == [(0, 24), (1, 1896)]
+  too_low.press(click(1, 5) + "c")
+  expect too_low.stripes() == [(0, 1760)] and too_low.footers.last() == too_small_message
+}
+
+test "a cut leaves the other bubbles alone, and then the foam calms down" {
+  set_time_limit(120s)
+  var player = Player.new(Bench.new(80, 24, seed: u64(each(1..=3))))
+  before = copy player.soap()
+  id = largest_bubble(before)
+  middle = middle_of(before.cells, id)
+  player.press(click(middle.x, middle.y / 2) + "c")
+  after = copy player.soap()
+  halves = after.bubbles.keys().filter(other => other == id or not before.bubbles.has(other))
+  expect player.bubbles() == 25
+    and halves.sum(half => after.bubble(half).air) == before.bubble(id).air
+  expect before.bubbles.all((other, was) => other == id or after.bubble(other) == was)
+  expect before.cells.spots().all(
+    spot => before.cells.owner(spot) == id or after.cells.owner(spot) == before.cells.owner(spot)
+  )
+
+  player.pause(10s)
+  player.expect_only_trembling()
+  for half in halves {
+    bubble = player.soap().bubble(half)
+    expect (bubble.area - bubble.air / 256).abs() <= 3 + bubble.air / 256 / 10
+  }
+}
+
+test "a cut that misses the held bubble is refused, and keeps the hold" {
+  var player = Player.new(Bench.new(80, 24, seed: 2))
+  before = copy player.soap()
+  id = player.grab(Mouse.press.at(20, 11))
+  player.press(Mouse.drag.at(60, 11) + "c")
+  expect before.bubble(id).area <= 300 and player.footers.last() == too_small_message
+  expect player.soap() == before and player.held() == id
+}
+
+test "c cuts the held bubble though the straw is on another, and the drag then only moves the straw" {
+  var player = Player.new(Bench.new(80, 24))
+  before = copy player.soap()
+  id = largest_bubble(before)
+  middle = middle_of(before.cells, id)
+  _ = player.grab(Mouse.press.at(middle.x, middle.y / 2))
+  player.press(Mouse.drag.at(middle.x, if middle.y > 23 { 0 } else { 22 }))
+  expect player.bench.target() != id
+
+  player.press("c" + Mouse.drag.at(10, 5))
+  expect player.bubbles() == 25 and player.losers(before) == [id]
+  expect player.held() is none and player.bench.tip() == (10, 5)
+}
+
+test "in a full tray c says that there's no room, and over a gap that there's no bubble" {
+  set_time_limit(120s)
+  var player = Player.new(Bench.new(80, 24))
+  while player.bubbles() < 76 {
+    player.press("n")
+    player.pause(250ms)
+  }
+
+  before = copy player.soap()
+  for id in before.bubbles.keys() {
+    spot = before.cells.spots().first_where(spot => before.cells.owner(spot) == id)
+      else panic("it has no cells")
+    player.bench.state.toy.point_at(spot)
+    player.press("c")
+    expect player.footers.last() == "There's no room for another bubble."
+      and player.soap() == before
+  }
+
+  player.press("fc")
+  expect player.footers.last() == "There's no bubble under the straw."
+}
+
+test "c has no waiting time, and doesn't affect that of n" {
+  var player = alone()
+  player.press(click(20, 11) + "cLcn")
+  expect player.bubbles() == 4
+  player.pause(200ms)
+  player.press("LLcn")
+  expect player.bubbles() == 5
+  player.pause(50ms)
+  player.press("n")
+  expect player.bubbles() == 6
+}
+
+test "c ends a run of d, even if it's refused" {
+  var player = alone()
+  player.press(click(20, 11) + "c" + Mouse.wheel_down.at(10, 11))
+
+  // Nothing but c ends the run here, since the wheel moves the straw without doing so.
+  (column, count) = each((20, 2), (60, 3))
+  player.press(Mouse.wheel_down.at(column, 11) + "c")
+  before = copy player.soap()
+  player.press("d")
+  expect player.bubbles() == count and player.losers(before) == [player.bubble_in(column)]
 }
