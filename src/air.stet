@@ -5,7 +5,7 @@ part proofs/air
 import ./batch { all_have_enough, capacity, is_full, least_air }
 import ./foam { Air, Bubble, Foam, air_per_cell, total_air }
 import ./grid { Id, Spot }
-import ./halves
+import ./halves { Cells }
 
 // The most cells that a bubble may cover when it's emptied. A larger one would leave a hole.
 const bead_cells = 32
@@ -49,6 +49,36 @@ pub spec fn is_slack(soap: Foam, id: Id) -> Bool {
   soap.bubbles.get(id) is some(bubble)
     and bubble.air <= 24 * air_per_cell
     and soap.cells.area(id) > 32
+}
+
+// Whether `new_id` has been split off `id`, with at most half of its cells, and with the same part
+// of its air, give or take a rounding.
+pub spec fn is_cut(before: Foam, after: Foam, id: Id, new_id: Id) -> Bool {
+  foam.is_split(before, after, id, new_id)
+    and before.bubbles.get(id) is some(whole)
+    and after.bubbles.get(new_id) is some(half)
+    and half.area <= after.bubbles[id].area
+    and -whole.area < half.air * whole.area - whole.air * half.area < whole.area
+}
+
+// Whether a cut is refused if a side's part of the air is under 24 cells' worth, and otherwise
+// leaves `id` with just the larger side, or the right one on a tie. That second part is only for
+// sides that are each in one piece.
+pub spec fn follows_the_line(
+  before: Foam,
+  after: Foam,
+  id: Id,
+  left: Cells,
+  right: Cells,
+  is_done: Bool,
+) -> Bool {
+  whole = before.bubbles.get(id) else return false
+  if whole.air * min(left.size, right.size) < 24 * air_per_cell * whole.area { return not is_done }
+  if not (halves.are_joined(left) and halves.are_joined(right)) { return true }
+  is_done and every spot: Spot {
+    (after.cells.owner(spot) == id)
+      == if left.size > right.size { left.has(spot) } else { right.has(spot) }
+  }
 }
 
 // Adds a breath to a bubble, or as much of it as the others can make room for.
@@ -120,6 +150,12 @@ pub fn start(edit soap: Foam, id: Id, spot: Spot, breath: Air) {
 // becomes `new_id`. Returns false if a side would be too small.
 pub fn cut(edit soap: Foam, id: Id, new_id: Id, column: Int) -> Bool {
   require not soap.bubbles.has(new_id), has_room(soap)
+  proved require is_full(soap)
+  claim is_full(soap) and (result or identical(soap, old soap))
+  claim if result { is_cut(old soap, soap, id, new_id) }
+  claim if (old soap.cells).sides(id, column) returns (left, right) {
+    follows_the_line(old soap, soap, id, left, right, result)
+  }
 
   bubble = soap.bubble(id)
   (left, right) = soap.cells.sides(id, column)
@@ -131,12 +167,22 @@ pub fn cut(edit soap: Foam, id: Id, new_id: Id, column: Int) -> Bool {
   air = share_of(bubble, smaller.size)
   if air < least_air { return false }
 
+  proof halves.being_a_bubble(soap.cells, id, left.union(right))
+  prove halves.are_halves(soap.cells, id, left_half, right_half)
+    and halves.are_halves(soap.cells, id, right_half, left_half)
   soap.split(id, new_id, smaller, air)
   true
 }
 
 // The air that goes with this many of a bubble's cells, rounded down.
-fn share_of(bubble: Bubble, cells: Int) -> Int { bubble.air * cells / bubble.area }
+fn share_of(bubble: Bubble, cells: Int) -> Int {
+  require cells >= 0, bubble.area > 0
+  claim 0 <= bubble.air * cells - result * bubble.area < bubble.area
+  claim (result >= least_air) == (bubble.air * cells >= least_air * bubble.area)
+  claim if 2 * cells <= bubble.area { 2 * result <= bubble.air }
+
+  bubble.air * cells / bubble.area
+}
 
 pub fn has_room(soap: Foam) -> Bool {
   claim result == (48 * (soap.bubbles.size + 1) <= soap.cells.width * soap.cells.height)

@@ -257,6 +257,22 @@ pub fn App.act(edit self, action: Action, now: Duration) {
     }
   }
 
+  // A cut makes two bubbles of the chosen one, and the larger keeps its tint.
+  claim if action == :cut and succeeds {
+    chosen_bubble(old self) is some(id)
+      and air.has_room(old @soap)
+      and @tints.get(id) == (old @tints).get(id)
+      and any new_id: Id { air.is_cut(old @soap, @soap, id, new_id) }
+  }
+
+  // It also needs enough air on each side of the straw. If each side is in one piece, it needs no
+  // more than that, and the sides become the two bubbles.
+  claim if action == :cut and chosen_bubble(old self) is some(id) and air.has_room(old @soap) {
+    if (old @soap.cells).sides(id, old @straw.x) returns (left, right) {
+      air.follows_the_line(old @soap, @soap, id, left, right, succeeds)
+    }
+  }
+
   // A breath goes into the chosen bubble, and is refused if no other has air to spare.
   claim if action is :blow | :gust {
     if chosen_bubble(old self) is some(id) and not air.at_their_smallest(old @soap.bubbles, id) {

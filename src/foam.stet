@@ -1,6 +1,7 @@
 // The bubbles, their air and their cells. Only this module can change those, so its claims hold
 // whatever the physics and the keys ask for.
 import ./grid { Direction, Grid, Id, Spot }
+import ./halves { Cells }
 import ./pieces
 
 // Air is measured by the room that it takes up when the foam is at rest.
@@ -143,14 +144,36 @@ pub fn Foam.pop(edit self, spot: Spot, side: Direction) {
   }
 }
 
-// Makes a new bubble of some of another's cells and air. Those cells have to be in one piece, and
-// so do the rest.
-pub fn Foam.split(edit self, id: Id, new_id: Id, half: Set<Spot>, air: Air) {
-  require not @bubbles.has(new_id)
+// Whether `new_id` is new and has some of the air and the cells of `id`, which has the rest, and no
+// other bubble's have changed.
+pub spec fn is_split(before: Foam, after: Foam, id: Id, new_id: Id) -> Bool {
+  before.bubbles.get(id) is some(whole)
+    and not before.bubbles.has(new_id)
+    and after.bubbles.get(id) is some(first)
+    and after.bubbles.get(new_id) is some(second)
+    and first.air + second.air == whole.air
+    and after.bubbles.size == before.bubbles.size + 1
+    and keeps_air(before.bubbles, after.bubbles, [id, new_id])
+    and every spot: Spot {
+      (was, now) = (before.cells.owner(spot), after.cells.owner(spot))
+      now == was or (was == id and now == new_id)
+    }
+}
 
-  @set_air(id, @bubble(id).air - air)
-  @bubbles[new_id] = Bubble { air, area: 0 }
-  for spot in half { hand_over(edit @cells, edit @bubbles, spot, new_id) }
+// Makes a new bubble of some of another's cells and air.
+pub fn Foam.split(edit self, id: Id, new_id: Id, half: Cells, air: Air) {
+  require not @bubbles.has(new_id)
+  proved require halves.is_half(@cells, id, half)
+  claim is_split(old self, self, id, new_id) and total_air(@bubbles) == total_air(old @bubbles)
+  claim @bubbles.get(new_id) == Bubble { air, area: half.size }
+  claim @bubbles[id].area == (old @bubbles)[id].area - half.size
+  claim every spot: Spot { (@cells.owner(spot) == new_id) == half.has(spot) }
+
+  whole = @bubble(id)
+  @bubbles[id] = Bubble { air: whole.air - air, area: whole.area - half.size }
+  @bubbles[new_id] = Bubble { air, area: half.size }
+  @cells.give(half, id, new_id)
+  proof halves.splitting(old @cells, @cells, id, new_id, half)
 }
 
 pub fn Foam.set_air(edit self, id: Id, air: Air) {

@@ -98,9 +98,33 @@ pub fn Grid.spots(self) -> List<Spot> {
 
 // Returns a bubble's cells to the left of a column, and the rest of them.
 pub fn Grid.sides(self, id: Id, column: Int) -> (Set<Spot>, Set<Spot>) {
+  claim every spot: Spot {
+    result.0.has(spot) == (@owner(spot) == id and spot.x < column)
+      and result.1.has(spot) == (@owner(spot) == id and spot.x >= column)
+  }
+
+  claim result.0.size + result.1.size == @area(id)
+
   var left = Set<Spot>(), right = Set<Spot>()
   for y, row in @rows {
+    invariant every spot: Spot {
+      is_found = @owner(spot) == id and spot.y < y
+      left.has(spot) == (is_found and spot.x < column)
+        and right.has(spot) == (is_found and spot.x >= column)
+    }
+
+    invariant left.size + right.size == @rows[..y].sum(done => done.count(owner => owner == id))
+
+    spec above = left.size + right.size
     for x, owner in row {
+      invariant every spot: Spot {
+        is_found = @owner(spot) == id and (spot.y < y or (spot.y == y and spot.x < x))
+        left.has(spot) == (is_found and spot.x < column)
+          and right.has(spot) == (is_found and spot.x >= column)
+      }
+
+      invariant left.size + right.size == above + row[..x].count(other => other == id)
+
       if owner != id { continue }
       if x < column { left.add(Spot { x, y }) } else { right.add(Spot { x, y }) }
     }
@@ -140,6 +164,40 @@ pub fn Grid.set(edit self, spot: Spot, owner: Id?) {
   }
 
   @rows[spot.y][spot.x] = owner
+}
+
+// Gives some of a bubble's cells to another.
+pub fn Grid.give(edit self, spots: Set<Spot>, id: Id, heir: Id) {
+  proved require every spot in spots { @owner(spot) == id }
+  claim @width == old @width and @height == old @height
+  claim every spot: Spot {
+    @owner(spot) == if spots.has(spot) { some(heir) } else { (old self).owner(spot) }
+  }
+
+  claim every other: Id {
+    @area(other)
+      == (old self).area(other)
+        + (if other == heir { spots.size } else { 0 })
+        - (if other == id { spots.size } else { 0 })
+  }
+
+  for spot in spots {
+    invariant @width == old @width and @height == old @height
+    invariant every cell: Spot {
+      @owner(cell)
+        == if spots.has(cell) and not _rest.has(cell) { some(heir) } else { (old self).owner(cell) }
+    }
+
+    invariant every other: Id {
+      given = spots.size - _rest.size()
+      @area(other)
+        == (old self).area(other)
+          + (if other == heir { given } else { 0 })
+          - (if other == id { given } else { 0 })
+    }
+
+    @set(spot, heir)
+  }
 }
 
 // Gives all of a bubble's cells to another, or empties them.

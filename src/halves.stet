@@ -1,39 +1,137 @@
 // Parts a bubble's cells along an upright line, into two halves that are each in one piece.
-import ./grid { Direction, Spot }
+part proofs/halves
+
+import ./grid { Direction, Grid, Id, Spot }
+import ./pieces { are_side_by_side }
 
 pub type Cells = Set<Spot>
+
+// Whether a fence around `pen` never runs between two of these cells.
+pub spec fn is_uncut(cells: Cells, pen: SpecSet<Spot>) -> Bool {
+  every a: Spot, b: Spot {
+    if are_side_by_side(a, b) and cells.has(a) and cells.has(b) { pen.has(a) == pen.has(b) }
+  }
+}
+
+pub spec fn is_on_one_side(cells: Cells, pen: SpecSet<Spot>) -> Bool {
+  every a: Spot, b: Spot {
+    if cells.has(a) and cells.has(b) { pen.has(a) == pen.has(b) }
+  }
+}
+
+// Cells are joined if no fence can part them without running between two of them.
+pub spec fn are_joined(cells: Cells) -> Bool {
+  every pen: SpecSet<Spot> {
+    if is_uncut(cells, pen) { is_on_one_side(cells, pen) }
+  }
+}
+
+// Whether two sets share a bubble's cells between them, and each has some and is joined.
+pub spec fn are_halves(cells: Grid, id: Id, first: Cells, second: Cells) -> Bool {
+  not first.is_empty()
+    and not second.is_empty()
+    and are_joined(first)
+    and are_joined(second)
+    and every spot: Spot {
+      Int(first.has(spot)) + Int(second.has(spot)) == Int(cells.owner(spot) == id)
+    }
+}
+
+pub spec fn is_half(cells: Grid, id: Id, half: Cells) -> Bool {
+  any rest: Cells { are_halves(cells, id, half, rest) }
+}
+
+// Whether `piece` is joined, and takes in every one of `cells` that's beside it.
+spec fn is_piece_of(piece: Cells, cells: Cells) -> Bool {
+  are_joined(piece)
+    and every a: Spot {
+      if piece.has(a) { cells.has(a) }
+    }
+    and every a: Spot, b: Spot {
+      if are_side_by_side(a, b) and piece.has(a) and cells.has(b) { piece.has(b) }
+    }
+}
 
 // Takes a bubble's cells on each side of the line, and returns its left half and its right.
 //
 // Those are the sides themselves, unless the bubble is so bent or ragged that a side is in several
 // pieces. A stray piece then stays with the half that it hangs on, across the line.
 pub fn find(left: Cells, right: Cells) -> (Cells, Cells) {
+  proved require not left.is_empty() and not right.is_empty() and not left.has_any(right)
+  claim every spot: Spot {
+    Int(result.0.has(spot)) + Int(result.1.has(spot)) == Int(left.has(spot) or right.has(spot))
+  }
+
+  claim result.0.size + result.1.size == left.size + right.size
+  claim not result.0.is_empty() and not result.1.is_empty()
+  claim if left.union(right) returns both {
+    if are_joined(both) { are_joined(result.0) and are_joined(result.1) }
+  }
+
+  claim if are_joined(left) and are_joined(right) {
+    result.0.size == left.size and every spot: Spot { result.0.has(spot) == left.has(spot) }
+  }
+
   whole = left.union(right)
   core = largest_piece(left)
   right_half = largest_piece(whole.difference(core))
-  (whole.difference(right_half), right_half)
+  left_half = whole.difference(right_half)
+  prove left_half.has(core.keys()[0])
+  prove whole.difference(core).has(right.keys()[0])
+  proof adding_up(whole, left, right)
+  proof adding_up(whole, left_half, right_half)
+  prove if are_joined(left) and are_joined(right) {
+    left_half.size == left.size and every spot: Spot { left_half.has(spot) == left.has(spot) }
+  } by {
+    being_the_same(whole.difference(core), right)
+    being_the_same(left_half, left)
+  }
+
+  proof hanging_on(whole, core, whole.difference(core), right_half, left_half)
+  (left_half, right_half)
 }
 
 fn largest_piece(cells: Cells) -> Cells {
+  claim is_piece_of(result, cells) and result.is_empty() == cells.is_empty()
+  claim if are_joined(cells) {
+    every spot: Spot { result.has(spot) == cells.has(spot) }
+  }
+
   var largest = Cells(), seen = Cells()
   for spot in cells {
+    invariant is_piece_of(largest, cells)
+    invariant if largest.is_empty() { seen.is_empty() and _rest.size() == cells.size }
+
     if seen.has(spot) { continue }
     piece = piece_at(cells, spot)
     seen.add_all(piece)
     if piece.size > largest.size { largest = piece }
   }
 
+  proof being_the_only_piece(largest, cells)
   largest
 }
 
 // Floods a piece from one of its cells. Cells that meet only at a corner aren't joined.
 fn piece_at(cells: Cells, first: Spot) -> Cells {
+  proved require cells.has(first)
+  claim is_piece_of(result, cells) and result.has(first)
+
   var piece = Set.of([first]), edge: List<Spot> = [first]
   while edge.pop() is some(spot) {
-    for side in Direction.all {
+    invariant is_flooding(cells, piece, edge, none) and piece.has(first)
+
+    for at, side in Direction.all {
+      invariant is_flooding(cells, piece, edge, spot) and piece.has(first) and piece.has(spot)
+      invariant every done in Direction.all[..at] {
+        if cells.has(spot.step(done)) { piece.has(spot.step(done)) }
+      }
+
       next = spot.step(side)
       if cells.has(next) and not piece.has(next) {
+        spec before = piece
         piece.add(next)
+        proof growing(before, piece, spot, next)
         edge.push(next)
       }
     }

@@ -40,12 +40,18 @@ pub spec fn tell_apart(cells: Grid, tints: Tints) -> Bool {
 // another of that tint. `keeper` keeps its own even then.
 pub fn refresh(soap: Foam, old_tints: Tints, keeper: Id? = none) -> Tints {
   claim tell_apart(soap.cells, result)
+  claim if keeper is some(id) and old_tints.has(id) { result.get(id) == old_tints.get(id) }
 
   contacts = find_contacts(soap)
   order = tinting_order(soap, contacts, keeper)
   var tints = Tints()
   for at, id in order {
     invariant every done in order[..at] { tints.has(done) }
+    invariant if at == 0 { tints.is_empty() }
+    invariant if at > 0 and keeper is some(kept) and old_tints.has(kept) {
+      tints.get(kept) == old_tints.get(kept)
+    }
+
     invariant every first: Id, second: Id {
       if first != second
           and is_listed(contacts, first, second)
@@ -136,11 +142,13 @@ fn find_contacts(soap: Foam) -> Contacts {
 // With `first`, that's eight.
 fn tinting_order(soap: Foam, contacts: Contacts, first: Id?) -> List<Id> {
   claim every id, _ in soap.bubbles { result.has(id) }
+  claim if first is some(id) { result.first() == id and not result[1..].has(id) }
 
   var waiting = soap.bubbles.keys().filter(id => id != first).sorted_by(id => soap.bubble(id).area)
   var placed = Set<Id>(), order = List<Id>()
   while not waiting.is_empty() {
     invariant every id, _ in soap.bubbles { id == first or waiting.has(id) or order.has(id) }
+    invariant if first is some(id) { not waiting.has(id) and not order.has(id) }
 
     at = waiting.find_where(
       id => contacts[id].count(other => not placed.has(other)) < Tint.all.size
