@@ -107,14 +107,6 @@ pub fn Grid.sides(self, id: Id, column: Int) -> (Set<Spot>, Set<Spot>) {
 
   var left = Set<Spot>(), right = Set<Spot>()
   for y, row in @rows {
-    invariant every spot: Spot {
-      is_found = @owner(spot) == id and spot.y < y
-      left.has(spot) == (is_found and spot.x < column)
-        and right.has(spot) == (is_found and spot.x >= column)
-    }
-
-    invariant left.size + right.size == @rows[..y].sum(done => done.count(owner => owner == id))
-
     spec above = left.size + right.size
     for x, owner in row {
       invariant every spot: Spot {

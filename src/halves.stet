@@ -99,7 +99,6 @@ fn largest_piece(cells: Cells) -> Cells {
 
   var largest = Cells(), seen = Cells()
   for spot in cells {
-    invariant is_piece_of(largest, cells)
     invariant if largest.is_empty() { seen.is_empty() and _rest.size() == cells.size }
 
     if seen.has(spot) { continue }

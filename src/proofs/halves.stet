@@ -19,12 +19,6 @@ proof fn growing(before: Cells, after: Cells, near: Spot, added: Spot) {
   require are_joined(before), before.has(near), are_side_by_side(near, added)
   require every spot: Spot { after.has(spot) == (before.has(spot) or spot == added) }
   claim are_joined(after)
-
-  prove every pen: SpecSet<Spot> {
-    if is_uncut(after, pen) { is_on_one_side(after, pen) }
-  } by {
-    prove is_uncut(before, pen) and pen.has(near) == pen.has(added)
-  }
 }
 
 proof fn being_the_only_piece(piece: Cells, cells: Cells) {
@@ -65,11 +59,6 @@ proof fn hanging_on(whole: Cells, core: Cells, others: Cells, piece: Cells, rest
 pub proof fn being_a_bubble(cells: Grid, id: Id, spots: Cells) {
   require every spot: Spot { spots.has(spot) == (cells.owner(spot) == id) }
   claim are_joined(spots) == pieces.is_one_piece(cells, id)
-
-  prove every pen: SpecSet<Spot> {
-    is_uncut(spots, pen) == pieces.is_uncut(cells, id, pen)
-      and is_on_one_side(spots, pen) == pieces.is_on_one_side(cells, id, pen)
-  }
 }
 
 pub proof fn splitting(before: Grid, after: Grid, id: Id, new_id: Id, half: Cells) {
@@ -92,7 +81,6 @@ pub proof fn splitting(before: Grid, after: Grid, id: Id, new_id: Id, half: Cell
         and pieces.is_present(after, id)
     }
   } by {
-    prove after.owner(half.keys()[0]) == new_id and after.owner(rest.keys()[0]) == id
     being_a_bubble(after, new_id, half)
     being_a_bubble(after, id, rest)
   }
