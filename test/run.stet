@@ -23,7 +23,7 @@ fn press_until(terminal: net.Conn, edit screen: tui.Pane, keys: Str, text: Str) 
   }
 }
 
-// Drags a bubble, presses every key, pops until one bubble is left, and quits.
+// Drags a bubble, presses every key, pops until one bubble is left, cuts that, and quits.
 fn play(columns: tui.Dimension, rows: tui.Dimension) {
   program = settings.program("PROGRAM") else panic("PROGRAM isn't set")
   options = exec.Start {
@@ -43,6 +43,10 @@ fn play(columns: tui.Dimension, rows: tui.Dimension) {
   press_until(terminal, edit screen, "\x1b[<0;{columns};{rows}m", "b grab")
   terminal.add("bfhjklHJKL gdncs".bytes)
   press_until(terminal, edit screen, "ppppd", "The last bubble")
+
+  // Only a cut can leave another bubble for g to squeeze.
+  terminal.add("Hc".bytes)
+  press_until(terminal, edit screen, "gggggggggg", "The other bubbles")
   terminal.add("q".bytes)
 
   // Read to the end, since it can't end while the terminal's buffer is full.
