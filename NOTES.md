@@ -89,7 +89,7 @@
 - A new bubble starts on the nearest cell to the straw that wouldn't cut another in two. It may float
   inside its host until it meets a wall.
 - A bubble keeps its tint until it touches another of the same, even at a corner. Then one of them
-  changes, usually the smaller.
+  changes, usually the smaller. If a cut's new half touches every tint, a neighbor changes for it.
 - A resize stretches the foam. If the window is too small for its bubbles, the foam runs off the
   right and the bottom until the window grows again. Bubbles that a shrinking window would take
   under 24 cells' worth get air from the others, and keep that share when it grows.
