@@ -44,3 +44,62 @@ The first two follow NOTES.md, and bear on its open question. They aren't counte
   on looking like two, or one that `d` couldn't end. A few in low windows or with a bubble held were
   still off their share after ten seconds. At 200 by 6, four gusts took up to a minute to even out.
 - Holding `c`, cutting twice in one place, and slivers 1, 2 and 4 columns wide, which do round off.
+
+## 2027-01-07, second review, at 59a8b19
+This one looked at slow terminals, other environments, and foams and windows that the first left out.
+The built program ran on a pty with `COLORTERM=truecolor`, and bubbles were counted from what it
+drew. Each run starts from a settled fresh batch, and a held key is sent 30 times a second. "At
+1 Mbit/s" means that its output was read at 125 KB a second, as over a poor ssh link. The keys were
+never delayed.
+
+### Bugs
+1. **If the terminal is slow or stalls, holding `d` ends one bubble after another.**
+   - Input: at 80 by 24, hold `d` for nine seconds. Four seconds in, stop reading the output for 0.8
+     seconds. Or at 160 by 48 and 1 Mbit/s, hold `d` for 20 seconds.
+   - Right answer: one bubble ends at most, by rule 10 of NOTES.md. No two presses were half a second
+     apart, so they're one run. README.md says "Holding `d` stays with one bubble".
+   - What it did: with the stall, 24 bubbles became 22, in three runs of three. At 160 by 48, the 48
+     became 39, 40 and 39. With 20 seconds of `d`, two to four ended at 120 by 36 and 1 Mbit/s, and
+     five to seven at 80 by 24 and half that rate. On a fast terminal, or with a stall of 0.3 seconds,
+     just one ends.
+2. **On a slow terminal, holding `n` makes more than five specks.**
+   - Input: at 80 by 24 and 1 Mbit/s, press `L` six times and `J` six times, which puts the straw in
+     the corner. Hold `n` for 15 seconds.
+   - Right answer: at most five specks at any moment, "however `n` is pressed", by rule 8.
+   - What it did: there were six or seven at once, in five runs of five. At 120 by 36 and 2 Mbit/s,
+     there were six at the top edge and seven at the left. They fill out once the key is let go. On a
+     fast terminal, the same keys make one.
+3. **Enlarging a low window leaves strips, with no cut.** This is another way into the first review's
+   bug, which is still there to fix.
+   - Input: start at 80 by 5, wait six seconds, and enlarge the window to 80 by 24.
+   - Right answer: the stretched bubbles round off, by SPEC.md and rule 4.
+   - What it did: half a minute later there were ten bars, each 46 cells tall, in three runs of three.
+     In a `Session`, three seeds had an average `outline_ratio` of about 1.5 after ten seconds, 1.33 to
+     1.40 after a minute and 1.17 to 1.33 after five. A shake then gave 1.09 to 1.14.
+
+### For the owner to decide
+- **A keyboard that waits over half a second before it repeats splits one hold of `d` into two runs.**
+  Press `g` twelve times, wait, click at (0, 0) and hold `d`. With a wait of 660 ms, which is the X
+  server's default, the first press ends that bubble and the repeats end another, in four runs of
+  four. With 400 ms only one ends. NOTES.md allows this. Should the first pause of a run be longer?
+- **A foam at rest writes a great deal.** In true color it's 1 MB a second at 80 by 24, and 4.7 MB at
+  200 by 55. In 256 colors it's about 60% of that, and with `NO_COLOR=1` under a tenth. If the terminal
+  takes less, the foam itself slows down: at 80 by 24 and 1 Mbit/s it gets 3 frames a second, and not
+  30. Is play over ssh meant to work? README.md doesn't say what it needs.
+- **A held giant can keep the foam moving for over half a minute.** Hold `n` until the tray is full,
+  press `g` four times, and drag that bubble to (60, 11) and hold it still. After 35 seconds, some
+  bubbles still moved 13 cells in five seconds. It was calm by 100 seconds. README.md gives ten seconds
+  for a settled batch, and rule 4 gives no time.
+
+### Tried, with no bug found
+- Seven other values of `TERM`, counting none and `dumb`, and `LANG=C`, an empty `NO_COLOR` and a false
+  `COLUMNS`. Each starts, quits and puts the terminal back, and so do SIGINT, SIGQUIT and SIGHUP. Input
+  or output that isn't a terminal, and a stray argument, get a message and a failing exit code.
+- On a slow terminal, `q` still quits within a second. Memory stayed at about 4 MB over 30,000 refused
+  presses.
+- In a `Session`: the middle and extra buttons and the sideways wheel do nothing. Holding `n` at the
+  middle, an edge or a corner of 18 shapes of window, from 3 by 50 to 200 by 2 and 160 by 48, made two
+  specks at most. Dragging the largest bubble in circles for 40 seconds, in 72 ways, made none.
+- Also in a `Session`: 42 holds of a bubble or a giant at a corner, an edge or in the open, half a
+  minute of `s` on sparse, full and lopsided foams, and ten kinds of resize. None left a bubble looking
+  like two.
