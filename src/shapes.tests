@@ -32,6 +32,33 @@ pub fn boxiness(cells: Grid, id: Id) -> F64 {
   F64(spots.size) / F64(columns.size * rows.size)
 }
 
+// Returns how many times as long as it's wide a bubble is, by the slimmest box around it.
+fn slimness(cells: Grid, id: Id) -> F64 {
+  spots = spots_of(cells, id)
+  var slimmest = 1.0
+  for degrees in 0..180 by 15 {
+    slimmest = max(slimmest, extent(spots, degrees) / extent(spots, degrees + 90))
+  }
+
+  slimmest
+}
+
+fn extent(spots: [Spot], degrees: Int) -> F64 {
+  angle = F64(degrees).to_radians()
+  places =
+    spots.map(spot => F64(spot.x) * angle.cos() + F64(spot.y) * angle.sin()).sorted_by(x => x)
+  places[places.size - 1] - places[0] + 1.0
+}
+
+// Counts the bubbles that are more than three times as long as they're wide.
+pub fn count_bars(soap: Foam) -> Int {
+  soap.bubbles.keys().count(id => slimness(soap.cells, id) > 3.0)
+}
+
+expect slimness(grid_of(["1111111", "1111111"]), 1) > 3.0
+expect slimness(grid_of(["11111", "11111"]), 1) < 3.0
+expect slimness(grid_of(["11...", ".11..", "..11.", "...11"]), 1) > 3.0
+
 // Averages a measure over the tray, so that large bubbles count for more.
 pub fn average(soap: Foam, measure: fn(Grid, Id) -> F64) -> F64 {
   var sum = 0.0, cells = 0

@@ -4,7 +4,7 @@ import ./grid { Id }
 import ./helpers { area_of, count_specks, changed_cells, is_sound, largest_bubble, wall_length }
 import ./screens
 import ./shading
-import ./shapes { middle_of }
+import ./shapes { count_bars, middle_of }
 import ./tints { Tint }
 
 type Bench { state: State, session: ui.Session }
@@ -928,15 +928,15 @@ fn Player.marked(edit self) -> List<Id> {
   marked
 }
 
-fn Player.expect_only_trembling(edit self) {
+fn Player.expect_only_trembling(edit self, ticks: Int = 20) {
   var trembles = 0
-  for _ in 0..20 {
+  for _ in 0..ticks {
     last = copy @soap().cells
     @pause(app.tick_time)
     trembles += changed_cells(last, @soap().cells)
   }
 
-  expect trembles < 20 * wall_length(@soap().cells) / 10
+  expect trembles < ticks * wall_length(@soap().cells) / 10
 }
 
 test "the mouse hauls a bubble across the screen, and leaves it there" {
@@ -1330,4 +1330,52 @@ test "c ends a run of d, even if it's refused" {
   before = copy player.soap()
   player.press("d")
   expect player.bubbles() == count and player.losers(before) == [player.bubble_in(column)]
+}
+
+// Lets time pass with nobody looking, which is much quicker.
+fn Player.look_away(edit self, time: Duration) {
+  for _ in 0..time.ms() / app.tick_time.ms() { @bench.state.toy.tick() }
+}
+
+fn Player.expect_to_round_off(edit self) {
+  before = copy @soap()
+  @look_away(20s)
+  expect count_bars(@soap()) <= 2
+  expect @bubbles() == before.bubbles.size and @losers(before) == []
+
+  @look_away(10s)
+  @expect_only_trembling()
+}
+
+test "a giant that's cut into strips rounds off by itself" {
+  set_time_limit(120s)
+  var player = alone()
+  (width, count) = each((8, 10), (5, 16), (10, 8))
+  player.press("HHHHH")
+  for cut in 1..count {
+    player.press(if width == 8 { "Lc" } else { click(cut * width, 11) + "c" })
+  }
+
+  expect player.stripes() == List.filled_by(count, at => (at * width, 46 * width))
+  player.expect_to_round_off()
+}
+
+test "the bars that a low or narrow window is stretched into round off by themselves" {
+  set_time_limit(120s)
+  (columns, rows) = each((80, 5), (20, 24))
+  var player = Player.new(Bench.new(columns, rows, seed: u64(each(1..=2))))
+  player.bench.session.resize((80, 24))
+  player.look()
+  expect player.bubbles() == 10 and count_bars(player.soap()) > 2
+  player.expect_to_round_off()
+}
+
+test "halves that have no room to round off calm down" {
+  var player = alone(rows: 5)
+  player.press(click(40, 2) + "c")
+  expect player.stripes() == [(0, 320), (40, 320)]
+  player.look_away(10s)
+
+  // So short a wall has to be watched for longer, to get a fair average.
+  for _ in 0..4 { player.expect_only_trembling(ticks: 150) }
 }
