@@ -1,8 +1,8 @@
 import ./helpers {
-  area_of, changed_cells, count_pieces, foam_of, grid_of, is_sound, largest_bubble,
+  area_of, changed_cells, count_pieces, foam_of, grid_of, is_sound, largest_bubble, settle,
   touching_bubbles_differ, wall_length,
 }
-import ./shapes { average, boxiness, looking_split, middle_of, outline_ratio }
+import ./shapes { average, boxiness, count_bars, looking_split, middle_of, outline_ratio }
 
 test "the wall that pops is the bubble's own, and the nearest" {
   cells = grid_of(["211113", "211113", "4444.5"])
@@ -153,6 +153,89 @@ test "any small foam rounds off and calms down too" (upset: Upset, seed: u32) {
   toy.upset(upset)
   expect_to_rest(edit toy)
   expect average(toy.soap, outline_ratio) < 1.25
+}
+
+type StripWidth = Int where 3 <= it <= 20
+type LowHeight = Size where 2 <= it <= 20
+type NarrowWidth = Size where 8 <= it <= 40
+
+// Ways to get long bubbles in a tray of 80 by 46.
+type Stretching =
+  | sliced(StripWidth)
+  | sliced_and_squeezed(StripWidth)
+  | heightened(LowHeight)
+  | widened(NarrowWidth)
+
+fn sliced(width: Size, height: Size, strip_width: Int, seed: u64) -> App {
+  var toy = rested(width, height, seed)
+  while toy.soap.bubbles.size > 1 { toy.act(:pop, 0s) }
+  for column in strip_width..width by strip_width {
+    toy.point_at(Spot { x: column, y: height / 2 })
+    toy.act(:cut, 0s) catch :too_small | :no_room {}
+  }
+
+  toy
+}
+
+fn stretched(how: Stretching, seed: u64) -> App {
+  var toy = match how {
+    :sliced(width) | :sliced_and_squeezed(width) => sliced(80, 46, width, seed)
+    :heightened(height) => rested(80, height, seed)
+    :widened(width) => rested(width, 46, seed)
+  }
+
+  match how {
+    :sliced(_) => {}
+    :sliced_and_squeezed(_) => {
+      for _ in 0..600 { toy.tick() }
+      toy.point_at(Spot { x: 40, y: 23 })
+      for _ in 0..2 { toy.act(:gust, 0s) }
+    }
+    :heightened(_) | :widened(_) => toy.resize(Window { width: 80, height: 46 })
+  }
+
+  toy
+}
+
+test "however bubbles get long, all but two round off in twenty seconds, and the foam then rests" (
+  how: Stretching,
+  seed: u32,
+) {
+  set_time_limit(120s)
+  var toy = stretched(how, seed)
+  for _ in 0..606 { toy.tick() }
+  expect count_bars(toy.soap) <= 2
+  expect_to_rest(edit toy)
+}
+
+// The walls move exactly as they would with one sweep a tick, at the jitter of a foam at rest.
+fn expect_no_shaking(edit toy: App, ticks: Int) {
+  var calm = copy toy.soap, rng = copy toy.rng
+  settle(edit calm, ticks, edit rng)
+  for _ in 0..ticks { toy.tick() }
+  expect toy.soap == calm
+}
+
+test "strips calm down in a window of any height, whether or not they can round off" (
+  height: LowHeight,
+  strip_width: StripWidth,
+  seed: u32,
+) {
+  set_time_limit(120s)
+  var toy = sliced(80, height, strip_width, seed)
+  for _ in 0..900 { toy.tick() }
+  expect_no_shaking(edit toy, 300)
+}
+
+test "a fresh batch isn't shaken, and nor is one that a few keys have upset" {
+  set_time_limit(120s)
+  var fresh = App.new(Window { width: 80, height: 46 }, u64(each(0..2)))
+  expect_no_shaking(edit fresh, 300)
+  for upset in [Upset.three_gusts, :three_pops, :cut] {
+    var toy = copy fresh
+    toy.upset(upset)
+    expect_no_shaking(edit toy, 500)
+  }
 }
 
 test "the bubble that a pop leaves loses its waist" {
