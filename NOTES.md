@@ -59,6 +59,12 @@
   quarter of its size, and ends up with no neighbor trapped inside it.
 - A held bubble can get wedged short of the straw, if it's very large or spans a low or narrow window.
   It then leans on the bubbles ahead, which stay a little under their share until it's let go.
+- Twenty seconds after cuts or a resize at 80 by 24, at most two bubbles are over three times as long
+  as they're wide. Ten seconds after that the foam only trembles, even if it had no room to round off.
+- For that, the foam shakes itself if it has more than two bars, from four to sixteen seconds after
+  the last breath, draw, cut, pop or resize. It goes on until none is left or that time is up. Hauling
+  a bubble or starting one meanwhile begins the wait again, and `f` calls it off. A bar doesn't count
+  if it's under a third as long as the tray's shorter side, or is too large to be any plumper there.
 - A shake, a resize, a pop and a refused key keep the hold. `f` lets go, and so do a cut, an `n` that
   starts a bubble and a `d` that ends the held one.
 - `c` parts the cells to the left of the straw's column from the rest, and the new wall shows in the

@@ -1,6 +1,7 @@
 // The toy's state, and what the user can do to it. This module knows nothing about the terminal.
 import random { Rng }
 import ./air
+import ./bars { Watch }
 import ./batch
 import ./foam { Foam }
 import ./grid { Direction, Grid, Id, Spot }
@@ -61,6 +62,12 @@ fn Window.nearest(self, spot: Spot) -> Spot {
 
 pub type Action = grab | drop | blow | gust | draw | start | cut | pop | shake | pour
 
+// A new bubble is round, and shaking a tray that's crowded with them would make specks.
+table Action.can_leave_bars(self) -> Bool {
+  :blow or :gust or :draw or :cut or :pop     => true
+  :grab or :drop or :start or :shake or :pour => false
+}
+
 // Why an action did nothing.
 pub type Refusal =
   | no_bubble
@@ -83,6 +90,7 @@ pub type App {
   shake_ticks_left: Size = 0,
   swell_ticks_left: Size = 0,
   haul_ticks_left: Int = 0,
+  bar_watch: Watch = Watch.off(),
   last_start: Duration? = none,
   draw_run: Run? = none,
   rng: Rng,
@@ -143,6 +151,7 @@ pub fn App.resize(edit self, window: Window) {
   @straw = window.nearest(stretch.scaled_spot(@straw, @soap.cells, soap.cells))
   @window = window
   @haul_ticks_left = window.haul_ticks()
+  @bar_watch = Watch.after_upset()
   @spray = Spray.new()
   @soap = soap
   @tints = tints.refresh(@soap, @tints)
@@ -152,6 +161,16 @@ pub fn App.tick(edit self) {
   claim foam.same_air(old @soap.bubbles, @soap.bubbles)
   claim @last_start == old @last_start and @draw_run == old @draw_run and @held == old @held
 
+  // A foam that's left alone stops shaking, whether or not it has rounded off.
+  claim if @haul_ticks_left == old @haul_ticks_left and old @swell_ticks_left == 0 {
+    @bar_watch.ticks_left == max(old @bar_watch.ticks_left - 1, 0)
+  }
+
+  claim if old @bar_watch.ticks_left == 0 {
+    @bar_watch.ticks_left == 0 and @shake_ticks_left == max(old @shake_ticks_left - 1, 0)
+  }
+
+  if @bar_watch.tick(@soap.cells) { @shake_ticks_left = shake_ticks }
   strength = F64(@shake_ticks_left) / F64(shake_ticks)
   jitter = physics.calm_jitter + shake_jitter * strength * strength
   pinched = lobes.find(@soap.cells)
@@ -169,6 +188,7 @@ pub fn App.tick(edit self) {
     }
 
     @haul_ticks_left -= 1
+    @bar_watch.put_off()
   }
 
   if @swell_ticks_left > 0 {
@@ -179,6 +199,7 @@ pub fn App.tick(edit self) {
     }
 
     @swell_ticks_left -= 1
+    @bar_watch.put_off()
   }
 
   @spray.tick()
@@ -382,9 +403,11 @@ pub fn App.act(edit self, action: Action, now: Duration) {
       @held = none
       @shake_ticks_left = 0
       @swell_ticks_left = 0
+      @bar_watch = Watch.off()
     }
   }
 
+  if action.can_leave_bars() { @bar_watch = Watch.after_upset() }
   @tints = tints.refresh(@soap, @tints, keeper)
 }
 

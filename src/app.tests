@@ -238,6 +238,24 @@ test "a fresh batch isn't shaken, and nor is one that a few keys have upset" {
   }
 }
 
+test "the bubbles that a drag or a stream of new ones flattens don't set off a shake" {
+  set_time_limit(120s)
+  var toy = rested(80, 46, u64(each(0..2)))
+  toy.upset(:gust)
+  is_dragged = each(true, false)
+  if is_dragged { toy.act(:grab, 0s) } else { toy.point_at(Spot { x: 40, y: 0 }) }
+  for tick in 0..400 {
+    if is_dragged {
+      toy.point_at(Spot { x: 10 + ((tick + 30) % 120 - 60).abs(), y: 10 + (tick % 50 - 25).abs() })
+    } else {
+      toy.act(:start, tick_time * tick) catch :too_soon | :no_room {}
+    }
+
+    toy.tick()
+    expect toy.shake_ticks_left == 0
+  }
+}
+
 test "the bubble that a pop leaves loses its waist" {
   set_time_limit(120s)
 

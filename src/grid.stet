@@ -96,6 +96,16 @@ pub fn Grid.spots(self) -> List<Spot> {
   spots
 }
 
+// Lists each bubble's cells, row by row.
+pub fn Grid.spots_by_owner(self) -> Map<Id, List<Spot>> {
+  var spots = Map<Id, List<Spot>>()
+  for spot in @spots() {
+    if @owner(spot) is some(id) { spots.get_or_insert(id, []).push(spot) }
+  }
+
+  spots
+}
+
 // Returns a bubble's cells to the left of a column, and the rest of them.
 pub fn Grid.sides(self, id: Id, column: Int) -> (Set<Spot>, Set<Spot>) {
   claim every spot: Spot {

@@ -52,18 +52,9 @@ fn scaled(cells: Grid, take blank: Grid) -> Grid {
 // outline gets the place where it was.
 fn find_seeds(cells: Grid, outline: Grid) -> Map<Id, Spot> {
   var seeds = Map<Id, Spot>()
-  for id, spots in spots_by_owner(cells) { seeds[id] = scaled_spot(spots[0], cells, outline) }
-  for id, spots in spots_by_owner(outline) { seeds[id] = spots[spots.size / 2] }
+  for id, spots in cells.spots_by_owner() { seeds[id] = scaled_spot(spots[0], cells, outline) }
+  for id, spots in outline.spots_by_owner() { seeds[id] = spots[spots.size / 2] }
   seeds
-}
-
-fn spots_by_owner(cells: Grid) -> Map<Id, List<Spot>> {
-  var spots = Map<Id, List<Spot>>()
-  for spot in cells.spots() {
-    if cells.owner(spot) is some(id) { spots.get_or_insert(id, []).push(spot) }
-  }
-
-  spots
 }
 
 // Spreads the bubbles from these cells, as far as their outlines go.
