@@ -1379,3 +1379,19 @@ test "halves that have no room to round off calm down" {
   // So short a wall has to be watched for longer, to get a fair average.
   for _ in 0..4 { player.expect_only_trembling(ticks: 150) }
 }
+
+test "holding d ends one bubble though the keyboard is slow to repeat" {
+  set_time_limit(120s)
+  var player = Player.new(Bench.new(80, 24))
+  player.press("g".repeat(12) + click(0, 0))
+  player.look_away(12s)
+  player.press("d")
+  expect player.bubbles() == 23
+
+  player.pause(660ms)
+  player.hold("d", 6s)
+  expect player.bubbles() == 23 and player.says(gone_message)
+
+  player.pause(800ms)
+  player.expect_to_draw(player.bench.target())
+}
