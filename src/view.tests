@@ -611,13 +611,14 @@ test "a run of d that leaves one bubble says that its own is gone" {
 
 type Taps = Int where 3 <= it <= 12
 
-// Half a second is the longest pause in a run, so that's tried exactly.
+// Three quarters of a second is the longest pause in a run, so that's tried exactly.
 table Pace | pause: Duration {
   burst    | 0s
   held     | 33ms
   tapped   | 200ms
-  slowest  | 500ms
-  let_go   | 501ms
+  delayed  | 660ms
+  slowest  | 750ms
+  let_go   | 751ms
 }
 
 const other_keys: [Str; 12] = [
@@ -1394,4 +1395,19 @@ test "holding d ends one bubble though the keyboard is slow to repeat" {
 
   player.pause(800ms)
   player.expect_to_draw(player.bench.target())
+}
+
+type LongPauseMs = Int where 0 <= it <= 1500
+
+test "a run of the key or the wheel ends at a pause of over three quarters of a second" (
+  pause_ms: LongPauseMs,
+) {
+  var player = Player.new(Bench.new(40, 13))
+  player.press(Mouse.wheel_down.at(0, 0))
+  first = player.bench.target()
+  player.pause(Duration.from_ms(pause_ms))
+  player.bench.state.toy.point_at(Spot { x: 39, y: 18 })
+  (before, second) = (copy player.soap(), player.bench.target())
+  player.press(each("d", Mouse.wheel_down.at(39, 9)))
+  expect second != first and player.losers(before) == [if pause_ms > 750 { second } else { first }]
 }
