@@ -47,8 +47,9 @@
 - `d` ends a bubble only when it holds the least air and covers at most 32 cells. A press that comes
   while its walls are still closing in moves no air, says nothing, and isn't kept for later.
 - A press of `d` that draws on a bubble, or waits for it, begins a run. That goes on while each
-  press comes within half a second of the one before, counting those that do nothing. A longer pause
-  or any other key of the toy ends it, even one that's refused, and so does grabbing or letting go.
+  press comes within three quarters of a second of the one before, counting those that do nothing.
+  A longer pause or any other key of the toy ends it, even one that's refused, and so does grabbing
+  or letting go.
   A resize doesn't, and nor does a key that the toy doesn't use, or the mouse moving the straw.
   The owner has settled that a drag doesn't end it.
 - The whole run draws from the bubble that it began on, wherever that goes. Once it's gone, the rest

@@ -43,7 +43,8 @@ const haul_bubbles = 8
 fn Window.haul_ticks(self) -> Int { @width + @height }
 
 // A terminal doesn't say when a key is let go, so a run of draws ends at a pause longer than this.
-const run_pause = 500ms
+// A keyboard can wait 660 ms before it starts to repeat.
+const run_pause = 750ms
 
 // Draws that follow one another closely. They all come out of the bubble that the first was on,
 // which may have slipped from under the straw since, or be gone.
@@ -431,10 +432,10 @@ spec fn chosen_bubble(toy: App) -> Id? {
   if toy.held is none { toy.soap.cells.owner(toy.straw) } else { toy.held }
 }
 
-// Within half a second of a run's last press, a draw is on that run's bubble. Otherwise it's on the
-// chosen one, unless that's the last.
+// Within three quarters of a second of a run's last press, a draw is on that run's bubble.
+// Otherwise it's on the chosen one, unless that's the last.
 spec fn drawn_bubble(toy: App, now: Duration) -> Id? {
-  if toy.draw_run is some(run) and now - run.last_press <= 500ms {
+  if toy.draw_run is some(run) and now - run.last_press <= 750ms {
     run.bubble
   } else if toy.soap.bubbles.size > 1 {
     chosen_bubble(toy)

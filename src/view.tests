@@ -569,7 +569,7 @@ test "taps of d follow a bubble that slips from under the straw, until there's a
     expect player.losers(before) == [id]
   }
 
-  player.pause(600ms)
+  player.pause(800ms)
   later = copy player.bench.state.toy.soap
   next = player.bench.target()
   player.press("d")
@@ -604,7 +604,7 @@ test "a run of d that leaves one bubble says that its own is gone" {
   player.hold("d", 8s)
   expect player.bubbles() == 1 and player.footers.size == 2 and player.footers[1].contains("gone")
 
-  player.pause(600ms)
+  player.pause(800ms)
   player.press("d")
   expect player.footers[2].contains("The last bubble")
 }
