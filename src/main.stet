@@ -6,7 +6,7 @@ import io
 import screen_io { ScreenIo }
 import terminal
 import extra/term_ui as ui
-import ./reports { Filtered }
+import ./event_loop
 import ./view
 
 // Inflate, shrink and pop bubbles in a colorful foam.
@@ -20,14 +20,9 @@ fn run_on_screen() -> ui.Ending {
   (ending, received) = terminal.full_screen(time_to_stop, screen => with ScreenIo = screen.io() {
     seed = Random.bytes(8).load_le64(0)
     var state = view.State.new(screen.size(), ScreenIo.palette(), seed)
-    filtered = Filtered {}
-    with ScreenIo = filtered {
-      ui.run(
-        edit state,
-        ui.Options { uses_mouse: true },
-        (edit draft, edit provider) => with ui.View = edit provider { view.show(edit draft) },
-      )
-    }
+    event_loop.run(edit state, (edit draft, edit provider, now) => with ui.View = edit provider {
+      view.show(edit draft, now)
+    })
   })
 
   // If a signal stopped the program, it exits by that signal once main has returned.

@@ -48,7 +48,7 @@ const notice_time = 1500ms
 // Painting the foam is most of the work, and the view runs several times for each key. So it's
 // painted once a tick, or after a cut or a change of hold, and kept in `painting`.
 pub type State {
-  toy: App,
+  pub readonly toy: App,
   palette: ColorSupport,
   painting: Frozen<Painting>,
   refusal: Refusal? = none,
@@ -66,11 +66,11 @@ fn State.repaint(edit self) { @painting = Frozen.of(picture.paint(@toy, @palette
 
 fn State.is_holding(self) -> Bool { @toy.held is not none }
 
-fn State.act(edit self, action: Action) {
+fn State.act(edit self, action: Action, now: Duration) {
   @refusal = none
   @presses += 1
   was_held = @toy.held
-  @toy.act(action, ui.elapsed()) catch refusal { @refusal = refusal }
+  @toy.act(action, now) catch refusal { @refusal = refusal }
   if @toy.held != was_held or (action == :cut and @refusal is none) { @repaint() }
 }
 
@@ -102,7 +102,7 @@ fn window_for(screen: (Int, Int)) -> Window {
 
 // This runs again after every key or timer, so change the state only inside a handler, such as
 // `if ui.is_pressed(…)` or `if ui.every(…)`.
-pub fn show(edit state: State) {
+pub fn show(edit state: State, now: Duration) {
   if ui.every("tick", app.tick_time) {
     state.toy.tick()
     state.repaint()
@@ -110,12 +110,12 @@ pub fn show(edit state: State) {
 
   move_straw(edit state.toy)
   for shortcut in shortcuts(state.is_holding()) {
-    if ui.is_pressed(:char(shortcut.key)) { state.act(shortcut.action) }
+    if ui.is_pressed(:char(shortcut.key)) { state.act(shortcut.action, now) }
   }
 
   ui.on_event(event => {
     :mouse(mouse) = event else return false
-    state.follow_mouse(mouse)
+    state.follow_mouse(mouse, now)
     true
   })
 
@@ -152,7 +152,7 @@ fn move_straw(edit toy: App) {
   }
 }
 
-fn State.follow_mouse(edit self, mouse: MouseEvent) {
+fn State.follow_mouse(edit self, mouse: MouseEvent, now: Duration) {
   // Grabbing, dragging and letting go change nothing in the foam.
   claim if mouse.act is not :press(:right) | :scroll_up | :scroll_down {
     identical(@toy.soap, old @toy.soap)
@@ -172,25 +172,25 @@ fn State.follow_mouse(edit self, mouse: MouseEvent) {
   match mouse.act {
     :press(:left) if is_on_foam => {
       @is_dragging = true
-      @act(:drop)  // Over a gap the grab is refused, which would keep the old hold.
-      @act_at(spot, :grab)
+      @act(:drop, now)  // Over a gap the grab is refused, which would keep the old hold.
+      @act_at(spot, :grab, now)
     }
-    :press(:right) if is_on_foam => @act_at(spot, :pop)
-    :scroll_up if is_on_foam => @act_at(spot, :blow)
-    :scroll_down if is_on_foam => @act_at(spot, :draw)
+    :press(:right) if is_on_foam => @act_at(spot, :pop, now)
+    :scroll_up if is_on_foam => @act_at(spot, :blow, now)
+    :scroll_down if is_on_foam => @act_at(spot, :draw, now)
     :drag(:left) if @is_dragging => @toy.point_at(spot)
     // The oldest terminals don't say which button was released.
     :release(some(:left)) | :release(none) if @is_dragging => {
       @is_dragging = false
-      if @is_holding() { @act(:drop) }
+      if @is_holding() { @act(:drop, now) }
     }
     else => {}
   }
 }
 
-fn State.act_at(edit self, spot: Spot, action: Action) {
+fn State.act_at(edit self, spot: Spot, action: Action, now: Duration) {
   @toy.point_at(spot)
-  @act(action)
+  @act(action, now)
 }
 
 // Returns the upper cell of the foam's character that's nearest to the pointer.

@@ -20,7 +20,9 @@ fn Bench.new(columns: Int, rows: Int, palette: ColorSupport = :true_color, seed:
 }
 
 fn Bench.render(edit self) -> Frame {
-  @session.render((edit provider) => with ui.View = edit provider { show(edit @state) })
+  @session.render((edit provider) => with ui.View = edit provider {
+    show(edit @state, ui.elapsed())
+  })
 }
 
 fn Bench.wait(edit self, ticks: Int) {
