@@ -8,6 +8,7 @@ import tasks
 import terminal
 import unix { FakeTerminal }
 import ./app
+import ./foam { Foam }
 import ./helpers { count_specks }
 import ./view { State }
 
@@ -45,9 +46,14 @@ SlowScreen is ScreenIo {
 }
 
 // What became of a settled batch.
-type Game { state: State, first_count: Int, most_specks: Int = 0 }
+type Game { state: State, first: Foam, most_specks: Int = 0 }
 
-fn Game.bubbles_gained(self) -> Int { @state.toy.soap.bubbles.size - @first_count }
+fn Game.bubbles_gained(self) -> Int { @state.toy.soap.bubbles.size - @first.bubbles.size }
+
+// Counts the bubbles that have less air than they began with, or have ended.
+fn Game.losers(self) -> Int {
+  @first.bubbles.count((id, was) => (@state.toy.soap.bubbles.get(id)?.air else 0) < was.air)
+}
 
 fn press(keys: Str, at: Duration) { Stdin.after(settling_time + at, keys) }
 
@@ -65,7 +71,7 @@ fn play(columns: Int, rows: Int, link: Link, end: Duration, seed: u64 = 1) -> Ga
   (Terminal.columns, Terminal.rows) = (columns, rows)
   press("q", end)
   state = State.new((columns, rows), :true_color, seed)
-  var game = Game { first_count: state.toy.soap.bubbles.size, state }
+  var game = Game { first: state.toy.soap, state }
   _ = terminal.full_screen(1s, screen => with ScreenIo = screen.io() {
     with ScreenIo = SlowScreen { link, started: Clock.monotonic() } {
       run(edit game, (edit draft, edit provider, now) => with ui.View = edit provider {
@@ -100,4 +106,72 @@ test "at 1 Mbit/s, holding n in a corner keeps starting bubbles, and leaves at m
   game = play(80, 24, one_megabit, 15s)
   expect game.most_specks <= 5
   expect game.bubbles_gained() >= 5
+}
+
+type BytesPerMs = Int where 10 <= it <= 500
+type StallMs = Int where 0 <= it <= 4000
+type DelayMs = Int where 33 <= it <= 700
+data Trouble { rate: BytesPerMs?, stall_at_ms: StallMs, stall_ms: StallMs }
+
+fn Trouble.link(self) -> Link {
+  Link {
+    bytes_per_ms: @rate,
+    stall_at: Duration.from_ms(@stall_at_ms),
+    stall: Duration.from_ms(@stall_ms),
+  }
+}
+
+// The wheel, over the top left corner and over the bottom right one of a window of 40 by 13.
+const wheel_here = "\x1b[<65;1;1M"
+const wheel_there = "\x1b[<65;40;10M"
+
+test "however slow the terminal is, one run of d or the wheel takes air from one bubble" (
+  trouble: Trouble,
+  first_delay_ms: DelayMs,
+  is_wheel: Bool,
+  seed: u32,
+) {
+  set_time_limit(120s)
+
+  // If the run ended, the wheel would draw from another bubble, and so would d once its own is
+  // gone.
+  press(if is_wheel { wheel_here } else { "d" }, 0s)
+  hold(if is_wheel { wheel_there } else { "d" }, Duration.from_ms(first_delay_ms), 8s)
+  expect play(40, 13, trouble.link(), 8s, seed).losers() == 1
+}
+
+test "however slow the terminal is, holding n leaves at most five specks" (
+  trouble: Trouble,
+  is_in_corner: Bool,
+  seed: u32,
+) {
+  set_time_limit(120s)
+  press(if is_in_corner { "LLLLLLJJJJJJ" } else { "KKKKKK" }, 0s)
+  hold("n", 0s, 8s)
+  game = play(50, 16, trouble.link(), 8s, seed)
+  expect game.most_specks <= 5 and game.bubbles_gained() >= 1
+}
+
+// A frame takes this terminal a good part of a tick.
+const just_keeping_up = Link { bytes_per_ms: 600 }
+
+test "a real pause still ends a run, though on a slow terminal it has to be longer" {
+  (link, pause, losers) = each(
+    (Link {}, 740ms, 1),
+    (Link {}, 760ms, 2),
+    (just_keeping_up, 700ms, 1),
+    (just_keeping_up, 800ms, 2),
+    (one_megabit, 3s, 2),
+  )
+  press(wheel_here, 1s)
+  press(wheel_there, 1s + pause)
+  expect play(40, 13, link, 2s + pause).losers() == losers
+}
+
+test "on a terminal that keeps up, holding n starts at least two bubbles a second" {
+  set_time_limit(120s)
+  press("LLLLLLJJJJJJ", 0s)
+  hold("n", 0s, 5s)
+  game = play(80, 24, each(Link {}, Link { bytes_per_ms: 1500 }), 5s)
+  expect game.bubbles_gained() >= 10 and game.most_specks <= 5
 }
