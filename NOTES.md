@@ -23,12 +23,15 @@
 6. No key, mouse or size of window crashes the toy or loses the straw. Any window of at least one row
    and one column has a row of foam, and shows the straw's tip.
 7. A press that starts no bubble moves no air.
-8. From a settled fresh batch, at most five bubbles are specks at any moment, however `n` is pressed.
-   A speck has no block of 3 by 3 cells. The owner has settled that this limit doesn't apply where
-   the foam has just one row of characters, or in a window of one or two columns.
-9. While there's room, holding `n` starts at least two bubbles a second, and a press that comes half
-   a second after the last new bubble starts one at once. Presses don't pile up.
-10. One run of `d` takes air from one bubble only, and so ends one at most.
+8. From a settled fresh batch, at most five bubbles are specks at any moment, however `n` is pressed
+   and however slow the terminal is. A speck has no block of 3 by 3 cells. The owner has settled
+   that this limit doesn't apply where the foam has just one row of characters, or in a window of
+   one or two columns.
+9. While there's room and the terminal keeps up, holding `n` starts at least two bubbles a second,
+   and a press that comes half a second after the last new bubble starts one at once. Presses don't
+   pile up.
+10. One run of `d` takes air from one bubble only, and so ends one at most, however slow the terminal
+    is. Time that the toy spends waiting for the terminal isn't a pause of the user's.
 11. Grabbing, dragging and letting go move no air, and never start, end or split a bubble, however
     wildly the straw moves.
 12. At most one bubble is held, and it's always one that exists. The hold never passes to another
@@ -52,6 +55,8 @@
   or letting go.
   A resize doesn't, and nor does a key that the toy doesn't use, or the mouse moving the straw.
   The owner has settled that a drag doesn't end it.
+- For the pauses of `d` and `n`, a frame counts for a thirtieth of a second at most, whether it's the
+  terminal that's slow, or the toy itself in a huge window. So a pause is measured to within a frame.
 - The whole run draws from the bubble that it began on, wherever that goes. Once it's gone, the rest
   of the run changes nothing, and says to let go.
 - The held bubble's middle is pulled toward the straw, which never waits for it. In a settled fresh

@@ -228,7 +228,8 @@ pub fn App.point_at(edit self, spot: Spot) {
 }
 
 // Fails with a Refusal, and then changes nothing but the run. `now` is how long the toy has been
-// running, which ticks can't tell, since a busy terminal skips some.
+// listening for keys. Ticks can't tell that, since they go on while a stalled terminal holds up
+// keys.
 pub fn App.act(edit self, action: Action, now: Duration) {
   claim if fails { identical(self, App { ..old self, draw_run: @draw_run }) }
 

@@ -428,7 +428,7 @@ test "holding n on a larger screen gives readable bubbles too" {
 type RepeatMs = Int where 10 <= it <= 500
 
 test "n starts a bubble at least every half second, at any rate of repeats" (repeat_ms: RepeatMs) {
-  // The foam gets few ticks here, as on a terminal that's too busy to keep up.
+  // The foam gets few ticks here, since only the time of each press matters.
   var bench = Bench.new(40, 13), waited = 500ms
   for _ in 0..1500 / repeat_ms {
     before = bench.state.toy.soap.bubbles.size
