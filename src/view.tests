@@ -1413,3 +1413,34 @@ test "a run of the key or the wheel ends at a pause of over three quarters of a 
   player.press(each("d", Mouse.wheel_down.at(39, 9)))
   expect second != first and player.losers(before) == [if pause_ms > 750 { second } else { first }]
 }
+
+// Starts a bubble on the left edge of a giant, and returns it once it has had this long to swell.
+fn Player.start_on_edge(edit self, row: Int, time: Duration) -> Id {
+  @press(click(0, row) + "n")
+  id = @bench.target()
+  @pause(time)
+  id
+}
+
+test "of the pieces above and below a small bubble, the one at the straw is cut off" {
+  var player = alone()
+  giant = player.bench.target()
+  small = player.start_on_edge(13, 2s)
+  (row, near_y, far_y) = each((22, 45, 0), (2, 0, 45))
+  player.press(click(4, row) + "c")
+  expect player.bubbles() == 3
+
+  cells = player.soap().cells
+  piece = cells.owner(Spot { x: 0, y: near_y }) else panic("there's a gap")
+  expect piece != giant and piece != small and cells.owner(Spot { x: 0, y: far_y }) == giant
+  expect cells.has_wall(Spot { x: 4, y: 2 * row }, :left)
+  expect cells.spots().all(spot => cells.owner(spot) != piece or spot.x < 4)
+  if row == 22 { expect 35 <= area_of(cells, piece) <= 65 }
+}
+
+test "a cut is refused if the piece at the straw is too small" {
+  var player = alone()
+  _ = player.start_on_edge(11, 3s)
+  player.press(click(1, 21) + "c")
+  expect player.footers.last() == too_small_message and player.bubbles() == 2
+}
