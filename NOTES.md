@@ -1,10 +1,9 @@
 # Notes
 
 ## Open questions
-- What should `c` do when its line would leave a side in several pieces, as it does across both arms
-  of a bent bubble, or along a ragged wall? Rule 1 forbids the pieces, and rule 14 a third bubble. It
-  now cuts anyway, and the stray pieces stay with the half that they hang on, across the line. It
-  could refuse instead, but then a wall's trembling would decide whether some cuts work.
+- Should `c` still be refused when one side of the line has under 24 cells' worth of air, though its
+  half would get enough from a piece that hangs on it? That takes a line down the thin spine of a
+  bubble that's bent like a C. It's refused, since no ticket has changed the rule about a side.
 
 ## Rules that must always hold
 1. A bubble never splits into scattered pieces. One that's pinched so thin that it looks split
@@ -40,6 +39,7 @@
 14. A cut leaves exactly one more bubble, and the two hold exactly the air that the one did.
 15. A cut changes no other bubble's air or cells.
 16. A refused cut changes nothing in the foam.
+17. A cut that works puts a wall where its line crosses the bubble nearest the straw.
 
 ## Other rules that a user would notice
 - Each character is two square cells, one above the other, and a wall shifts by one of those. The
@@ -78,9 +78,10 @@
   the tint, or the right one on a tie. It has no waiting time, and doesn't affect that of `n`.
 - `c` is refused for the first of these that applies: there's no bubble, there's no room for another,
   or a side would have no cells or less than 24 cells' worth of air.
-- If the line leaves a side in pieces, the left half starts as the largest piece on the left. The
-  right half is the largest piece of all that remains, and anything else stays with the left. The
-  air and the tint go by those halves, and the cut is also refused if one of them is too small.
+- The nearest crossing is counted in cells from the straw's own cell, and is the upper one on a tie.
+  The pieces on its two sides go to different halves, and each other piece stays with a half that it
+  hangs on, or the right one if it hangs on both. The air and the tint go by those halves. The owner
+  has settled that a cut isn't refused just because a side is in pieces.
 - A left press on a gap lets go of what was held, and says that there's no bubble there.
 - A drag begins with a left press on the foam. On the help or outside the window it keeps the hold,
   with the straw on the nearest character of the foam. If the hold ends, the rest of the drag only

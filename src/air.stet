@@ -146,23 +146,23 @@ pub fn start(edit soap: Foam, id: Id, spot: Spot, breath: Air) {
   share_the_rest(edit soap, id)
 }
 
-// Cuts a bubble to the left of a column. The half with fewer cells, or the left one on a tie,
-// becomes `new_id`. Returns false if a side would be too small.
-pub fn cut(edit soap: Foam, id: Id, new_id: Id, column: Int) -> Bool {
+// Cuts a bubble to the left of the straw. The half with fewer cells, or the left one on a tie,
+// becomes `new_id`. Returns false if a side or a half would be too small.
+pub fn cut(edit soap: Foam, id: Id, new_id: Id, straw: Spot) -> Bool {
   require not soap.bubbles.has(new_id), has_room(soap)
   proved require is_full(soap)
   claim is_full(soap) and (result or identical(soap, old soap))
   claim if result { is_cut(old soap, soap, id, new_id) }
-  claim if (old soap.cells).sides(id, column) returns (left, right) {
+  claim if (old soap.cells).sides(id, straw.x) returns (left, right) {
     follows_the_line(old soap, soap, id, left, right, result)
   }
 
   bubble = soap.bubble(id)
-  (left, right) = soap.cells.sides(id, column)
+  (left, right) = soap.cells.sides(id, straw.x)
   if share_of(bubble, min(left.size, right.size)) < least_air { return false }
 
   // A side that loses a stray piece to the other may become too small.
-  (left_half, right_half) = halves.find(left, right)
+  (left_half, right_half) = halves.find(left, right, straw.y)
   smaller = if left_half.size <= right_half.size { left_half } else { right_half }
   air = share_of(bubble, smaller.size)
   if air < least_air { return false }

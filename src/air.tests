@@ -72,7 +72,7 @@ test "a cut shares the air by cells, and the smaller half is the new bubble, or 
     (10, "111122333344", [80, 40, 80, 40]),
   )
   var soap = stripes()
-  expect cut(edit soap, 3, 4, column)
+  expect cut(edit soap, 3, 4, Spot { x: column, y: 0 })
   expect soap.cells == foam_of(List.filled(20, row)).cells and shares(soap) == air
   expect is_sound(soap)
 }
@@ -90,13 +90,13 @@ test "a cut is refused if a side has no cells, or less than 24 cells' worth of a
   var soap = stripes()
   blow(edit soap, 3, air - soap.bubble(3).air)
   before = copy soap
-  expect cut(edit soap, 3, 4, column) == is_cut
+  expect cut(edit soap, 3, 4, Spot { x: column, y: 0 }) == is_cut
   expect (soap == before) == not is_cut
 }
 
 test "a stray piece takes its air to the half that it hangs on" {
   var soap = tall(["111122", "122222", "111112"])
-  expect cut(edit soap, 1, 3, 2)
+  expect cut(edit soap, 1, 3, Spot { x: 2, y: 35 })
   expect soap.cells == tall(["111122", "122222", "113332"]).cells and is_sound(soap)
   expect shares(soap) == [84, 96, 36]
 }
@@ -104,7 +104,7 @@ test "a stray piece takes its air to the half that it hangs on" {
 test "a cut is refused if a side has enough air only with a piece that it would lose" {
   var soap = tall(["11122", "12222", "11122"])
   before = copy soap
-  expect not cut(edit soap, 1, 3, 2) and soap == before
+  expect not cut(edit soap, 1, 3, Spot { x: 2, y: 0 }) and soap == before
 }
 
 test "a cut is refused if a side has enough air only with a piece that it would gain" {
@@ -112,5 +112,5 @@ test "a cut is refused if a side has enough air only with a piece that it would 
   var soap = tall(["11111", "12222", "11111"])
   blow(edit soap, 2, 66 * air_per_cell)
   before = copy soap
-  expect not cut(edit soap, 1, 3, 1) and soap == before
+  expect not cut(edit soap, 1, 3, Spot { x: 1, y: 0 }) and soap == before
 }

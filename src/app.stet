@@ -389,7 +389,7 @@ pub fn App.act(edit self, action: Action, now: Duration) {
     :cut => {
       id = @target()
       if not air.has_room(@soap) { fail Refusal.no_room }
-      if not air.cut(edit @soap, id, @unused_id(), @straw.x) { fail Refusal.too_small }
+      if not air.cut(edit @soap, id, @unused_id(), @straw) { fail Refusal.too_small }
       @held = none
       keeper = id
     }

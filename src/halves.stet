@@ -55,8 +55,9 @@ spec fn is_piece_of(piece: Cells, cells: Cells) -> Bool {
 // Takes a bubble's cells on each side of the line, and returns its left half and its right.
 //
 // Those are the sides themselves, unless the bubble is so bent or ragged that a side is in several
-// pieces. A stray piece then stays with the half that it hangs on, across the line.
-pub fn find(left: Cells, right: Cells) -> (Cells, Cells) {
+// pieces. The halves then part where the line crosses the bubble nearest to `row`, and each other
+// piece stays with a half that it hangs on, across the line.
+pub fn find(left: Cells, right: Cells, row: Int) -> (Cells, Cells) {
   proved require not left.is_empty() and not right.is_empty() and not left.has_any(right)
   claim every spot: Spot {
     Int(result.0.has(spot)) + Int(result.1.has(spot)) == Int(left.has(spot) or right.has(spot))
@@ -73,11 +74,13 @@ pub fn find(left: Cells, right: Cells) -> (Cells, Cells) {
   }
 
   whole = left.union(right)
-  core = largest_piece(left)
-  right_half = largest_piece(whole.difference(core))
+  crossing = nearest_crossing(left, right, row)
+  core = piece_at(left, crossing.step(:left))
+  right_half = piece_at(whole.difference(core), crossing)
   left_half = whole.difference(right_half)
-  prove left_half.has(core.keys()[0])
-  prove whole.difference(core).has(right.keys()[0])
+  prove left_half.has(crossing.step(:left))
+  proof being_the_only_piece(core, left)
+  proof being_the_only_piece(right_half, whole.difference(core))
   proof adding_up(whole, left, right)
   proof adding_up(whole, left_half, right_half)
   prove if are_joined(left) and are_joined(right) {
@@ -91,24 +94,13 @@ pub fn find(left: Cells, right: Cells) -> (Cells, Cells) {
   (left_half, right_half)
 }
 
-fn largest_piece(cells: Cells) -> Cells {
-  claim is_piece_of(result, cells) and result.is_empty() == cells.is_empty()
-  claim if are_joined(cells) {
-    every spot: Spot { result.has(spot) == cells.has(spot) }
-  }
-
-  var largest = Cells(), seen = Cells()
-  for spot in cells {
-    invariant if largest.is_empty() { seen.is_empty() and _rest.size() == cells.size }
-
-    if seen.has(spot) { continue }
-    piece = piece_at(cells, spot)
-    seen.add_all(piece)
-    if piece.size > largest.size { largest = piece }
-  }
-
-  proof being_the_only_piece(largest, cells)
-  largest
+// Of the right side's cells that are beside the left side, returns the one that's nearest to this
+// row, or the upper one on a tie.
+fn nearest_crossing(left: Cells, right: Cells, row: Int) -> Spot {
+  right.keys()
+      .filter(spot => left.has(spot.step(:left)))
+      .min_by(spot => ((spot.y - row).abs(), spot.y))
+    else panic("a bubble is in one piece, so its sides meet")
 }
 
 // Floods a piece from one of its cells. Cells that meet only at a corner aren't joined.
