@@ -81,6 +81,21 @@ pub spec fn follows_the_line(
   }
 }
 
+// Whether the wall of `new_id` takes in the line's crossing that's nearest to this row, and parts
+// no two cells that are on the same side of the line.
+pub spec fn lands_at_the_straw(
+  after: Foam,
+  new_id: Id,
+  left: Cells,
+  right: Cells,
+  row: Int,
+) -> Bool {
+  any half: Cells {
+    halves.parts_at_the_straw(left, right, row, half)
+      and every spot: Spot { (after.cells.owner(spot) == new_id) == half.has(spot) }
+  }
+}
+
 // Adds a breath to a bubble, or as much of it as the others can make room for.
 pub fn blow(edit soap: Foam, id: Id, breath: Size) {
   proved require is_full(soap)
@@ -155,6 +170,7 @@ pub fn cut(edit soap: Foam, id: Id, new_id: Id, straw: Spot) -> Bool {
   claim if result { is_cut(old soap, soap, id, new_id) }
   claim if (old soap.cells).sides(id, straw.x) returns (left, right) {
     follows_the_line(old soap, soap, id, left, right, result)
+      and (not result or lands_at_the_straw(soap, new_id, left, right, straw.y))
   }
 
   bubble = soap.bubble(id)

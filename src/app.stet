@@ -296,6 +296,16 @@ pub fn App.act(edit self, action: Action, now: Duration) {
     }
   }
 
+  // However often the line crosses the bubble, the new wall is where it does so nearest the straw.
+  claim if action == :cut and succeeds and chosen_bubble(old self) is some(id) {
+    if (old @soap.cells).sides(id, old @straw.x) returns (left, right) {
+      any new_id: Id {
+        not (old @soap.bubbles).has(new_id)
+          and air.lands_at_the_straw(@soap, new_id, left, right, @straw.y)
+      }
+    }
+  }
+
   // A breath goes into the chosen bubble, and is refused if no other has air to spare.
   claim if action is :blow | :gust {
     if chosen_bubble(old self) is some(id) and not air.at_their_smallest(old @soap.bubbles, id) {

@@ -52,6 +52,35 @@ spec fn is_piece_of(piece: Cells, cells: Cells) -> Bool {
     }
 }
 
+// Whether the line runs along the left of this cell, with the bubble on both sides of it.
+pub spec fn is_crossing(left: Cells, right: Cells, spot: Spot) -> Bool {
+  right.has(spot) and left.has(spot.step(:left))
+}
+
+// Whether it's a crossing, and any other is farther from this row, or as far and no higher.
+pub spec fn is_nearest_crossing(left: Cells, right: Cells, row: Int, spot: Spot) -> Bool {
+  is_crossing(left, right, spot) and every other: Spot {
+    if is_crossing(left, right, other) {
+      (near, far) = (max(spot.y - row, row - spot.y), max(other.y - row, row - other.y))
+      near < far or (near == far and spot.y <= other.y)
+    }
+  }
+}
+
+// Whether the edge of `half` runs through the nearest crossing, and never leaves the line. So it
+// takes in all of that stretch of the line.
+pub spec fn parts_at_the_straw(left: Cells, right: Cells, row: Int, half: Cells) -> Bool {
+  any spot: Spot {
+    is_nearest_crossing(left, right, row, spot) and half.has(spot) != half.has(spot.step(:left))
+  }
+    and every a: Spot, b: Spot {
+      if are_side_by_side(a, b)
+          and ((left.has(a) and left.has(b)) or (right.has(a) and right.has(b))) {
+        half.has(a) == half.has(b)
+      }
+    }
+}
+
 // Takes a bubble's cells on each side of the line, and returns its left half and its right.
 //
 // Those are the sides themselves, unless the bubble is so bent or ragged that a side is in several
@@ -72,6 +101,9 @@ pub fn find(left: Cells, right: Cells, row: Int) -> (Cells, Cells) {
   claim if are_joined(left) and are_joined(right) {
     result.0.size == left.size and every spot: Spot { result.0.has(spot) == left.has(spot) }
   }
+
+  claim parts_at_the_straw(left, right, row, result.0)
+    and parts_at_the_straw(left, right, row, result.1)
 
   whole = left.union(right)
   crossing = nearest_crossing(left, right, row)
@@ -97,6 +129,8 @@ pub fn find(left: Cells, right: Cells, row: Int) -> (Cells, Cells) {
 // Of the right side's cells that are beside the left side, returns the one that's nearest to this
 // row, or the upper one on a tie.
 fn nearest_crossing(left: Cells, right: Cells, row: Int) -> Spot {
+  claim is_nearest_crossing(left, right, row, result)
+
   right.keys()
       .filter(spot => left.has(spot.step(:left)))
       .min_by(spot => ((spot.y - row).abs(), spot.y))
