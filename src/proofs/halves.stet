@@ -81,6 +81,7 @@ pub proof fn splitting(before: Grid, after: Grid, id: Id, new_id: Id, half: Cell
         and pieces.is_present(after, id)
     }
   } by {
+    // Each half is joined, so each bubble is in one piece.
     being_a_bubble(after, new_id, half)
     being_a_bubble(after, id, rest)
   }
