@@ -65,6 +65,7 @@
   quarter of its size, and ends up with no neighbor trapped inside it.
 - A held bubble can get wedged short of the straw, if it's very large or spans a low or narrow window.
   It then leans on the bubbles ahead, which stay a little under their share until it's let go.
+  A held giant can also take long to calm down. The owner has settled that both stay as they are.
 - Twenty seconds after cuts or a resize at 80 by 24, at most two bubbles are over three times as long
   as they're wide. Ten seconds after that the foam only trembles, even if it had no room to round off.
 - For that, the foam shakes itself if it has more than two bars, from four to sixteen seconds after
@@ -105,5 +106,6 @@
   changes, usually the smaller. If a cut's new half touches every tint, a neighbor changes for it.
 - A resize stretches the foam. If the window is too small for its bubbles, the foam runs off the
   right and the bottom until the window grows again. Bubbles that a shrinking window would take
-  under 24 cells' worth get air from the others, and keep that share when it grows.
+  under 24 cells' worth get air from the others, and keep that share when it grows. The owner
+  has settled that this stays.
 - Ctrl-C exits with 130. With no terminal, the program says so and exits with 1.

@@ -1,4 +1,5 @@
 # Reviews
+The bugs in the two reviews of 2027-01-07 have been fixed, and the owner's decisions are in NOTES.md.
 
 ## 2027-01-07, at 6701cfe
 Columns and rows count from 0, and the window is 80 by 24 unless it says otherwise. "Alone" means a
