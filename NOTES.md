@@ -52,9 +52,8 @@
 - A press of `d` that draws on a bubble, or waits for it, begins a run. That goes on while each
   press comes within three quarters of a second of the one before, counting those that do nothing.
   A longer pause or any other key of the toy ends it, even one that's refused, and so does grabbing
-  or letting go.
-  A resize doesn't, and nor does a key that the toy doesn't use, or the mouse moving the straw.
-  The owner has settled that a drag doesn't end it.
+  or letting go. A resize doesn't, and nor does a key that the toy doesn't use, or the mouse moving
+  the straw. The owner has settled that a drag doesn't end it.
 - For the pauses of `d` and `n`, a frame counts for a thirtieth of a second at most, whether it's the
   terminal that's slow, or the toy itself in a huge window. So a pause is measured to within a frame.
 - The whole run draws from the bubble that it began on, wherever that goes. Once it's gone, the rest

@@ -63,7 +63,8 @@ fn Window.nearest(self, spot: Spot) -> Spot {
 
 pub type Action = grab | drop | blow | gust | draw | start | cut | pop | shake | pour
 
-// A new bubble is round, and shaking a tray that's crowded with them would make specks.
+// Whether the foam is watched for bars afterwards. It isn't after a new bubble, which is round,
+// since shaking a tray that's crowded with those would make specks.
 table Action.can_leave_bars(self) -> Bool {
   :blow or :gust or :draw or :cut or :pop     => true
   :grab or :drop or :start or :shake or :pour => false

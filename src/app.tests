@@ -238,6 +238,13 @@ test "a fresh batch isn't shaken, and nor is one that a few keys have upset" {
   }
 }
 
+test "a fresh batch isn't watched for the bars of the foam that it replaces" {
+  var toy = sliced(40, 24, 5, 1)
+  expect toy.bar_watch != Watch.off()
+  toy.act(:pour, 0s)
+  expect toy.bar_watch == Watch.off()
+}
+
 test "the bubbles that a drag or a stream of new ones flattens don't set off a shake" {
   set_time_limit(120s)
   var toy = rested(80, 46, u64(each(0..2)))
