@@ -1,6 +1,7 @@
 import random
 import ./foam { air_per_cell }
-import ./helpers { foam_of, is_sound, settle }
+import ./helpers { foam_of, is_sound }
+import ./physics { run_sweeps }
 
 // Three bubbles of 80, 40 and 120 cells.
 fn stripes() -> Foam { foam_of(List.filled(20, "111122333333"[..])) }
@@ -13,7 +14,7 @@ fn shares(soap: Foam) -> List<Int> {
 // Waits for the bubble's walls if it has to.
 fn draw_when_ready(edit soap: Foam, id: Id, breath: Size) {
   var rng = random.new(1)
-  while is_closing_in(soap, id) { settle(edit soap, 1, edit rng) }
+  while is_closing_in(soap, id) { run_sweeps(edit soap, 1, edit rng) }
   draw(edit soap, id, breath)
 }
 

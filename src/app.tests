@@ -1,7 +1,8 @@
 import ./helpers {
-  area_of, changed_cells, count_pieces, foam_of, grid_of, is_sound, largest_bubble, settle,
+  area_of, changed_cells, count_pieces, foam_of, grid_of, is_sound, largest_bubble, spots_of,
   touching_bubbles_differ, wall_length,
 }
+import ./physics { run_sweeps }
 import ./shapes { average, boxiness, count_bars, looking_split, middle_of, outline_ratio }
 
 test "the wall that pops is the bubble's own, and the nearest" {
@@ -63,8 +64,7 @@ test "a gust squeezes the neighbors first, and the rest later" {
   for _ in 0..120 { toy.tick() }
   before = copy toy.soap
   id = toy.target()
-  touched = before.cells.spots()
-    .filter(spot => before.cells.owner(spot) == id)
+  touched = spots_of(before.cells, id)
     .flat_map(spot => Direction.all.filter_map(side => before.cells.owner(spot.step(side))))
   near = before.bubbles.keys().filter(other => other != id and touched.has(other))
   far = before.bubbles.keys().filter(other => not touched.has(other))
@@ -211,7 +211,7 @@ test "however bubbles get long, all but two round off in twenty seconds, and the
 // The walls move exactly as they would with one sweep a tick, at the jitter of a foam at rest.
 fn expect_no_shaking(edit toy: App, ticks: Int) {
   var calm = copy toy.soap, rng = copy toy.rng
-  settle(edit calm, ticks, edit rng)
+  run_sweeps(edit calm, ticks, edit rng)
   for _ in 0..ticks { toy.tick() }
   expect toy.soap == calm
 }
@@ -483,7 +483,7 @@ fn expect_fair_cut(edit toy: App) {
     return
   }
 
-  spots = before.soap.cells.spots().filter(spot => before.soap.cells.owner(spot) == id)
+  spots = spots_of(before.soap.cells, id)
   var by_line = Grid.new(before.soap.cells.width, before.soap.cells.height)
   for spot in spots { by_line.set(spot, Int(spot.x >= before.straw.x)) }
   are_sides_whole = count_pieces(by_line, 0) == 1 and count_pieces(by_line, 1) == 1

@@ -1,4 +1,5 @@
-import ./helpers { is_sound, settle }
+import ./helpers { is_sound }
+import ./physics { run_sweeps }
 
 type Side = Size where 7 <= it <= 40
 
@@ -12,7 +13,7 @@ test "a batch has enough air to fill its tray" (width: Side, height: Side, seed:
 
 test "a batch settles with no gaps, and each bubble near its share" (seed: u32) {
   var rng = random.new(seed), soap = pour(40, 24, edit rng)
-  settle(edit soap, 400, edit rng)
+  run_sweeps(edit soap, 400, edit rng)
   expect soap.bubbles.size == 12
   expect soap.cells.spots().all(spot => soap.cells.owner(spot) is not none)
   for _, bubble in soap.bubbles {

@@ -1,5 +1,5 @@
 import ./grid { Grid }
-import ./helpers { count_pieces, grid_of }
+import ./helpers { count_pieces, grid_of, spots_of }
 
 // Cuts bubble 1. Its left half becomes 8, and its right half 9.
 fn halved(take cells: Grid, column: Int, row: Int = 0) -> Grid {
@@ -37,7 +37,7 @@ test "both halves are in one piece, for every cut of every bubble that fits in 4
 
     for column in 1..4 {
       var by_line = copy cells
-      for spot in cells.spots().filter(spot => cells.owner(spot) == 1) {
+      for spot in spots_of(cells, 1) {
         by_line.set(spot, if spot.x < column { 8 } else { 9 })
       }
 

@@ -1,9 +1,7 @@
-// What the tests share. These are slow and obvious, and don't call the code that they judge.
-import random { Rng }
+// Builds grids and foams from pictures, and measures them. The measures are slow and obvious, and
+// don't call the code that they judge.
 import ./foam { Foam, air_per_cell }
 import ./grid { Direction, Grid, Id, Spot }
-import ./lobes
-import ./physics
 import ./tints { Tints }
 
 // Reads a picture in which a digit is that bubble's cell, and a dot is an empty one.
@@ -54,7 +52,11 @@ pub fn foam_of(picture: [Str]) -> Foam {
   panic("a bubble in the picture is in pieces")
 }
 
-pub fn area_of(cells: Grid, id: Id) -> Int { cells.spots().count(spot => cells.owner(spot) == id) }
+pub fn spots_of(cells: Grid, id: Id) -> List<Spot> {
+  cells.spots().filter(spot => cells.owner(spot) == id)
+}
+
+pub fn area_of(cells: Grid, id: Id) -> Int { spots_of(cells, id).size }
 
 pub fn largest_bubble(soap: Foam) -> Id {
   soap.bubbles.keys().max_by(id => soap.bubble(id).area) else panic("there are no bubbles")
@@ -90,12 +92,6 @@ pub fn wall_length(cells: Grid) -> Int {
 
 pub fn changed_cells(before: Grid, after: Grid) -> Int {
   before.spots().count(spot => before.owner(spot) != after.owner(spot))
-}
-
-pub fn settle(edit soap: Foam, sweeps: Int, edit rng: Rng) {
-  for _ in 0..sweeps {
-    physics.sweep(edit soap, lobes.find(soap.cells), physics.calm_jitter, edit rng)
-  }
 }
 
 pub fn touching_bubbles_differ(cells: Grid, tints: Tints) -> Bool {

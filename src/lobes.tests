@@ -1,10 +1,10 @@
-import ./helpers { grid_of }
+import ./helpers { grid_of, spots_of }
 
 // Returns the columns in which this bubble's cells count as a lobe's.
 fn lobe_columns(picture: [Str], id: Id) -> List<Int> {
   cells = grid_of(picture)
   lobes = find(cells)
-  spots = cells.spots().filter(spot => cells.owner(spot) == id and lobes.has((id, spot)))
+  spots = spots_of(cells, id).filter(spot => lobes.has((id, spot)))
   Set.of(spots.map(spot => spot.x)).keys().sorted()
 }
 

@@ -1,7 +1,8 @@
-import ./helpers { changed_cells, foam_of, is_sound, wall_length }
+import ./helpers { changed_cells, foam_of, is_sound, spots_of, wall_length }
 import ./shapes { boxiness }
 
-fn run(edit soap: Foam, sweeps: Int, jitter: F64, edit rng: Rng) {
+// Runs the physics alone, with none of the toy's shakes or extra sweeps.
+pub fn run_sweeps(edit soap: Foam, sweeps: Int, edit rng: Rng, jitter: F64 = calm_jitter) {
   for _ in 0..sweeps { sweep(edit soap, lobes.find(soap.cells), jitter, edit rng) }
 }
 
@@ -15,7 +16,7 @@ fn block_in_square(width: Int, height: Int, size: Int) -> Foam {
 
 // Returns the part of a bubble that's inside a circle of its area, around its middle.
 fn roundness(cells: Grid, id: Id) -> F64 {
-  spots = cells.spots().filter(spot => cells.owner(spot) == id)
+  spots = spots_of(cells, id)
   area = F64(spots.size)
   (x, y) = (F64(spots.sum(spot => spot.x)) / area, F64(spots.sum(spot => spot.y)) / area)
   inside = spots.count(spot => (F64(spot.x) - x).hypot(F64(spot.y) - y) <= (area / 3.1416).sqrt())
@@ -25,7 +26,7 @@ fn roundness(cells: Grid, id: Id) -> F64 {
 test "a long thin bubble becomes round, and keeps its size" (seed: u32) {
   var soap = block_in_square(20, 6, 30), rng = random.new(seed)
   expect roundness(soap.cells, 2) < 0.65
-  run(edit soap, 400, calm_jitter, edit rng)
+  run_sweeps(edit soap, 400, edit rng)
   expect roundness(soap.cells, 2) > 0.88
   expect 105 <= soap.bubble(2).area <= 125
 }
@@ -33,33 +34,33 @@ test "a long thin bubble becomes round, and keeps its size" (seed: u32) {
 // A square has nine tenths of its cells inside that circle, so the test above would pass one.
 test "a square bubble loses its corners" (seed: u32) {
   var soap = block_in_square(12, 12, 24), rng = random.new(seed)
-  run(edit soap, 100, calm_jitter, edit rng)
+  run_sweeps(edit soap, 100, edit rng)
   expect boxiness(soap.cells, 2) < 0.9
 }
 
 test "air holds a wall back, and more air pushes it" (seed: u32) {
   var soap = foam_of(List.filled(8, "1111111122222222"[..])), rng = random.new(seed)
-  run(edit soap, 100, calm_jitter, edit rng)
+  run_sweeps(edit soap, 100, edit rng)
   expect 56 <= soap.bubble(1).area <= 72
 
   soap.set_air(1, 3 * soap.bubble(2).air)
-  run(edit soap, 200, calm_jitter, edit rng)
+  run_sweeps(edit soap, 200, edit rng)
   expect 88 <= soap.bubble(1).area <= 104
 }
 
 test "a roughened foam shortens its walls and calms down, but still trembles" (seed: u32) {
   var soap = block_in_square(14, 14, 26), rng = random.new(seed)
-  run(edit soap, 60, 20.0, edit rng)
+  run_sweeps(edit soap, 60, edit rng, jitter: 20.0)
   expect is_sound(soap)
 
   rough = copy soap.cells
-  run(edit soap, 300, calm_jitter, edit rng)
+  run_sweeps(edit soap, 300, edit rng)
   expect wall_length(soap.cells) < wall_length(rough)
 
   var trembles = 0
   for _ in 0..20 {
     before = copy soap.cells
-    run(edit soap, 1, calm_jitter, edit rng)
+    run_sweeps(edit soap, 1, edit rng)
     trembles += changed_cells(before, soap.cells)
   }
 
@@ -71,7 +72,7 @@ test "bubbles fill the empty cells" (seed: u32) {
   var soap = Foam.new(12, 8), rng = random.new(seed)
   soap.plant(1, 48 * air_per_cell, Spot { x: 0, y: 0 })
   soap.plant(2, 48 * air_per_cell, Spot { x: 1, y: 0 })
-  run(edit soap, 200, calm_jitter, edit rng)
+  run_sweeps(edit soap, 200, edit rng)
   expect soap.bubble(1).area + soap.bubble(2).area == 96 and is_sound(soap)
 }
 
@@ -108,7 +109,7 @@ fn midpoint_error(bubble: foam.Bubble) -> F64 {
 test "a shift costs what it adds to the whole foam's walls and squeezed air" (seed: u32) {
   var soap = foam_of(List.filled(4, "1111122222"[..]) + List.filled(3, "3333333444"[..]))
   var rng = random.new(seed)
-  run(edit soap, 3, 10.0, edit rng)
+  run_sweeps(edit soap, 3, edit rng, jitter: 10.0)
   for id in 1..=4 { soap.set_air(id, rng.between(5, 40) * air_per_cell) }
 
   before = energy(soap)

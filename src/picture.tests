@@ -1,4 +1,5 @@
 import ./grid { Direction }
+import ./helpers { spots_of }
 import ./screens { distance, least_face_gap, least_wall_gap, lightness, shown_cells, shown_color }
 
 fn expect_clear_walls(toy: App, palette: ColorSupport) {
@@ -63,7 +64,7 @@ test "a bubble's face reaches the screen in its tint, with a glint if there's ro
   shown = shown_cells(paint(toy, palette).frame, palette)
   for id, tint in toy.tints {
     face = shown_color(tint.red, tint.green, tint.blue, palette)
-    spots = toy.soap.cells.spots().filter(spot => toy.soap.cells.owner(spot) == id)
+    spots = spots_of(toy.soap.cells, id)
     own = spots.map(spot => shown[spot.y][spot.x])
     expect own.has(face)
     if has_room_for_glint(spots) { expect own.any(color => lightness(color) > lightness(face)) }
@@ -89,7 +90,7 @@ test "a hold plainly changes the held bubble, which keeps its tint, and changes 
     expect after[spot.y][spot.x] == before[spot.y][spot.x]
   }
 
-  own = cells.spots().filter(spot => cells.owner(spot) == id)
+  own = spots_of(cells, id)
   changes = own.map(spot => distance(before[spot.y][spot.x], after[spot.y][spot.x]))
   expect 10 * changes.count(change => change >= 2.0 * least_face_gap) >= own.size
   expect 5 * changes.count(change => change == 0.0) >= own.size

@@ -1,4 +1,4 @@
-import ./helpers { count_pieces, grid_of }
+import ./helpers { count_pieces, grid_of, spots_of }
 
 test "a bubble can't spare its last cell, or one on a neck" {
   expect not can_spare(grid_of(["1"]), Spot { x: 0, y: 0 })
@@ -16,7 +16,7 @@ test "it agrees with a flood fill, for every bubble that fits in 4 by 3 cells" {
     for bit, spot in cells.spots() { cells.set(spot, (shape >> bit) & 1) }
     if count_pieces(cells, 1) != 1 { continue }
 
-    for spot in cells.spots().filter(spot => cells.owner(spot) == 1) {
+    for spot in spots_of(cells, 1) {
       var without = copy cells
       without.set(spot, none)
       expect can_spare(cells, spot) == (count_pieces(without, 1) == 1)

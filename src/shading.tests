@@ -1,7 +1,8 @@
 import colors { Color, ColorSupport }
 import random
 import ./batch
-import ./helpers { foam_of, grid_of, settle }
+import ./helpers { foam_of, grid_of, spots_of }
+import ./physics { run_sweeps }
 import ./screens { distance, least_face_gap, least_wall_gap, lightness, shown_color }
 import ./tints { Tint }
 
@@ -9,7 +10,7 @@ fn brightness(color: Rgb) -> Int { (3 * color.red + 6 * color.green + color.blue
 
 fn expect_clear_walls(seed: u32, sweeps: Int) {
   var rng = random.new(seed), soap = batch.pour(30, 20, edit rng)
-  settle(edit soap, sweeps, edit rng)
+  run_sweeps(edit soap, sweeps, edit rng)
   chosen = tints.refresh(soap, Tints())
   shades = shade(soap, chosen)
   for spot in soap.cells.spots() {
@@ -38,7 +39,7 @@ test "even the smallest bubbles show their tints" {
   chosen = tints.refresh(soap, Tints())
   shades = shade(soap, chosen)
   for id, _ in soap.bubbles {
-    spots = soap.cells.spots().filter(spot => soap.cells.owner(spot) == id)
+    spots = spots_of(soap.cells, id)
     expect spots.any(spot => brightness(shades[spot.y][spot.x]) >= 145)
   }
 }

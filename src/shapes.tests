@@ -2,11 +2,7 @@
 import math { pi }
 import ./foam { Foam }
 import ./grid { Direction, Grid, Id, Spot }
-import ./helpers { grid_of }
-
-fn spots_of(cells: Grid, id: Id) -> List<Spot> {
-  cells.spots().filter(spot => cells.owner(spot) == id)
-}
+import ./helpers { grid_of, spots_of }
 
 // Returns the length of a bubble's outline, over that of a circle of its area. That's about 1.05
 // for a hexagon, and 1.25 for a bar that's three times as long as it's wide.

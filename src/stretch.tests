@@ -1,6 +1,7 @@
 import random
 import ./foam { air_per_cell }
-import ./helpers { foam_of, grid_of, is_sound, settle }
+import ./helpers { foam_of, grid_of, is_sound }
+import ./physics { run_sweeps }
 
 type Side = Size where 1 <= it <= 40
 
@@ -26,7 +27,7 @@ test "any tray that can hold the bubbles gets all of them" (
   seed: u32,
 ) {
   var rng = random.new(seed), soap = batch.pour(18, 14, edit rng)
-  settle(edit soap, sweeps / 8, edit rng)
+  run_sweeps(edit soap, sweeps / 8, edit rng)
 
   // Lengthen a tray that's too small, so that thin ones are tried too.
   length = max(width, (48 * soap.bubbles.size).ceil_div(height))

@@ -1,6 +1,7 @@
 import random
 import ./grid { Spot }
-import ./helpers { foam_of, settle, touching_bubbles_differ }
+import ./helpers { foam_of, touching_bubbles_differ }
+import ./physics { run_sweeps }
 
 // A bubble may come after eight of its neighbors, and with fewer tints `refresh` could panic.
 expect Tint.all.size >= 9
@@ -53,7 +54,7 @@ test "in a dense froth, touching bubbles differ, and tints that don't clash are 
   }
 
   for _ in 0..15 {
-    settle(edit soap, 2, edit rng)
+    run_sweeps(edit soap, 2, edit rng)
     tints = refresh(soap, tints)
     expect touching_bubbles_differ(soap.cells, tints)
     expect refresh(soap, tints) == tints

@@ -1,7 +1,9 @@
 // A Session runs the view with no terminal.
 import ./foam { Foam }
 import ./grid { Id }
-import ./helpers { area_of, count_specks, changed_cells, is_sound, largest_bubble, wall_length }
+import ./helpers {
+  area_of, changed_cells, count_specks, is_sound, largest_bubble, spots_of, wall_length,
+}
 import ./screens
 import ./shading
 import ./shapes { count_bars, middle_of }
@@ -449,7 +451,7 @@ test "without color, a stream of new bubbles shows as outlines with space inside
   lines = player.bench.render().text().lines().map(line => line.pad_end(200).char_list())
   soap = player.bench.state.toy.soap
   for id in soap.bubbles.keys().filter(id => not first.has(id)) {
-    spots = soap.cells.spots().filter(spot => soap.cells.owner(spot) == id)
+    spots = spots_of(soap.cells, id)
     blank = spots.count(spot => lines[spot.y / 2][spot.x] == ' ')
     expect 3 * blank > spots.size
   }
@@ -1299,9 +1301,7 @@ test "in a full tray c says that there's no room, and over a gap that there's no
 
   before = copy player.soap()
   for id in before.bubbles.keys() {
-    spot = before.cells.spots().first_where(spot => before.cells.owner(spot) == id)
-      else panic("it has no cells")
-    player.bench.state.toy.point_at(spot)
+    player.bench.state.toy.point_at(spots_of(before.cells, id)[0])
     player.press("c")
     expect player.footers.last() == "There's no room for another bubble."
       and player.soap() == before
