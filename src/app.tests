@@ -1,9 +1,10 @@
 import ./helpers {
-  area_of, changed_cells, count_pieces, foam_of, grid_of, is_sound, largest_bubble, spots_of,
-  touching_bubbles_differ, wall_length,
+  area_of, count_moves, count_pieces, expect_only_trembling, foam_of, grid_of, is_sound,
+  largest_bubble, spots_of, touching_bubbles_differ, wall_length,
 }
 import ./physics { run_sweeps }
 import ./shapes { average, boxiness, count_bars, looking_split, middle_of, outline_ratio }
+import ./toys { film, film_after_ten_seconds, settled, wait }
 
 test "the wall that pops is the bubble's own, and the nearest" {
   cells = grid_of(["211113", "211113", "4444.5"])
@@ -13,40 +14,27 @@ test "the wall that pops is the bubble's own, and the nearest" {
   expect nearest_wall(grid_of(["1.2"]), 1, Spot { x: 0, y: 0 }) is none
 }
 
-// Returns how many cells changed hands.
-fn App.run(edit self, ticks: Int) -> Int {
-  var changes = 0
-  for _ in 0..ticks {
-    before = copy @soap.cells
-    @tick()
-    changes += changed_cells(before, @soap.cells)
-  }
-
-  changes
-}
-
 test "a shake roughens the foam, which then calms down with all of its bubbles" (seed: u32) {
   set_time_limit(120s)
-  var toy = App.new(Window { width: 32, height: 20 }, seed)
-  _ = toy.run(200)
-  calm_changes = toy.run(20)
+  var toy = settled(32, 20, seed, ticks: 200)
+  calm_changes = count_moves(film(edit toy, 20))
   before = copy toy.soap
 
   toy.act(:shake, 0s)
-  expect toy.run(20) > 3 * calm_changes
+  expect count_moves(film(edit toy, 20)) > 3 * calm_changes
   rough_walls = wall_length(toy.soap.cells)
   expect is_sound(toy.soap)
 
-  _ = toy.run(150)
+  wait(edit toy, 150)
   expect wall_length(toy.soap.cells) < rough_walls
-  expect toy.run(20) < 2 * calm_changes
+  expect count_moves(film(edit toy, 20)) < 2 * calm_changes
   expect before.bubbles.all((id, bubble) => toy.soap.bubble(id).air == bubble.air)
 }
 
 test "a fresh batch replaces the foam, and leaves the straw where it is" {
   var toy = App.new(Window { width: 32, height: 20 }, 1)
   first = copy toy.soap
-  _ = toy.run(80)
+  wait(edit toy, 80)
   toy.act(:pop, 0s)
   toy.move_straw(:left, 2)
   toy.act(:pour, 0s)
@@ -60,8 +48,7 @@ fn percent_lost(ids: [Id], before: Foam, after: Foam) -> Int {
 }
 
 test "a gust squeezes the neighbors first, and the rest later" {
-  var toy = App.new(Window { width: 80, height: 46 }, u64(each(0..4)))
-  for _ in 0..120 { toy.tick() }
+  var toy = settled(80, 46, u64(each(0..4)), ticks: 120)
   before = copy toy.soap
   id = toy.target()
   touched = spots_of(before.cells, id)
@@ -70,23 +57,16 @@ test "a gust squeezes the neighbors first, and the rest later" {
   far = before.bubbles.keys().filter(other => not touched.has(other))
 
   toy.act(:gust, 0s)
-  for _ in 0..9 { toy.tick() }
+  wait(edit toy, 9)
   (near_loss, far_loss) =
     (percent_lost(near, before, toy.soap), percent_lost(far, before, toy.soap))
   expect near_loss >= 5 and near_loss > 2 * far_loss
 
-  for _ in 0..90 { toy.tick() }
+  wait(edit toy, 90)
   expect percent_lost(far, before, toy.soap) > max(10, 2 * far_loss)
 }
 
 type Upset = gust | three_gusts | pop | three_pops | shake | deflate | start | cut | resize
-
-// A batch that has had five seconds to fill its tray.
-fn rested(width: Size, height: Size, seed: u64) -> App {
-  var toy = App.new(Window { width, height }, seed)
-  for _ in 0..150 { toy.tick() }
-  toy
-}
 
 // Returns once the foam is out of shape.
 fn App.upset(edit self, upset: Upset) {
@@ -112,16 +92,14 @@ fn App.upset(edit self, upset: Upset) {
     :resize => @resize(Window { width: @window.width * 3 / 2, height: @window.height * 2 / 3 })
   }
 
-  if upset is :gust | :three_gusts | :shake {
-    for _ in 0..12 { @tick() }
-  }
+  if upset is :gust | :three_gusts | :shake { wait(edit self, 12) }
 }
 
 // Waits ten seconds. By then the foam only trembles, with no gaps and each bubble near its share.
 fn expect_to_rest(edit toy: App) {
-  for _ in 0..280 { toy.tick() }
-  trembles = toy.run(20)
-  expect 0 < trembles < 20 * wall_length(toy.soap.cells) / 10
+  stills = film_after_ten_seconds(edit toy)
+  expect_only_trembling(stills)
+  expect count_moves(stills) > 0
   expect toy.soap.cells.spots().all(spot => toy.soap.cells.owner(spot) is not none)
   for _, bubble in toy.soap.bubbles {
     share = bubble.air / 256
@@ -131,7 +109,7 @@ fn expect_to_rest(edit toy: App) {
 
 test "a whole foam rounds off and calms down, however it's upset" {
   set_time_limit(120s)
-  calm = rested(80, 46, u64(each(0..2)))
+  calm = settled(80, 46, u64(each(0..2)), ticks: 150)
   for upset in Upset.all {
     var toy = copy calm
     toy.upset(upset)
@@ -149,7 +127,7 @@ test "a whole foam rounds off and calms down, however it's upset" {
 // With so few bubbles, the tray's corners decide more of their shapes.
 test "any small foam rounds off and calms down too" (upset: Upset, seed: u32) {
   set_time_limit(120s)
-  var toy = rested(40, 24, seed)
+  var toy = settled(40, 24, seed, ticks: 150)
   toy.upset(upset)
   expect_to_rest(edit toy)
   expect average(toy.soap, outline_ratio) < 1.25
@@ -167,7 +145,7 @@ type Stretching =
   | widened(NarrowWidth)
 
 fn sliced(width: Size, height: Size, strip_width: Int, seed: u64) -> App {
-  var toy = rested(width, height, seed)
+  var toy = settled(width, height, seed, ticks: 150)
   while toy.soap.bubbles.size > 1 { toy.act(:pop, 0s) }
   for column in strip_width..width by strip_width {
     toy.point_at(Spot { x: column, y: height / 2 })
@@ -180,14 +158,14 @@ fn sliced(width: Size, height: Size, strip_width: Int, seed: u64) -> App {
 fn stretched(how: Stretching, seed: u64) -> App {
   var toy = match how {
     :sliced(width) | :sliced_and_squeezed(width) => sliced(80, 46, width, seed)
-    :heightened(height) => rested(80, height, seed)
-    :widened(width) => rested(width, 46, seed)
+    :heightened(height) => settled(80, height, seed, ticks: 150)
+    :widened(width) => settled(width, 46, seed, ticks: 150)
   }
 
   match how {
     :sliced(_) => {}
     :sliced_and_squeezed(_) => {
-      for _ in 0..600 { toy.tick() }
+      wait(edit toy, 600)
       toy.point_at(Spot { x: 40, y: 23 })
       for _ in 0..2 { toy.act(:gust, 0s) }
     }
@@ -203,7 +181,7 @@ test "however bubbles get long, all but two round off in twenty seconds, and the
 ) {
   set_time_limit(120s)
   var toy = stretched(how, seed)
-  for _ in 0..606 { toy.tick() }
+  wait(edit toy, 606)
   expect count_bars(toy.soap) <= 2
   expect_to_rest(edit toy)
 }
@@ -212,7 +190,7 @@ test "however bubbles get long, all but two round off in twenty seconds, and the
 fn expect_no_shaking(edit toy: App, ticks: Int) {
   var calm = copy toy.soap, rng = copy toy.rng
   run_sweeps(edit calm, ticks, edit rng)
-  for _ in 0..ticks { toy.tick() }
+  wait(edit toy, ticks)
   expect toy.soap == calm
 }
 
@@ -223,7 +201,7 @@ test "strips calm down in a window of any height, whether or not they can round 
 ) {
   set_time_limit(120s)
   var toy = sliced(80, height, strip_width, seed)
-  for _ in 0..900 { toy.tick() }
+  wait(edit toy, 900)
   expect_no_shaking(edit toy, 300)
 }
 
@@ -247,7 +225,7 @@ test "a fresh batch isn't watched for the bars of the foam that it replaces" {
 
 test "the bubbles that a drag or a stream of new ones flattens don't set off a shake" {
   set_time_limit(120s)
-  var toy = rested(80, 46, u64(each(0..2)))
+  var toy = settled(80, 46, u64(each(0..2)), ticks: 150)
   toy.upset(:gust)
   is_dragged = each(true, false)
   if is_dragged { toy.act(:grab, 0s) } else { toy.point_at(Spot { x: 40, y: 0 }) }
@@ -269,7 +247,7 @@ test "the bubble that a pop leaves loses its waist" {
   // Some pairs are nearly round to begin with, so this takes the average of several.
   var lumpy = 0.0, round = 0.0
   for seed in 0..6 {
-    var toy = rested(80, 46, u64(seed))
+    var toy = settled(80, 46, u64(seed), ticks: 150)
     id = toy.target()
     toy.act(:pop, 0s)
     lumpy += outline_ratio(toy.soap.cells, id) / 6.0
@@ -281,14 +259,13 @@ test "the bubble that a pop leaves loses its waist" {
 }
 
 test "gusts don't leave a bubble looking like two" {
-  var toy = App.new(Window { width: 80, height: 46 }, 23)
-  for _ in 0..200 { toy.tick() }
+  var toy = settled(80, 46, 23, ticks: 200)
   for _ in 0..4 {
     toy.act(:gust, 0s)
-    for _ in 0..5 { toy.tick() }
+    wait(edit toy, 5)
   }
 
-  for _ in 0..300 { toy.tick() }
+  wait(edit toy, 300)
   expect looking_split(toy.soap.cells) == []
 }
 
@@ -296,7 +273,7 @@ test "gusts don't leave a bubble looking like two" {
 // looked like two.
 fn App.expect_whole(edit self, ticks: Int, edit split_for: Map<Id, Int>) {
   for _ in 0..ticks / 5 {
-    for _ in 0..5 { @tick() }
+    wait(edit self, 5)
     split_for = Map.of(looking_split(@soap.cells), id => (id, 5 + (split_for.get(id) else 0)))
     expect split_for.all((_, time) => time <= 90)
   }
@@ -311,7 +288,7 @@ test "no bubble looks like two for more than three seconds, whatever is pressed"
   seed: u32,
 ) {
   set_time_limit(120s)
-  var toy = rested(120, 70, seed), split_for = Map<Id, Int>(), now = 0s
+  var toy = settled(120, 70, seed, ticks: 150), split_for = Map<Id, Int>(), now = 0s
 
   // Gusts from the middle flatten the most bubbles against the edges.
   for _ in 0..gusts {
@@ -405,8 +382,7 @@ fn expect_fair_action(edit toy: App, action: Action, target: Id?, now: Duration)
 
 test "the rules hold whatever the user does" (steps: List<Step>, seed: u32) {
   set_time_limit(120s)
-  var toy = App.new(Window { width: 20, height: 14 }, seed)
-  _ = toy.run(20)
+  var toy = settled(20, 14, seed, ticks: 20)
   var now = 0s, drawn: Id? = none
   for step in steps {
     match step {
@@ -421,7 +397,7 @@ test "the rules hold whatever the user does" (steps: List<Step>, seed: u32) {
         toy.move_straw(direction, distance)
         drawn = none
       }
-      :wait(ticks) => _ = toy.run(ticks)
+      :wait(ticks) => wait(edit toy, ticks)
       :resize(width, height) => toy.resize(Window { width, height })
     }
 
@@ -430,8 +406,7 @@ test "the rules hold whatever the user does" (steps: List<Step>, seed: u32) {
 }
 
 test "a resize loses no air to rounding" {
-  var toy = App.new(Window { width: 20, height: 14 }, 4)
-  _ = toy.run(20)
+  var toy = settled(20, 14, 4, ticks: 20)
   toy.resize(Window { width: 2, height: 0 })
   expect_rules(toy)
 }
@@ -533,7 +508,7 @@ fn expect_fair_cut(edit toy: App) {
 
 test "any cut follows the rules, however bent or ragged the bubble is" (seed: u32) {
   set_time_limit(120s)
-  var toy = rested(40, 24, seed), rng = random.new(seed)
+  var toy = settled(40, 24, seed, ticks: 150), rng = random.new(seed)
   for round in 0..40 {
     toy.point_at(Spot { x: rng.below(40), y: rng.below(24) })
     toy.act([Action.pop, :pop, :grab, :shake, :start][rng.below(5)], 1s * round) catch _ {}

@@ -90,8 +90,21 @@ pub fn wall_length(cells: Grid) -> Int {
   cells.spots().sum(spot => [Direction.right, :down].count(side => cells.has_wall(spot, side)))
 }
 
-pub fn changed_cells(before: Grid, after: Grid) -> Int {
-  before.spots().count(spot => before.owner(spot) != after.owner(spot))
+// Counts the times that a cell changes hands, from each still of a film to the next.
+pub fn count_moves(stills: [Grid]) -> Int {
+  var moves = 0
+  for at in 1..stills.size {
+    (before, after) = (stills[at - 1], stills[at])
+    moves += before.spots().count(spot => before.owner(spot) != after.owner(spot))
+  }
+
+  moves
+}
+
+// On average, less than a tenth of the wall moves from one still to the next, or the given part.
+pub fn expect_only_trembling(stills: [Grid], one_in: Int = 10) {
+  steps = stills.size - 1
+  expect count_moves(stills) < steps * wall_length(stills[steps]) / one_in
 }
 
 pub fn touching_bubbles_differ(cells: Grid, tints: Tints) -> Bool {

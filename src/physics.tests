@@ -1,4 +1,4 @@
-import ./helpers { changed_cells, foam_of, is_sound, spots_of, wall_length }
+import ./helpers { count_moves, expect_only_trembling, foam_of, is_sound, spots_of, wall_length }
 import ./shapes { boxiness }
 
 // Runs the physics alone, with none of the toy's shakes or extra sweeps.
@@ -57,15 +57,14 @@ test "a roughened foam shortens its walls and calms down, but still trembles" (s
   run_sweeps(edit soap, 300, edit rng)
   expect wall_length(soap.cells) < wall_length(rough)
 
-  var trembles = 0
+  var stills: List<Grid> = [soap.cells]
   for _ in 0..20 {
-    before = copy soap.cells
     run_sweeps(edit soap, 1, edit rng)
-    trembles += changed_cells(before, soap.cells)
+    stills.push(soap.cells)
   }
 
-  // On average, less than a fifth of the wall moves in a sweep.
-  expect 0 < trembles < 20 * wall_length(soap.cells) / 5
+  expect_only_trembling(stills, one_in: 5)
+  expect count_moves(stills) > 0
 }
 
 test "bubbles fill the empty cells" (seed: u32) {

@@ -1,6 +1,7 @@
 import ./grid { Direction }
 import ./helpers { spots_of }
 import ./screens { distance, least_face_gap, least_wall_gap, lightness, shown_cells, shown_color }
+import ./toys { settled, wait }
 
 fn expect_clear_walls(toy: App, palette: ColorSupport) {
   cells = toy.soap.cells
@@ -33,7 +34,7 @@ test "every wall reaches the screen as a dark line, with two sides that can be t
 
   // A foam that's still growing, one that's at rest, and then ones that are disturbed.
   for ticks in [30, 60] {
-    for _ in 0..ticks { toy.tick() }
+    wait(edit toy, ticks)
     expect_clear_walls(toy, palette)
   }
 
@@ -58,8 +59,7 @@ fn has_room_for_glint(spots: [Spot]) -> Bool {
 
 test "a bubble's face reaches the screen in its tint, with a glint if there's room" (seed: u32) {
   palette = each(ColorSupport.true_color, :ansi256)
-  var toy = App.new(window_for(40, 10), seed)
-  for _ in 0..120 { toy.tick() }
+  toy = settled(40, 20, seed, ticks: 120)
 
   shown = shown_cells(paint(toy, palette).frame, palette)
   for id, tint in toy.tints {
@@ -78,8 +78,7 @@ test "a hold plainly changes the held bubble, which keeps its tint, and changes 
 
   // The second foam is one row high, and the third has only one bubble.
   (columns, rows) = each((40, 10), (80, 1), (9, 5))
-  var toy = App.new(window_for(columns, rows), seed)
-  for _ in 0..200 { toy.tick() }
+  var toy = settled(columns, 2 * rows, seed, ticks: 200)
 
   before = shown_cells(paint(toy, palette).frame, palette)
   toy.act(:grab, 0s)

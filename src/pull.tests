@@ -1,7 +1,8 @@
 // Drags bubbles through whole foams. There are 30 ticks in a second.
-import ./app { App, Window }
-import ./helpers { changed_cells, count_specks, grid_of, is_sound, wall_length }
+import ./app { App }
+import ./helpers { count_specks, expect_only_trembling, grid_of, is_sound }
 import ./shapes { middle_of, outline_ratio, traps_another }
+import ./toys { film_after_ten_seconds, settled, wait }
 
 test "the pull favors the side toward the straw, and only for the held bubble" {
   cells = grid_of(List.filled(4, "2211112222"[..]))
@@ -13,12 +14,6 @@ test "the pull favors the side toward the straw, and only for the held bubble" {
 }
 
 expect Pull.on(grid_of(["111", "111"]), 1, Spot { x: 0, y: 0 }) is none
-
-fn settled(width: Size, height: Size, seed: u64) -> App {
-  var toy = App.new(Window { width, height }, seed)
-  for _ in 0..182 { toy.tick() }
-  toy
-}
 
 fn grab_at(edit toy: App, spot: Spot) -> Id {
   toy.point_at(spot)
@@ -38,19 +33,6 @@ fn expect_to_arrive(edit toy: App, id: Id, ticks: Int) {
   expect toy.soap.cells.owner(toy.straw) == id and not traps_another(toy.soap.cells, id)
 }
 
-// After ten seconds, less than a tenth of the wall moves in a tick.
-fn expect_to_calm_down(edit toy: App) {
-  for _ in 0..280 { toy.tick() }
-  var trembles = 0
-  for _ in 0..20 {
-    before = copy toy.soap.cells
-    toy.tick()
-    trembles += changed_cells(before, toy.soap.cells)
-  }
-
-  expect trembles < 20 * wall_length(toy.soap.cells) / 10
-}
-
 type Column = Int where 0 <= it < 80
 type Row = Int where 0 <= it < 23
 
@@ -68,7 +50,7 @@ test "a bubble goes 40 columns in two seconds, and then rounds off, held or not"
   toy.point_at(Spot { x: (column + 40) % 80, y: 2 * row })
   expect_to_arrive(edit toy, id, 60)
   if is_let_go { toy.act(:drop, 0s) }
-  expect_to_calm_down(edit toy)
+  expect_only_trembling(film_after_ten_seconds(edit toy))
   expect outline_ratio(toy.soap.cells, id) < 1.25
 }
 
@@ -89,7 +71,7 @@ test "a held bubble's middle comes to rest at the straw" {
   var toy = settled(80, 46, u64(each(1..=3)))
   id = grab_at(edit toy, Spot { x: 20, y: 10 })
   toy.point_at(Spot { x: 50, y: 26 })
-  for _ in 0..150 { toy.tick() }
+  wait(edit toy, 150)
   expect middle_of(toy.soap.cells, id).distance_squared(toy.straw) <= 9
 }
 
@@ -97,13 +79,13 @@ test "a held bubble lets out one that floats inside it, even if it's held still"
   var toy = settled(80, 46, 1)
   host = grab_at(edit toy, Spot { x: 24, y: 22 })
   toy.act(:gust, 0s)
-  for _ in 0..150 { toy.tick() }
+  wait(edit toy, 150)
   toy.act(:start, 0s)
-  for _ in 0..15 { toy.tick() }
+  wait(edit toy, 15)
   expect traps_another(toy.soap.cells, host) and grab_at(edit toy, Spot { x: 33, y: 22 }) == host
 
   toy.point_at(Spot { x: each(24, 33, 60), y: 22 })
-  for _ in 0..150 { toy.tick() }
+  wait(edit toy, 150)
   expect not traps_another(toy.soap.cells, host)
 }
 
@@ -111,7 +93,7 @@ test "the foam calms down even if the held bubble is wedged" {
   var toy = settled(80, 4, u64(each(1..=3)))
   id = grab_at(edit toy, Spot { x: 20, y: 2 })
   toy.point_at(Spot { x: 79, y: 2 })
-  expect_to_calm_down(edit toy)
+  expect_only_trembling(film_after_ten_seconds(edit toy))
   expect toy.soap.cells.owner(toy.straw) != id
 }
 
@@ -120,11 +102,8 @@ test "with nothing held, the straw has no effect on the walls" {
   _ = grab_at(edit toy, Spot { x: 5, y: 4 })
   toy.point_at(Spot { x: 35, y: 16 })
   toy.act(:drop, 0s)
-  for _ in 0..30 {
-    untouched.tick()
-    toy.tick()
-  }
-
+  wait(edit untouched, 30)
+  wait(edit toy, 30)
   expect toy.soap == untouched.soap
 }
 

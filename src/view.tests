@@ -1,13 +1,14 @@
 // A Session runs the view with no terminal.
 import ./foam { Foam }
-import ./grid { Id }
+import ./grid { Grid, Id }
 import ./helpers {
-  area_of, changed_cells, count_specks, is_sound, largest_bubble, spots_of, wall_length,
+  area_of, expect_only_trembling, count_specks, is_sound, largest_bubble, spots_of, wall_length,
 }
 import ./screens
 import ./shading
 import ./shapes { count_bars, middle_of }
 import ./tints { Tint }
+import ./toys
 
 type Bench { state: State, session: ui.Session }
 
@@ -274,7 +275,7 @@ type Player { bench: Bench, most_specks: Int = 0, footers: List<Text> = [] }
 
 fn Player.new(take bench: Bench) -> Player {
   // Nobody is looking yet, so these ticks needn't be painted.
-  for _ in 0..182 { bench.state.toy.tick() }
+  toys.wait(edit bench.state.toy, toys.settling_ticks)
   Player { bench }
 }
 
@@ -933,15 +934,15 @@ fn Player.marked(edit self) -> List<Id> {
   marked
 }
 
-fn Player.expect_only_trembling(edit self, ticks: Int = 20) {
-  var trembles = 0
+// Returns the cells as they are now, and after each of these ticks.
+fn Player.film(edit self, ticks: Int) -> List<Grid> {
+  var stills: List<Grid> = [@soap().cells]
   for _ in 0..ticks {
-    last = copy @soap().cells
     @pause(app.tick_time)
-    trembles += changed_cells(last, @soap().cells)
+    stills.push(@soap().cells)
   }
 
-  expect trembles < ticks * wall_length(@soap().cells) / 10
+  stills
 }
 
 test "the mouse hauls a bubble across the screen, and leaves it there" {
@@ -966,7 +967,7 @@ test "the mouse hauls a bubble across the screen, and leaves it there" {
   expect player.marked() == [] and player.held() is none
 
   player.pause(10s)
-  player.expect_only_trembling()
+  expect_only_trembling(player.film(20))
   rested = player.soap().cells
   expect middle_of(rested, id).x > 45 and player.bubbles() == 24 and player.losers(before) == []
 }
@@ -1261,7 +1262,7 @@ test "a cut leaves the other bubbles alone, and then the foam calms down" {
   )
 
   player.pause(10s)
-  player.expect_only_trembling()
+  expect_only_trembling(player.film(20))
   for half in halves {
     bubble = player.soap().bubble(half)
     expect (bubble.area - bubble.air / 256).abs() <= 3 + bubble.air / 256 / 10
@@ -1337,7 +1338,7 @@ test "c ends a run of d, even if it's refused" {
 
 // Lets time pass with nobody looking, which is much quicker.
 fn Player.look_away(edit self, time: Duration) {
-  for _ in 0..time.ms() / app.tick_time.ms() { @bench.state.toy.tick() }
+  toys.wait(edit @bench.state.toy, time.ms() / app.tick_time.ms())
 }
 
 fn Player.expect_to_round_off(edit self) {
@@ -1347,7 +1348,7 @@ fn Player.expect_to_round_off(edit self) {
   expect @bubbles() == before.bubbles.size and @losers(before) == []
 
   @look_away(10s)
-  @expect_only_trembling()
+  expect_only_trembling(@film(20))
 }
 
 test "a giant that's cut into strips rounds off by itself" {
@@ -1380,7 +1381,7 @@ test "halves that have no room to round off calm down" {
   player.look_away(10s)
 
   // So short a wall has to be watched for longer, to get a fair average.
-  for _ in 0..4 { player.expect_only_trembling(ticks: 150) }
+  for _ in 0..4 { expect_only_trembling(player.film(150)) }
 }
 
 test "holding d ends one bubble though the keyboard is slow to repeat" {
