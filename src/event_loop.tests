@@ -10,6 +10,7 @@ import unix { FakeTerminal }
 import ./app
 import ./foam { Foam }
 import ./helpers { count_specks }
+import ./mouse { Mouse }
 import ./view { State }
 
 with Env = FakeEnv.new(),
@@ -122,8 +123,8 @@ fn Trouble.link(self) -> Link {
 }
 
 // The wheel, over the top left corner and over the bottom right one of a window of 40 by 13.
-const wheel_here = "\x1b[<65;1;1M"
-const wheel_there = "\x1b[<65;40;10M"
+const wheel_here = Mouse.wheel_down.at(0, 0)
+const wheel_there = Mouse.wheel_down.at(39, 9)
 
 test "however slow the terminal is, one run of d or the wheel takes air from one bubble" (
   trouble: Trouble,

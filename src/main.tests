@@ -3,6 +3,7 @@ import sockets { FakeSignals }
 import system { FakeEnv, FakeLog, FakeStdin, FakeStdout }
 import unix { FakeTerminal }
 import extra/tui
+import ./mouse { Mouse }
 
 with Env = FakeEnv.new(),
   Log = FakeLog.new(),
@@ -77,11 +78,12 @@ test "the terminal reports the mouse until q, Ctrl-C or SIGTERM" {
 
 test "a release outside the window lets go, even after a click of another button" {
   run_as_written()
-  button = each(1, 2)
-  Stdin.after(4s, "\x1b[<0;20;10M")
-  Stdin.after(4100ms, "\x1b[<{button};20;10M")
-  Stdin.after(4200ms, "\x1b[<{button};20;10m")
-  Stdin.after(4300ms, "\x1b[<32;500;10M\x1b[<0;500;10m")
+  (down, up) =
+    each((Mouse.middle_press, Mouse.middle_release), (Mouse.right_press, Mouse.right_release))
+  Stdin.after(4s, Mouse.press.at(19, 9))
+  Stdin.after(4100ms, down.at(19, 9))
+  Stdin.after(4200ms, up.at(19, 9))
+  Stdin.after(4300ms, Mouse.drag.at(499, 9) + Mouse.release.at(499, 9))
   Stdin.after(4400ms, "q")
   expect main() == 0 and Stdout.out.contains("drop")
 

@@ -1,9 +1,11 @@
-const press = "\x1b[<0;5;5M"
-const release = "\x1b[<0;5;5m"
-const right_release = "\x1b[<2;5;5m"
-const wheel = "\x1b[<65;5;5M"
+import ./mouse { Mouse }
 
-fn drag(column: Int) -> Text { "\x1b[<32;{column};5M" }
+const press = Mouse.press.at(4, 4)
+const release = Mouse.release.at(4, 4)
+const right_release = Mouse.right_release.at(4, 4)
+const wheel = Mouse.wheel_down.at(4, 4)
+
+fn drag(column: Int) -> Text { Mouse.drag.at(column, 4) }
 
 fn thinned(input: Str) -> Text { thin_out(input).into_text() else panic("it cut a character") }
 
@@ -12,12 +14,12 @@ test "only the left button's release gets through" {
 }
 
 test "of a burst of drags, only the last gets through" {
-  burst = List.filled_by(400, column => drag(column + 1)).join("")
-  expect thinned(press + burst + release) == press + drag(400) + release
+  burst = List.filled_by(400, column => drag(column)).join("")
+  expect thinned(press + burst + release) == press + drag(399) + release
 }
 
 test "a drag is kept if anything comes before the next, since that may act at the straw" {
-  between = each("p", "\x1b[A", press, release, wheel, "\x1b[<34;5;5M")
+  between = each("p", "\x1b[A", press, release, wheel, Mouse.right_drag.at(4, 4))
   expect thinned(drag(1) + drag(2) + between + drag(1) + drag(3)) == drag(2) + between + drag(3)
   expect thinned(drag(1) + "p" + right_release + drag(2)) == drag(1) + "p" + drag(2)
 }
@@ -30,19 +32,21 @@ test "a report that's split between two reads stays whole" {
   expect thinned(input[..at]) + thinned(input[at..]) == input
 }
 
-table Piece   | bytes: Str {
-  left_drag   | "\x1b[<32;7;5M"
-  old_drag    | "\x1b[M@%%"
-  let_go      | "\x1b[<2;5;5m"
-  opening     | "\x1b[<32;"
-  escape      | "\x1b"
-  paste_start | "\x1b[200~"
-  paste_end   | "\x1b[201~"
-  quit        | "q"
+type Piece = left_drag | old_drag | let_go | opening | escape | paste_start | paste_end | quit
+
+table Piece.bytes(self) -> Text {
+  :left_drag   => drag(6)
+  :old_drag    => Mouse.drag.old_style_at(4, 4)
+  :let_go      => right_release
+  :opening     => drag(6).first_bytes(6)
+  :escape      => "\x1b"
+  :paste_start => "\x1b[200~"
+  :paste_end   => "\x1b[201~"
+  :quit        => "q"
 }
 
 test "no jumble of input loses a key" (pieces: List<Piece>) {
-  input = pieces.map(piece => piece.bytes).join("")
+  input = pieces.map(piece => piece.bytes()).join("")
   expect thinned(input).count("q") == input.count("q")
 }
 

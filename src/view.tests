@@ -4,6 +4,7 @@ import ./grid { Grid, Id }
 import ./helpers {
   area_of, expect_only_trembling, count_specks, is_sound, largest_bubble, spots_of, wall_length,
 }
+import ./mouse { Mouse, click }
 import ./screens
 import ./shading
 import ./shapes { count_bars, middle_of }
@@ -899,23 +900,6 @@ test "a bubble follows the straw from one press of b to the next" {
   expect player.says("b grab") and middle_of(player.soap().cells, id).x > 60
 }
 
-// The numbers and the last letters of a terminal's mouse reports.
-table Mouse     | code: Int | ending: Str {
-  press         | 0         | "M"
-  drag          | 32        | "M"
-  release       | 0         | "m"
-  middle_press  | 1         | "M"
-  right_press   | 2         | "M"
-  right_drag    | 34        | "M"
-  right_release | 2         | "m"
-  hover         | 35        | "M"
-  wheel_up      | 64        | "M"
-  wheel_down    | 65        | "M"
-  wheel_left    | 66        | "M"
-}
-
-fn Mouse.at(self, column: Int, row: Int) -> Text { "\x1b[<{@code};{column + 1};{row + 1}{@ending}" }
-
 // Returns the bubbles that the screen shows with an inked outline.
 fn Player.marked(edit self) -> List<Id> {
   var marked = List<Id>()
@@ -1056,10 +1040,10 @@ test "the wheel draws from one bubble though the hand wobbles, and a right press
 }
 
 test "the wheel and a right press do what their keys do at the pointer" {
-  (mouse, key) = each((Mouse.wheel_up, " "), (Mouse.wheel_down, "d"), (Mouse.right_press, "p"))
+  (kind, key) = each((Mouse.wheel_up, " "), (Mouse.wheel_down, "d"), (Mouse.right_press, "p"))
   first = each("", "b")
   var pointed = settled(), typed = settled()
-  pointed.press(first + mouse.at(4, 4))
+  pointed.press(first + kind.at(4, 4))
   typed.press("{first}HHk{key}")
   expect pointed.state.toy.soap == typed.state.toy.soap and pointed.tip() == (4, 4)
 }
@@ -1077,10 +1061,10 @@ test "the mouse does nothing on the help, and nor does anything else that it sen
   var player = Player.new(Bench.new(80, 24))
   player.press(each("", "b"))
   (before, held, shown) = (copy player.soap(), player.held(), player.bench.render().runs())
-  strays = Mouse.all.filter(mouse => mouse is not :press | :right_press | :wheel_up | :wheel_down)
-  reports = Mouse.all.map(mouse => mouse.at(10, 23))
+  strays = Mouse.all.filter(kind => kind is not :press | :right_press | :wheel_up | :wheel_down)
+  reports = Mouse.all.map(kind => kind.at(10, 23))
     + [Mouse.press.at(10, 23)]
-    + strays.map(mouse => mouse.at(10, 5))
+    + strays.map(kind => kind.at(10, 5))
   for report in reports {
     player.press(report)
     expect player.soap() == before and player.held() == held
@@ -1095,8 +1079,8 @@ test "no use of the mouse loses the straw, on a screen of any size" (
 ) {
   var bench = Bench.new(columns / 6, rows / 16, each(ColorSupport.true_color, :no_color))
   bench.wait(20)
-  for (mouse, column, row) in reports.first_items(20) {
-    bench.press(mouse.at(column / 5, row / 14))
+  for (kind, column, row) in reports.first_items(20) {
+    bench.press(kind.at(column / 5, row / 14))
     bench.wait(1)
     expect (bench.tip() is not none) == (columns / 6 > 0 and rows / 16 > 0)
   }
@@ -1147,10 +1131,6 @@ fn alone(rows: Int = 24, palette: ColorSupport = :true_color) -> Player {
   expect player.bubbles() == 1
     and player.soap().bubble(player.bench.target()).area == 160 * (rows - 1)
   player
-}
-
-fn click(column: Int, row: Int) -> Text {
-  Mouse.press.at(column, row) + Mouse.release.at(column, row)
 }
 
 fn Player.bubble_in(self, column: Int) -> Id {
