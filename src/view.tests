@@ -1,4 +1,5 @@
 // A Session runs the view with no terminal.
+import ./app { tick_time }
 import ./foam { Foam }
 import ./grid { Grid, Id }
 import ./helpers {
@@ -11,187 +12,235 @@ import ./shapes { count_bars, middle_of }
 import ./tints { Tint }
 import ./toys
 
-type Bench { state: State, session: ui.Session }
-
-fn Bench.new(columns: Int, rows: Int, palette: ColorSupport = :true_color, seed: u64 = 1) -> Bench {
-  var bench = Bench {
-    state: State.new((columns, rows), palette, seed),
-    session: ui.Session.new((columns, rows)),
-  }
-
-  _ = bench.render()
-  bench
+// Plays on a terminal that isn't there. `screen` is the latest frame. Of the frames that it has
+// looked at, `footers` has what the rows under the foam said, each time that changed.
+type Player {
+  state: State,
+  session: ui.Session,
+  screen: Frame,
+  most_specks: Int = 0,
+  footers: List<Text> = [],
 }
 
-fn Bench.render(edit self) -> Frame {
-  @session.render((edit provider) => with ui.View = edit provider {
+// Starts with a batch that has only just been poured.
+fn Player.new(
+  columns: Int,
+  rows: Int,
+  palette: ColorSupport = :true_color,
+  seed: u64 = 1,
+) -> Player {
+  size = (columns, rows)
+  var player = Player {
+    state: State.new(size, palette, seed),
+    session: ui.Session.new(size),
+    screen: Frame.new(size),
+  }
+
+  player.render()
+  player
+}
+
+// Starts with a batch that has had time to fill its tray.
+fn Player.settled(
+  columns: Int,
+  rows: Int,
+  palette: ColorSupport = :true_color,
+  seed: u64 = 1,
+  ticks: Int = toys.settling_ticks,
+) -> Player {
+  var player = Player.new(columns, rows, palette, seed)
+  player.look_away(tick_time * ticks)
+  player
+}
+
+// A settled foam of 40 by 20 cells, for quick tests. The help takes three rows.
+fn Player.small(palette: ColorSupport = :true_color) -> Player {
+  Player.settled(40, 13, palette, ticks: 120)
+}
+
+fn Player.render(edit self) {
+  @screen = @session.render((edit provider) => with ui.View = edit provider {
     show(edit @state, ui.elapsed())
   })
 }
 
-fn Bench.wait(edit self, ticks: Int) {
-  for _ in 0..ticks {
-    @session.advance(app.tick_time)
-    _ = @render()
-  }
+fn Player.look(edit self) {
+  @render()
+  footer = @screen.text().lines()[@toy().window.height / 2..].join("\n")
+  if @footers.last() != footer { @footers.push(footer) }
+  @most_specks = max(@most_specks, count_specks(@soap()))
 }
 
-fn Bench.press(edit self, keys: Str) {
+fn Player.press(edit self, keys: Str) {
   @session.send_keys(keys)
-  _ = @render()
+  @look()
 }
+
+fn Player.resize(edit self, columns: Int, rows: Int) {
+  @session.resize((columns, rows))
+  @look()
+}
+
+// Puts the straw on any cell. No key or mouse can do that without acting or ending a run of d.
+fn Player.point_at(edit self, spot: Spot) {
+  @state.toy.point_at(spot)
+  @render()
+}
+
+// Lets the foam move with nobody looking, which is much quicker. The view's timers stand still.
+fn Player.look_away(edit self, time: Duration) {
+  toys.wait(edit @state.toy, time.ms() / tick_time.ms())
+  @state.repaint()
+  @render()
+}
+
+fn Player.toy(self) -> read App { @state.toy }
+
+fn Player.soap(self) -> read Foam { @state.toy.soap }
 
 // Returns the column and the row at which the straw's tip is drawn.
-fn Bench.tip(edit self) -> (Int, Int)? {
-  for row, line in @render().text().lines() {
+fn Player.tip(self) -> (Int, Int)? {
+  for row, line in @screen.text().lines() {
     if line.char_list().find('◉') is some(column) { return (column, row) }
   }
 
   none
 }
 
-fn Bench.target(self) -> Int {
-  @state.toy.soap.cells.owner(@state.toy.straw) else panic("there's a gap")
-}
-
-// A foam of 40 by 20 cells that has had time to fill its tray. The help takes three rows.
-fn settled(palette: ColorSupport = :true_color) -> Bench {
-  var bench = Bench.new(40, 13, palette)
-  bench.wait(120)
-  bench
+fn Player.under_straw(self) -> Int {
+  @soap().cells.owner(@toy().straw) else panic("there's a gap")
 }
 
 test "the foam grows until it fills the screen with color, and keeps trembling" {
-  var bench = settled()
-  rows = bench.render().runs()
+  var player = Player.new(40, 13)
+  player.pause(tick_time * 120)
+  rows = player.screen.runs()
   expect rows[..10].all(row => row.all(run => run.style.background is :rgb(_, _, _)))
-  expect bench.state.toy.soap.bubbles.values().sum(bubble => bubble.area) == 40 * 20
+  expect player.soap().bubbles.values().sum(bubble => bubble.area) == 40 * 20
 
-  bench.wait(5)
-  expect bench.render().runs() != rows
+  player.pause(tick_time * 5)
+  expect player.screen.runs() != rows
 }
 
 // Every wall has to be a line, and the rest of the held bubble shaded, apart from under the straw.
-fn Bench.expect_outlines(edit self) {
-  lines = @render().text().lines().map(line => line.pad_end(200).char_list())
-  cells = @state.toy.soap.cells
+fn Player.expect_outlines(self) {
+  lines = @screen.text().lines().map(line => line.pad_end(200).char_list())
+  cells = @soap().cells
   for spot in cells.spots() {
     glyph = lines[spot.y / 2][spot.x]
     if glyph is '◉' | '\u{2571}' { continue }
     is_inked = glyph == '█' or glyph == if spot.y % 2 == 0 { '▀' } else { '▄' }
     expect is_inked == (cells.has_wall(spot, :right) or cells.has_wall(spot, :down))
-    if glyph is ' ' | '░' {
-      expect (glyph == '░') == (cells.owner(spot) == @state.toy.held)
-    }
+    if glyph is ' ' | '░' { expect (glyph == '░') == (cells.owner(spot) == @held()) }
   }
 }
 
 test "without enough colors, every wall is drawn as a line, and the held bubble is shaded at once" {
-  var bench = settled(each(ColorSupport.ansi16, :no_color, :plain))
+  var player = Player.small(each(ColorSupport.ansi16, :no_color, :plain))
   for is_held in [false, true, false] {
-    bench.expect_outlines()
-    expect bench.render().text().contains("░") == is_held
-    bench.press("b")
+    player.expect_outlines()
+    expect player.screen.text().contains("░") == is_held
+    player.press("b")
   }
 }
 
 test "arrows and letters move the straw, which stops at the edges" {
-  var bench = Bench.new(40, 13, each(ColorSupport.true_color, :no_color))
-  expect bench.tip() == (20, 5)
-  bench.press("\x1b[A\x1b[C\x1b[C")
-  expect bench.tip() == (24, 4)
-  bench.press("hjj")
-  expect bench.tip() == (22, 6)
-  bench.press("K\x1b[1;2D")
-  expect bench.tip() == (14, 2)
-  bench.press("HHHKKK")
-  expect bench.tip() == (0, 0)
-  bench.press("LLLLLLJJJ")
-  expect bench.tip() == (39, 9)
+  var player = Player.new(40, 13, each(ColorSupport.true_color, :no_color))
+  expect player.tip() == (20, 5)
+  player.press("\x1b[A\x1b[C\x1b[C")
+  expect player.tip() == (24, 4)
+  player.press("hjj")
+  expect player.tip() == (22, 6)
+  player.press("K\x1b[1;2D")
+  expect player.tip() == (14, 2)
+  player.press("HHHKKK")
+  expect player.tip() == (0, 0)
+  player.press("LLLLLLJJJ")
+  expect player.tip() == (39, 9)
 }
 
 test "Space swells the bubble under the straw, and d shrinks it" {
-  var bench = settled()
-  id = bench.target()
-  before = bench.state.toy.soap.bubble(id).area
-  bench.press("    ")
-  bench.wait(60)
-  expect bench.state.toy.soap.bubble(id).area > before + 50
+  var player = Player.small()
+  id = player.under_straw()
+  before = player.soap().bubble(id).area
+  player.press("    ")
+  player.pause(tick_time * 60)
+  expect player.soap().bubble(id).area > before + 50
 
-  bench.press("dddddd")
-  bench.wait(60)
-  expect bench.state.toy.soap.bubble(id).area < before - 10
+  player.press("dddddd")
+  player.pause(tick_time * 60)
+  expect player.soap().bubble(id).area < before - 10
 }
 
 test "g blows far more than Space does" {
-  var puffed = settled(), gusted = settled()
-  id = puffed.target()
-  before = puffed.state.toy.soap.bubble(id).air
+  var puffed = Player.small(), gusted = Player.small()
+  id = puffed.under_straw()
+  before = puffed.soap().bubble(id).air
   puffed.press(" ")
   gusted.press("g")
-  puff = puffed.state.toy.soap.bubble(id).air - before
-  expect puff > 0 and gusted.state.toy.soap.bubble(id).air - before > 10 * puff
+  puff = puffed.soap().bubble(id).air - before
+  expect puff > 0 and gusted.soap().bubble(id).air - before > 10 * puff
 }
 
 test "s roughens the walls, and moves no air" {
-  var bench = settled()
-  before = copy bench.state.toy.soap
-  bench.press("s")
-  bench.wait(12)
-  after = bench.state.toy.soap
+  var player = Player.small()
+  before = copy player.soap()
+  player.press("s")
+  player.pause(tick_time * 12)
+  after = player.soap()
   expect 4 * wall_length(after.cells) > 5 * wall_length(before.cells)
   expect before.bubbles.all((id, bubble) => after.bubble(id).air == bubble.air)
 }
 
 test "f pours a batch of new specks, which a shake from before doesn't reach" {
-  var calm = settled(), shaken = settled()
+  var calm = Player.small(), shaken = Player.small()
   calm.press("f")
   shaken.press("sf")
-  expect calm.state.toy.soap.bubbles.all((_, bubble) => bubble.area == 1)
+  expect calm.soap().bubbles.all((_, bubble) => bubble.area == 1)
 
-  calm.wait(10)
-  shaken.wait(10)
-  expect shaken.state.toy.soap == calm.state.toy.soap
+  calm.pause(tick_time * 10)
+  shaken.pause(tick_time * 10)
+  expect shaken.soap() == calm.soap()
 }
 
 test "the straw stands out from its background" {
-  var bench = Bench.new(40, 13)
-  run = bench.render().runs()[5].first_where(run => run.text.contains("◉")) else panic("no straw")
+  var player = Player.new(40, 13)
+  run = player.screen.runs()[5].first_where(run => run.text.contains("◉")) else panic("no straw")
   expect run.style.color == :rgb(48, 40, 88) and run.style.background == :rgb(255, 255, 255)
 }
 
 test "a resize redraws the foam at once, with the straw over the same bubble" {
-  var bench = settled()
-  id = bench.target()
-  bench.session.resize((80, 21))
-  rows = bench.render().runs()
+  var player = Player.small()
+  id = player.under_straw()
+  player.resize(80, 21)
+  rows = player.screen.runs()
   expect rows[..20].all(row => tui.row_width(row) == 80)
-  expect bench.target() == id and bench.tip() == (41, 10)
+  expect player.under_straw() == id and player.tip() == (41, 10)
 }
 
 test "the help names every key, even on a narrow screen" {
-  var bench = Bench.new(each(24, 80), 24)
-  text = bench.render().text()
+  var player = Player.new(each(24, 80), 24)
+  text = player.screen.text()
   expect shortcuts(false).all(shortcut => text.contains(shortcut.help)) and text.contains("q quit")
 }
 
 test "n starts a bubble under the straw, which swells by itself" {
-  var bench = settled()
-  before = bench.state.toy.soap.bubbles.keys()
-  bench.press("n")
-  id = bench.target()
-  expect not before.has(id) and bench.state.toy.soap.bubbles.size == before.size + 1
+  var player = Player.small()
+  before = player.soap().bubbles.keys()
+  player.press("n")
+  id = player.under_straw()
+  expect not before.has(id) and player.bubbles() == before.size + 1
 
-  bench.wait(60)
-  expect bench.state.toy.soap.bubble(id).area > 25
+  player.pause(tick_time * 60)
+  expect player.soap().bubble(id).area > 25
 }
 
 test "p makes two bubbles one" {
-  var bench = settled()
-  before = copy bench.state.toy.soap
-  id = bench.target()
-  bench.press("p")
-  after = bench.state.toy.soap
+  var player = Player.small()
+  before = copy player.soap()
+  id = player.under_straw()
+  player.press("p")
+  after = player.soap()
   [popped] =
     before.bubbles.keys().filter(other => not after.bubbles.has(other)) else panic("not one")
   expect after.bubble(id).air == before.bubble(id).air + before.bubble(popped).air
@@ -199,38 +248,38 @@ test "p makes two bubbles one" {
 }
 
 test "a key that can't work says why, for a moment" {
-  var bench = settled()
-  bench.press("p".repeat(20))
-  expect bench.state.toy.soap.bubbles.size == 1 and bench.render().text().contains("no wall to pop")
-  bench.press("d")
-  expect bench.render().text().contains("The last bubble")
-  bench.press("d".repeat(40))
-  expect bench.state.toy.soap.bubbles.size == 1
+  var player = Player.small()
+  player.press("p".repeat(20))
+  expect player.bubbles() == 1 and player.screen.text().contains("no wall to pop")
+  player.press("d")
+  expect player.screen.text().contains("The last bubble")
+  player.press("d".repeat(40))
+  expect player.bubbles() == 1
   for _ in 0..16 {
-    bench.press("n")
-    bench.wait(16)
+    player.press("n")
+    player.pause(tick_time * 16)
   }
 
-  expect bench.state.toy.soap.bubbles.size == 16 and bench.render().text().contains("no room")
-  bench.wait(50)
-  expect bench.render().text().contains("q quit")
+  expect player.bubbles() == 16 and player.screen.text().contains("no room")
+  player.pause(tick_time * 50)
+  expect player.screen.text().contains("q quit")
 }
 
 test "the foam isn't disturbed by being drawn" {
-  expect Bench.new(40, 13).state.toy.soap == App.new(window_for((40, 13)), 1).soap
+  expect Player.new(40, 13).soap() == App.new(window_for((40, 13)), 1).soap
 }
 
 test "the foam follows the window, and survives one that's too small for it" {
-  var bench = settled()
-  ids = bench.state.toy.soap.bubbles.keys().sorted()
-  for size in [(80, 13), (3, 2), (0, 0), (1, 30), (80, 13)] {
-    bench.session.resize(size)
-    bench.wait(5)
-    expect bench.state.toy.soap.bubbles.keys().sorted() == ids
+  var player = Player.small()
+  ids = player.soap().bubbles.keys().sorted()
+  for (columns, rows) in [(80, 13), (3, 2), (0, 0), (1, 30), (80, 13)] {
+    player.resize(columns, rows)
+    player.pause(tick_time * 5)
+    expect player.soap().bubbles.keys().sorted() == ids
   }
 
-  expect (bench.state.toy.soap.cells.width, bench.state.toy.soap.cells.height) == (80, 24)
-  expect bench.tip() is not none and bench.render().text().contains("q quit")
+  expect (player.soap().cells.width, player.soap().cells.height) == (80, 24)
+  expect player.tip() is not none and player.screen.text().contains("q quit")
 }
 
 test "a screen of any size can be drawn, whatever is pressed" (
@@ -238,72 +287,48 @@ test "a screen of any size can be drawn, whatever is pressed" (
   rows: u8,
   choices: List<u8>,
 ) {
-  var bench = Bench.new(columns / 6, rows / 16, each(ColorSupport.true_color, :no_color))
+  var player = Player.new(columns / 6, rows / 16, each(ColorSupport.true_color, :no_color))
   for choice in choices.first_items(20) {
-    events = bench.session.active_events()
-    bench.session.send_event(events[choice % events.size])
-    bench.wait(1)
+    events = player.session.active_events()
+    player.session.send_event(events[choice % events.size])
+    player.pause(tick_time)
     has_room = columns / 6 > 0 and rows / 16 > 0
-    if not bench.session.has_quit() { expect (bench.tip() is not none) == has_room }
+    if not player.session.has_quit() { expect (player.tip() is not none) == has_room }
   }
 }
 
 // Counts the characters that have some pure white in them, which a glint never is.
-fn Bench.white_characters(edit self) -> Int {
+fn Player.white_characters(self) -> Int {
   white = tui.Color.rgb(255, 255, 255)
-  @render()
-    .runs()
-    .sum(
-      row => row
-        .filter(run => run.style.color == white or run.style.background == white)
-        .sum(run => run.text.char_count())
-    )
+  @screen.runs().sum(
+    row => row
+      .filter(run => run.style.color == white or run.style.background == white)
+      .sum(run => run.text.char_count())
+  )
 }
 
 test "a pop throws off a spray, which fades" {
-  var bench = settled()
-  straw = bench.white_characters()
-  bench.press("p")
-  bench.wait(1)
-  expect bench.white_characters() > straw
-  bench.wait(20)
-  expect bench.white_characters() == straw
+  var player = Player.small()
+  straw = player.white_characters()
+  player.press("p")
+  player.pause(tick_time)
+  expect player.white_characters() > straw
+  player.pause(tick_time * 20)
+  expect player.white_characters() == straw
 }
 
-// Plays with a fresh batch that has had six seconds to settle, and looks at every frame. `footers`
-// has what the rows under the foam said, each time that changed.
-type Player { bench: Bench, most_specks: Int = 0, footers: List<Text> = [] }
-
-fn Player.new(take bench: Bench) -> Player {
-  // Nobody is looking yet, so these ticks needn't be painted.
-  toys.wait(edit bench.state.toy, toys.settling_ticks)
-  Player { bench }
-}
-
-fn Player.bubbles(self) -> Int { @bench.state.toy.soap.bubbles.size }
-
-fn Player.look(edit self) {
-  text = @bench.render().text()
-  footer = text.lines()[@bench.state.toy.window.height / 2..].join("\n")
-  if @footers.last() != footer { @footers.push(footer) }
-  @most_specks = max(@most_specks, count_specks(@bench.state.toy.soap))
-}
-
-fn Player.press(edit self, keys: Str) {
-  @bench.session.send_keys(keys)
-  @look()
-}
+fn Player.bubbles(self) -> Int { @soap().bubbles.size }
 
 // Lets time pass, with a frame for each timer, as on a terminal.
 fn Player.pause(edit self, time: Duration) {
   var left = time
-  while @bench.session.next_timeout() is some(timeout) and timeout <= left {
-    @bench.session.advance(timeout)
+  while @session.next_timeout() is some(timeout) and timeout <= left {
+    @session.advance(timeout)
     left -= timeout
     @look()
   }
 
-  @bench.session.advance(left)
+  @session.advance(left)
 }
 
 // Presses a key 30 times a second.
@@ -316,7 +341,7 @@ fn Player.hold(edit self, key: Str, time: Duration) {
 
 test "holding n gives a stream of readable bubbles, which ends when it's let go" {
   set_time_limit(120s)
-  var player = Player.new(Bench.new(80, 24))
+  var player = Player.settled(80, 24)
   expect player.bubbles() == 24
   player.hold("n", 2s)
   count = player.bubbles()
@@ -349,7 +374,7 @@ test "at most five bubbles are specks, however n is pressed" (
   rhythm: Rhythm,
 ) {
   set_time_limit(120s)
-  var player = Player.new(Bench.new(columns, rows, seed: seed))
+  var player = Player.settled(columns, rows, seed: seed)
   player.press(place.keys)
   for press in 0..60 {
     player.press("n")
@@ -361,7 +386,7 @@ test "at most five bubbles are specks, however n is pressed" (
 }
 
 test "bubbles that start at an edge don't pile up as thin shells" {
-  var player = Player.new(Bench.new(40, 25, seed: 2))
+  var player = Player.settled(40, 25, seed: 2)
   player.press(Place.top.keys)
   for _ in 0..60 {
     player.press("n")
@@ -373,7 +398,7 @@ test "bubbles that start at an edge don't pile up as thin shells" {
 
 test "holding n fills the tray, and then says so without flickering" {
   set_time_limit(120s)
-  var player = Player.new(Bench.new(80, 24))
+  var player = Player.settled(80, 24)
   player.hold("n", 30s)
   expect player.bubbles() == 76 and player.most_specks <= 5
   expect player.footers[0].contains("q quit")
@@ -382,7 +407,7 @@ test "holding n fills the tray, and then says so without flickering" {
 
 test "a refusal stays up for a second and a half after the last press" (rhythm: Rhythm) {
   // This screen has room for just one bubble, so none of these keys can work.
-  var player = Player.new(Bench.new(23, 3))
+  var player = Player.settled(23, 3)
   (key, words) = each(("n", "room"), ("p", "wall"), ("d", "last"), (" ", "last"), ("g", "last"))
   player.press(key)
   for press in 0..12 {
@@ -398,32 +423,32 @@ test "a refusal stays up for a second and a half after the last press" (rhythm: 
 }
 
 test "one press of n starts a bubble at once, and so does each of a few slow taps" {
-  var player = Player.new(Bench.new(80, 24))
+  var player = Player.settled(80, 24)
   for tap in 1..=6 {
     player.press("n")
-    id = player.bench.target()
-    expect player.bubbles() == 24 + tap and player.bench.state.toy.soap.bubble(id).area == 1
+    id = player.under_straw()
+    expect player.bubbles() == 24 + tap and player.soap().bubble(id).area == 1
 
     player.pause(600ms)
-    expect player.bench.target() == id and player.bench.state.toy.soap.bubble(id).area > 40
+    expect player.under_straw() == id and player.soap().bubble(id).area > 40
   }
 
   expect player.bubbles() == 30 and player.most_specks <= 5
 }
 
 test "a burst of n starts one bubble, and the other presses aren't kept for later" {
-  var once = Player.new(Bench.new(80, 24)), burst = Player.new(Bench.new(80, 24))
+  var once = Player.settled(80, 24), burst = Player.settled(80, 24)
   once.press("n")
   burst.press("n".repeat(40))
   once.pause(2s)
   burst.pause(2s)
   expect burst.bubbles() == 25 and burst.most_specks <= 5 and burst.footers.size == 1
-  expect burst.bench.state.toy.soap == once.bench.state.toy.soap
+  expect burst.soap() == once.soap()
 }
 
 test "holding n on a larger screen gives readable bubbles too" {
   set_time_limit(120s)
-  var player = Player.new(Bench.new(120, 36))
+  var player = Player.settled(120, 36)
   before = player.bubbles()
   player.hold("n", 3s)
   expect player.bubbles() >= before + 6 and player.most_specks <= 5
@@ -433,25 +458,25 @@ type RepeatMs = Int where 10 <= it <= 500
 
 test "n starts a bubble at least every half second, at any rate of repeats" (repeat_ms: RepeatMs) {
   // The foam gets few ticks here, since only the time of each press matters.
-  var bench = Bench.new(40, 13), waited = 500ms
+  var player = Player.new(40, 13), waited = 500ms
   for _ in 0..1500 / repeat_ms {
-    before = bench.state.toy.soap.bubbles.size
-    bench.press("n")
-    if bench.state.toy.soap.bubbles.size > before { waited = 0s }
-    bench.session.advance(Duration.from_ms(repeat_ms))
+    before = player.bubbles()
+    player.press("n")
+    if player.bubbles() > before { waited = 0s }
+    player.session.advance(Duration.from_ms(repeat_ms))
     waited += Duration.from_ms(repeat_ms)
     expect waited <= 500ms
   }
 }
 
 test "without color, a stream of new bubbles shows as outlines with space inside" {
-  var player = Player.new(Bench.new(80, 24, :no_color))
-  first = player.bench.state.toy.soap.bubbles.keys()
+  var player = Player.settled(80, 24, :no_color)
+  first = player.soap().bubbles.keys()
   player.hold("n", 2s)
   expect player.bubbles() >= 28 and player.most_specks <= 5
 
-  lines = player.bench.render().text().lines().map(line => line.pad_end(200).char_list())
-  soap = player.bench.state.toy.soap
+  lines = player.screen.text().lines().map(line => line.pad_end(200).char_list())
+  soap = player.soap()
   for id in soap.bubbles.keys().filter(id => not first.has(id)) {
     spots = spots_of(soap.cells, id)
     blank = spots.count(spot => lines[spot.y / 2][spot.x] == ' ')
@@ -461,39 +486,38 @@ test "without color, a stream of new bubbles shows as outlines with space inside
 
 test "bubbles that start at the end of a long, low screen aren't crushed" {
   set_time_limit(120s)
-  var player = Player.new(Bench.new(300, 5))
+  var player = Player.settled(300, 5)
   player.press("H".repeat(20))
   player.hold("n", 9s)
   expect player.most_specks <= 5
 }
 
 test "a breath that has nowhere to go says why" {
-  var bench = settled()
+  var player = Player.small()
   key = each(" ", "g")
-  bench.press("g".repeat(10))
-  before = copy bench.state.toy.soap
-  bench.press(key)
-  expect bench.state.toy.soap == before and bench.render().text().contains("no air to spare")
+  player.press("g".repeat(10))
+  before = copy player.soap()
+  player.press(key)
+  expect player.soap() == before and player.screen.text().contains("no air to spare")
 
-  bench.press("p".repeat(20) + key)
-  expect bench.render().text().contains("The last bubble")
+  player.press("p".repeat(20) + key)
+  expect player.screen.text().contains("The last bubble")
 }
 
 const gone_message = "That bubble is gone. Let go before drawing from another."
 
 // Returns the bubbles that have less air than before, or have ended.
 fn Player.losers(self, before: Foam) -> List<Id> {
-  before.bubbles.keys()
-    .filter(id => (@bench.state.toy.soap.bubbles.get(id)?.air else 0) < before.bubble(id).air)
+  before.bubbles.keys().filter(id => (@soap().bubbles.get(id)?.air else 0) < before.bubble(id).air)
 }
 
 test "holding d ends just the bubble under the straw, and says so without flickering" {
   set_time_limit(120s)
-  var player = Player.new(Bench.new(80, 24, seed: u64(each(1..=3))))
-  before = copy player.bench.state.toy.soap
-  id = player.bench.target()
+  var player = Player.settled(80, 24, seed: u64(each(1..=3)))
+  before = copy player.soap()
+  id = player.under_straw()
   var presses = 0
-  while player.bench.state.toy.soap.bubbles.has(id) {
+  while player.soap().bubbles.has(id) {
     expect presses < 3 * 30
     player.press("d")
     player.pause(1s / 30)
@@ -511,11 +535,11 @@ test "holding d ends just the bubble under the straw, and says so without flicke
 // Holds d until the bubble under the straw is gone, which has to be within this time. Returns how
 // many cells it covered when it went.
 fn Player.deflate(edit self, limit: Duration) -> Int {
-  id = @bench.target()
+  id = @under_straw()
   for _ in 0..30 * limit.ms() / 1000 {
-    area = area_of(@bench.state.toy.soap.cells, id)
+    area = area_of(@soap().cells, id)
     @press("d")
-    if not @bench.state.toy.soap.bubbles.has(id) { return area }
+    if not @soap().bubbles.has(id) { return area }
     @pause(1s / 30)
   }
 
@@ -524,29 +548,29 @@ fn Player.deflate(edit self, limit: Duration) -> Int {
 
 test "holding d shrinks a big bubble to a bead before it goes, and says nothing meanwhile" {
   set_time_limit(120s)
-  var player = Player.new(Bench.new(80, 24, seed: u64(each(1..=3))))
+  var player = Player.settled(80, 24, seed: u64(each(1..=3)))
   player.press("gg")
   player.pause(8s)
-  expect area_of(player.bench.state.toy.soap.cells, player.bench.target()) > 800
+  expect area_of(player.soap().cells, player.under_straw()) > 800
   expect player.deflate(4s) <= 32
   expect player.bubbles() == 23 and player.footers.size == 1
 }
 
 test "presses of d that come while the walls close in aren't kept for later" {
-  var player = Player.new(Bench.new(80, 24))
-  id = player.bench.target()
+  var player = Player.settled(80, 24)
+  id = player.under_straw()
   player.press("d".repeat(40))
-  before = copy player.bench.state.toy.soap
+  before = copy player.soap()
   player.press("d")
-  expect player.bench.state.toy.soap == before and before.bubble(id).air == 24 * foam.air_per_cell
+  expect player.soap() == before and before.bubble(id).air == 24 * foam.air_per_cell
 
   player.pause(3s)
-  expect player.bench.state.toy.soap.bubble(id).area <= 32 and player.footers.size == 1
+  expect player.soap().bubble(id).area <= 32 and player.footers.size == 1
 }
 
 test "letting go of d and holding it again ends a second bubble" {
   set_time_limit(120s)
-  var player = Player.new(Bench.new(80, 24))
+  var player = Player.settled(80, 24)
   _ = player.deflate(3s)
   player.pause(2s)
   player.hold("d", 5s)
@@ -555,20 +579,18 @@ test "letting go of d and holding it again ends a second bubble" {
 
 // Moves the straw to the right until one more step would take it to another bubble.
 fn Player.go_to_wall(edit self) {
-  while @bench.state.toy.soap.cells.owner(@bench.state.toy.straw.moved(2, 0)) == @bench.target() {
-    @press("l")
-  }
+  while @soap().cells.owner(@toy().straw.moved(2, 0)) == @under_straw() { @press("l") }
 }
 
 test "taps of d follow a bubble that slips from under the straw, until there's a pause" {
-  var player = Player.new(Bench.new(80, 24))
+  var player = Player.settled(80, 24)
   player.go_to_wall()
-  before = copy player.bench.state.toy.soap
-  id = player.bench.target()
+  before = copy player.soap()
+  id = player.under_straw()
   var taps_after_slip = 0
   while taps_after_slip < 3 {
     player.pause(400ms)
-    toy = player.bench.state.toy
+    toy = player.toy()
     if toy.soap.cells.owner(toy.straw) is some(under) and under != id { taps_after_slip += 1 }
     if taps_after_slip == 1 { expect toy.soap.bubbles.has(id) }
     player.press("d")
@@ -576,27 +598,27 @@ test "taps of d follow a bubble that slips from under the straw, until there's a
   }
 
   player.pause(800ms)
-  later = copy player.bench.state.toy.soap
-  next = player.bench.target()
+  later = copy player.soap()
+  next = player.under_straw()
   player.press("d")
   expect next != id and player.losers(later) == [next]
 }
 
 test "moving the straw ends a run of d" {
-  var player = Player.new(Bench.new(80, 24))
+  var player = Player.settled(80, 24)
   player.go_to_wall()
-  id = player.bench.target()
+  id = player.under_straw()
   player.press("dl")
-  before = copy player.bench.state.toy.soap
-  next = player.bench.target()
+  before = copy player.soap()
+  next = player.under_straw()
   player.press("d")
   expect next != id and player.losers(before) == [next]
 }
 
 test "a run of d begins with its first press on a bubble, and not over a gap" {
-  var player = Player.new(Bench.new(80, 24))
+  var player = Player.settled(80, 24)
   player.press("f")
-  before = copy player.bench.state.toy.soap
+  before = copy player.soap()
   player.press("d")
   expect player.footers.last() == "There's no bubble under the straw."
 
@@ -605,7 +627,7 @@ test "a run of d begins with its first press on a bubble, and not over a gap" {
 }
 
 test "a run of d that leaves one bubble says that its own is gone" {
-  var player = Player.new(Bench.new(40, 13))
+  var player = Player.settled(40, 13)
   player.press("p".repeat(player.bubbles() - 2))
   player.hold("d", 8s)
   expect player.bubbles() == 1 and player.footers.size == 2 and player.footers[1].contains("gone")
@@ -637,7 +659,7 @@ type Rounds = List<(Taps, Pace, Between)> where 4 <= it.size <= 8
 
 // Presses d, which should draw from this bubble and no other.
 fn Player.expect_to_draw(edit self, id: Id?) {
-  before = copy @bench.state.toy.soap
+  before = copy @soap()
   @press("d")
   expect @losers(before).all(loser => loser == id)
 
@@ -646,18 +668,18 @@ fn Player.expect_to_draw(edit self, id: Id?) {
     if bubble.air > 24 * foam.air_per_cell { expect @losers(before) == [drawn] }
     expect @footers[@footers.size - 1].contains("q quit")
   } else {
-    expect @bench.state.toy.soap == before
+    expect @soap() == before
     expect @footers[@footers.size - 1].contains("gone")
   }
 }
 
 test "a run of d draws from the bubble that it began on, and no other" (rounds: Rounds, seed: u32) {
   set_time_limit(120s)
-  var player = Player.new(Bench.new(40, 11, seed: seed))
+  var player = Player.settled(40, 11, seed: seed)
   var run: Id? = none
   for (taps, pace, between) in rounds {
     for _ in 0..taps {
-      toy = player.bench.state.toy
+      toy = player.toy()
       if run is none and player.bubbles() > 1 { run = toy.soap.cells.owner(toy.straw) }
       player.expect_to_draw(run)
       player.pause(pace.pause)
@@ -671,18 +693,15 @@ test "a run of d draws from the bubble that it began on, and no other" (rounds: 
         run = none
       }
       :unknown_key => player.press("x")
-      :resize(columns) => {
-        player.bench.session.resize((columns, 11))
-        player.look()
-      }
+      :resize(columns) => { player.resize(columns, 11) }
     }
   }
 }
 
 // Returns how many rows at the top of the screen are all foam, and what the others say. The foam
 // has to be in color.
-fn Bench.layout(edit self) -> (Int, List<Text>) {
-  rows = @render().runs()
+fn Player.layout(self) -> (Int, List<Text>) {
+  rows = @screen.runs()
   foam_rows = rows.find_where(
     row => row.is_empty() or row.any(run => run.style.background is not :rgb(_, _, _))
   ) else rows.size
@@ -694,35 +713,35 @@ const whole_help =
   "←↓↑→  b grab  space/g blow  d draw  n new  c cut  p pop  s shake  f pour  q quit"
 
 test "the help gives way on a small screen" {
-  expect Bench.new(20, 5).layout() == (4, ["←↓↑→  b grab  q quit"])
-  expect Bench.new(20, 10).layout()
+  expect Player.new(20, 5).layout() == (4, ["←↓↑→  b grab  q quit"])
+  expect Player.new(20, 10).layout()
     == (7, ["←↓↑→  b grab", "space/g blow  d draw", "n new  c cut  q quit"])
-  expect Bench.new(40, 6).layout()
+  expect Player.new(40, 6).layout()
     == (4, ["←↓↑→  b grab  space/g blow  d draw", "n new  c cut  p pop  s shake  q quit"])
-  expect Bench.new(80, 3).layout() == (2, [whole_help])
+  expect Player.new(80, 3).layout() == (2, [whole_help])
 }
 
 test "a key that the help leaves out still works" {
-  var bench = Bench.new(20, 5)
-  bench.wait(120)
-  expect bench.tip() == (10, 2)
-  bench.press("p")
-  expect bench.state.toy.soap.bubbles.size == 2
-  bench.press("n")
-  expect bench.state.toy.soap.bubbles.size == 3
+  var player = Player.new(20, 5)
+  player.pause(tick_time * 120)
+  expect player.tip() == (10, 2)
+  player.press("p")
+  expect player.bubbles() == 2
+  player.press("n")
+  expect player.bubbles() == 3
 }
 
 test "a window of under three rows is all foam, and the help comes back when it grows" {
-  var bench = Bench.new(80, 24)
-  bench.wait(60)
+  var player = Player.new(80, 24)
+  player.pause(tick_time * 60)
   for (columns, rows) in [(80, 2), (80, 1), (1, 1)] {
-    bench.session.resize((columns, rows))
-    bench.wait(5)
-    expect bench.layout() == (rows, []) and bench.tip() is not none
+    player.resize(columns, rows)
+    player.pause(tick_time * 5)
+    expect player.layout() == (rows, []) and player.tip() is not none
   }
 
-  bench.session.resize((80, 24))
-  expect bench.layout() == (23, [whole_help]) and bench.state.toy.soap.bubbles.size == 24
+  player.resize(80, 24)
+  expect player.layout() == (23, [whole_help]) and player.bubbles() == 24
 }
 
 // Breaks these entries into lines, with two spaces between those on a line.
@@ -758,9 +777,9 @@ test "every window has foam, the straw's tip, and as much help as fits in a thir
   for columns in 1..=81 {
     // The whole help takes ten rows at most.
     for rows in [1, 2, 3, 5, 6, 8, 9, 12, 15, 18, 21, 24, 26, 27, 29, 30] {
-      var bench = Bench.new(columns, rows)
-      (foam_rows, help) = bench.layout()
-      expect bench.tip() is some((_, row)) and row < foam_rows
+      var player = Player.new(columns, rows)
+      (foam_rows, help) = player.layout()
+      expect player.tip() is some((_, row)) and row < foam_rows
       expect help == expected_help(columns, rows)
     }
   }
@@ -773,16 +792,14 @@ test "a message keeps to the help's rows, and is cut short" {
     (20, 6, "There's no bubble/under the straw."),
     (10, 9, "There's no/bubble/under the"),
   )
-  var bench = Bench.new(columns, rows)
-  (foam_rows, _) = bench.layout()
-  bench.press("fp")
-  after = bench.layout()
-  expect after.0 == foam_rows and after.1.join("/") == said and bench.tip() is not none
+  var player = Player.new(columns, rows)
+  (foam_rows, _) = player.layout()
+  player.press("fp")
+  after = player.layout()
+  expect after.0 == foam_rows and after.1.join("/") == said and player.tip() is not none
 }
 
-fn Player.soap(self) -> read Foam { @bench.state.toy.soap }
-
-fn Player.held(self) -> Id? { @bench.state.toy.held }
+fn Player.held(self) -> Id? { @toy().held }
 
 fn Player.says(self, words: Str) -> Bool {
   @footers.last() is some(footer) and footer.contains(words)
@@ -791,8 +808,8 @@ fn Player.says(self, words: Str) -> Bool {
 // Presses keys that grab a bubble, and returns it.
 fn Player.grab(edit self, keys: Str) -> Id {
   @press(keys)
-  expect @held() == @bench.target()
-  @bench.target()
+  expect @held() == @under_straw()
+  @under_straw()
 }
 
 // Returns the bubbles that have more air than before.
@@ -801,7 +818,7 @@ fn Player.gainers(self, before: Foam) -> List<Id> {
 }
 
 test "b grabs and lets go, and the help says which comes next" {
-  var player = Player.new(Bench.new(80, 24))
+  var player = Player.settled(80, 24)
   before = copy player.soap()
   _ = player.grab("b")
   player.press("b")
@@ -812,17 +829,17 @@ test "b grabs and lets go, and the help says which comes next" {
 }
 
 test "b over a gap says that there's no bubble" {
-  var player = Player.new(Bench.new(80, 24))
+  var player = Player.settled(80, 24)
   player.press("fb")
   expect player.held() is none and player.says("There's no bubble under the straw.")
 }
 
 test "Space, g, d and p act on the held bubble, wherever the straw is" {
-  var player = Player.new(Bench.new(80, 24))
+  var player = Player.settled(80, 24)
   before = copy player.soap()
   id = player.grab("b")
   player.press("LLLL")
-  expect player.bench.target() != id
+  expect player.under_straw() != id
 
   key = each(" ", "g", "d", "p")
   player.press(key)
@@ -831,7 +848,7 @@ test "Space, g, d and p act on the held bubble, wherever the straw is" {
 }
 
 test "n lets go only if it starts a bubble" {
-  var player = Player.new(Bench.new(40, 13))
+  var player = Player.settled(40, 13)
   player.press("bn")
   expect player.held() is none
 
@@ -841,7 +858,7 @@ test "n lets go only if it starts a bubble" {
 }
 
 test "holding d ends the held bubble and the hold, and no other bubble loses air" {
-  var player = Player.new(Bench.new(80, 24))
+  var player = Player.settled(80, 24)
   before = copy player.soap()
   id = player.grab("b")
   player.hold("d", 5s)
@@ -853,11 +870,11 @@ test "holding d ends the held bubble and the hold, and no other bubble loses air
 }
 
 test "grabbing or letting go ends a run of d" {
-  var player = Player.new(Bench.new(80, 24))
+  var player = Player.settled(80, 24)
   first = player.grab("b")
   player.press("LLLLdb")
   before = copy player.soap()
-  second = player.bench.target()
+  second = player.under_straw()
   _ = player.deflate(3s)
   expect second != first and player.losers(before) == [second]
 
@@ -869,15 +886,15 @@ test "grabbing or letting go ends a run of d" {
 }
 
 test "a shake and a resize keep the hold, and f lets go" {
-  var player = Player.new(Bench.new(80, 24))
+  var player = Player.settled(80, 24)
   id = player.grab("b")
   player.press("s")
   player.pause(500ms)
-  player.bench.session.resize((20, 5))
+  player.resize(20, 5)
   player.pause(500ms)
   expect player.held() == id and player.footers.last() == "←↓↑→  b drop  q quit"
 
-  player.bench.session.resize((80, 24))
+  player.resize(80, 24)
   player.pause(500ms)
   expect player.held() == id and player.bubbles() == 24
 
@@ -886,14 +903,14 @@ test "a shake and a resize keep the hold, and f lets go" {
 }
 
 test "a bubble follows the straw from one press of b to the next" {
-  var player = Player.new(Bench.new(80, 24))
+  var player = Player.settled(80, 24)
   id = player.grab("b")
-  expect player.bench.tip() == (40, 11) and player.soap().bubble(id).area <= 300
+  expect player.tip() == (40, 11) and player.soap().bubble(id).area <= 300
 
   player.press("LLLL")
-  expect player.bench.tip() == (72, 11)
+  expect player.tip() == (72, 11)
   player.pause(2s)
-  expect player.bench.target() == id and player.says("b drop")
+  expect player.under_straw() == id and player.says("b drop")
 
   player.press("bHHHH")
   player.pause(2s)
@@ -901,9 +918,9 @@ test "a bubble follows the straw from one press of b to the next" {
 }
 
 // Returns the bubbles that the screen shows with an inked outline.
-fn Player.marked(edit self) -> List<Id> {
+fn Player.marked(self) -> List<Id> {
   var marked = List<Id>()
-  for row, runs in @bench.render().runs() {
+  for row, runs in @screen.runs() {
     var column = 0
     for run in runs {
       lower = @soap().cells.owner(Spot { x: column, y: 2 * row + 1 })
@@ -922,7 +939,7 @@ fn Player.marked(edit self) -> List<Id> {
 fn Player.film(edit self, ticks: Int) -> List<Grid> {
   var stills: List<Grid> = [@soap().cells]
   for _ in 0..ticks {
-    @pause(app.tick_time)
+    @pause(tick_time)
     stills.push(@soap().cells)
   }
 
@@ -931,21 +948,21 @@ fn Player.film(edit self, ticks: Int) -> List<Grid> {
 
 test "the mouse hauls a bubble across the screen, and leaves it there" {
   set_time_limit(120s)
-  var player = Player.new(Bench.new(80, 24, seed: 2))
+  var player = Player.settled(80, 24, seed: 2)
   before = copy player.soap()
   id = player.grab(Mouse.press.at(20, 11))
   area = before.bubble(id).area
   expect before.cells.owner(Spot { x: 20, y: 22 }) == id and area <= 300
 
   player.press(Mouse.drag.at(60, 11))
-  expect player.bench.tip() == (60, 11)
+  expect player.tip() == (60, 11)
   for _ in 0..60 {
     expect player.marked() == [id] and 4 * (player.soap().bubble(id).area - area).abs() <= area
-    if player.bench.target() == id { break }
-    player.pause(app.tick_time)
+    if player.under_straw() == id { break }
+    player.pause(tick_time)
   }
 
-  expect player.bench.target() == id
+  expect player.under_straw() == id
   player.pause(1s)
   player.press(Mouse.release.at(60, 11))
   expect player.marked() == [] and player.held() is none
@@ -957,7 +974,7 @@ test "the mouse hauls a bubble across the screen, and leaves it there" {
 }
 
 test "keys act on a bubble that's being dragged, and after n the drag only moves the straw" {
-  var player = Player.new(Bench.new(80, 24))
+  var player = Player.settled(80, 24)
   before = copy player.soap()
   id = player.grab(Mouse.press.at(20, 11))
   player.press(Mouse.drag.at(60, 11) + " ")
@@ -965,15 +982,15 @@ test "keys act on a bubble that's being dragged, and after n the drag only moves
 
   player.press("p")
   player.pause(2s)
-  expect player.bubbles() == 23 and player.bench.target() == id
+  expect player.bubbles() == 23 and player.under_straw() == id
 
   player.press("n" + Mouse.drag.at(10, 5))
-  expect player.bubbles() == 24 and player.held() is none and player.bench.tip() == (10, 5)
+  expect player.bubbles() == 24 and player.held() is none and player.tip() == (10, 5)
 }
 
 test "a wild drag keeps the hold, and harms no bubble" {
   set_time_limit(120s)
-  var player = Player.new(Bench.new(80, 24))
+  var player = Player.settled(80, 24)
   id = player.grab(Mouse.press.at(40, 11))
   for turn in 0..100 {
     (column, row) = [(0, 0), (79, 0), (0, 23), (79, 23)][turn % 4]
@@ -982,25 +999,26 @@ test "a wild drag keeps the hold, and harms no bubble" {
     expect player.bubbles() == 24 and is_sound(player.soap())
   }
 
-  expect player.bench.tip() == (79, 22) and player.held() == id and player.most_specks <= 5
+  expect player.tip() == (79, 22) and player.held() == id and player.most_specks <= 5
 }
 
 test "a drag goes on outside the window" {
-  var player = Player.new(Bench.new(40, 13))
+  var player = Player.settled(40, 13)
   id = player.grab(Mouse.press.at(20, 5))
 
   // The right button's release doesn't reach the view, so a whole click is tried in main.tests.
   player.press(each("", Mouse.right_press.at(20, 5), Mouse.wheel_up.at(20, 5)))
   for (pointer, tip) in [((99, 3), (39, 3)), ((7, 50), (7, 9)), ((-1, -1), (0, 0))] {
-    player.bench.session.send_event(:mouse(MouseEvent {
+    player.session.send_event(:mouse(MouseEvent {
       act: :drag(:left),
       column: pointer.0,
       row: pointer.1,
       mods: :plain,
     }))
 
-    expect player.bench.tip() == tip and player.held() == id
-    expect player.bench.state.toy.straw.y == 2 * tip.1
+    player.look()
+    expect player.tip() == tip and player.held() == id
+    expect player.toy().straw.y == 2 * tip.1
   }
 
   player.press(Mouse.release.at(99, 50))
@@ -1008,7 +1026,7 @@ test "a drag goes on outside the window" {
 }
 
 test "a left press grabs in place of the held bubble, and over a gap it holds nothing" {
-  var player = Player.new(Bench.new(80, 24))
+  var player = Player.settled(80, 24)
   first = player.grab("b")
   second = player.grab(Mouse.press.at(5, 3))
   expect second != first and player.marked() == [second]
@@ -1026,7 +1044,7 @@ test "a left press grabs in place of the held bubble, and over a gap it holds no
 
 test "the wheel draws from one bubble though the hand wobbles, and a right press pops" {
   set_time_limit(120s)
-  var player = Player.new(Bench.new(80, 24))
+  var player = Player.settled(80, 24)
   before = copy player.soap()
   for notch in 0..150 {
     player.press(Mouse.wheel_down.at(30 + notch % 2, 8))
@@ -1036,20 +1054,20 @@ test "the wheel draws from one bubble though the hand wobbles, and a right press
   expect player.bubbles() == 23 and player.losers(before).size == 1
   player.pause(5s)
   player.press(Mouse.right_press.at(60, 15))
-  expect player.bubbles() == 22 and player.bench.tip() == (60, 15)
+  expect player.bubbles() == 22 and player.tip() == (60, 15)
 }
 
 test "the wheel and a right press do what their keys do at the pointer" {
   (kind, key) = each((Mouse.wheel_up, " "), (Mouse.wheel_down, "d"), (Mouse.right_press, "p"))
   first = each("", "b")
-  var pointed = settled(), typed = settled()
+  var pointed = Player.small(), typed = Player.small()
   pointed.press(first + kind.at(4, 4))
   typed.press("{first}HHk{key}")
-  expect pointed.state.toy.soap == typed.state.toy.soap and pointed.tip() == (4, 4)
+  expect pointed.soap() == typed.soap() and pointed.tip() == (4, 4)
 }
 
 test "once d has ended a dragged bubble, the rest of the drag doesn't send it on to another" {
-  var player = Player.new(Bench.new(40, 13))
+  var player = Player.settled(40, 13)
   before = copy player.soap()
   id = player.grab(Mouse.press.at(20, 5))
   player.hold(Mouse.drag.at(21, 5) + "d" + Mouse.drag.at(20, 5), 4s)
@@ -1058,9 +1076,9 @@ test "once d has ended a dragged bubble, the rest of the drag doesn't send it on
 }
 
 test "the mouse does nothing on the help, and nor does anything else that it sends" {
-  var player = Player.new(Bench.new(80, 24))
+  var player = Player.settled(80, 24)
   player.press(each("", "b"))
-  (before, held, shown) = (copy player.soap(), player.held(), player.bench.render().runs())
+  (before, held, shown) = (copy player.soap(), player.held(), player.screen.runs())
   strays = Mouse.all.filter(kind => kind is not :press | :right_press | :wheel_up | :wheel_down)
   reports = Mouse.all.map(kind => kind.at(10, 23))
     + [Mouse.press.at(10, 23)]
@@ -1068,7 +1086,7 @@ test "the mouse does nothing on the help, and nor does anything else that it sen
   for report in reports {
     player.press(report)
     expect player.soap() == before and player.held() == held
-    expect player.bench.render().runs() == shown
+    expect player.screen.runs() == shown
   }
 }
 
@@ -1077,25 +1095,25 @@ test "no use of the mouse loses the straw, on a screen of any size" (
   rows: u8,
   reports: List<(Mouse, u8, u8)>,
 ) {
-  var bench = Bench.new(columns / 6, rows / 16, each(ColorSupport.true_color, :no_color))
-  bench.wait(20)
+  var player = Player.new(columns / 6, rows / 16, each(ColorSupport.true_color, :no_color))
+  player.pause(tick_time * 20)
   for (kind, column, row) in reports.first_items(20) {
-    bench.press(kind.at(column / 5, row / 14))
-    bench.wait(1)
-    expect (bench.tip() is not none) == (columns / 6 > 0 and rows / 16 > 0)
+    player.press(kind.at(column / 5, row / 14))
+    player.pause(tick_time)
+    expect (player.tip() is not none) == (columns / 6 > 0 and rows / 16 > 0)
   }
 }
 
 test "the straw's shaft is a thin line that shows on the foam's own color" {
   // At first the foam is nearly all gaps.
-  var bench = Bench.new(40, 13)
-  bench.wait(each(0, 120))
-  bench.press(each("", "b"))
-  toy = bench.state.toy
+  var player = Player.new(40, 13)
+  player.pause(tick_time * each(0, 120))
+  player.press(each("", "b"))
+  toy = player.toy()
   shades = shading.shade(toy.soap, toy.tints, toy.held)
   for column in 0..37 {
-    bench.state.toy.point_at(Spot { x: column, y: 12 })
-    rows = bench.render().runs()
+    player.point_at(Spot { x: column, y: 12 })
+    rows = player.screen.runs()
     for step in 1..=3 {
       row = 6 - step
       shaft = rows[row].first_where(run => run.text.contains("\u{2571}")) else panic("no shaft")
@@ -1110,13 +1128,13 @@ test "the straw's shaft is a thin line that shows on the foam's own color" {
 }
 
 test "without color, the foam shows which bubble is held while it trails the straw" {
-  var player = Player.new(Bench.new(80, 24, :no_color, seed: 2))
+  var player = Player.settled(80, 24, :no_color, seed: 2)
   id = player.grab(Mouse.press.at(20, 11))
   player.press(Mouse.drag.at(60, 11))
-  expect player.bench.target() != id
+  expect player.under_straw() != id
   for _ in 0..10 {
-    player.bench.expect_outlines()
-    expect player.bench.render().text().contains("░")
+    player.expect_outlines()
+    expect player.screen.text().contains("░")
     player.pause(100ms)
   }
 }
@@ -1124,12 +1142,12 @@ test "without color, the foam shows which bubble is held while it trails the str
 const too_small_message = "One side would be too small."
 
 // A settled batch that has been popped down to one bubble, which covers every cell.
-fn alone(rows: Int = 24, palette: ColorSupport = :true_color) -> Player {
-  var player = Player.new(Bench.new(80, rows, palette))
+fn Player.alone(rows: Int = 24, palette: ColorSupport = :true_color) -> Player {
+  var player = Player.settled(80, rows, palette)
   player.press("p".repeat(player.bubbles() - 1))
   player.pause(1s)
   expect player.bubbles() == 1
-    and player.soap().bubble(player.bench.target()).area == 160 * (rows - 1)
+    and player.soap().bubble(player.under_straw()).area == 160 * (rows - 1)
   player
 }
 
@@ -1137,7 +1155,7 @@ fn Player.bubble_in(self, column: Int) -> Id {
   @soap().cells.owner(Spot { x: column, y: 0 }) else panic("there's a gap")
 }
 
-fn Player.tint_in(self, column: Int) -> Tint { @bench.state.toy.tints[@bubble_in(column)] }
+fn Player.tint_in(self, column: Int) -> Tint { @toy().tints[@bubble_in(column)] }
 
 // Returns each bubble's first column and its air, to the nearest cell, from left to right. Every
 // wall has to be upright.
@@ -1156,7 +1174,7 @@ fn Player.stripes(self) -> List<(Int, Int)> {
 }
 
 test "c cuts a bubble at the straw, and p makes it whole again" {
-  var player = alone()
+  var player = Player.alone()
   tint = player.tint_in(0)
   player.press(click(20, 11) + "c")
   expect player.stripes() == [(0, 920), (20, 2760)]
@@ -1168,16 +1186,16 @@ test "c cuts a bubble at the straw, and p makes it whole again" {
 
 test "a cut's wall shows in the next frame, with color or without" {
   palette = each(ColorSupport.true_color, :no_color)
-  var player = alone(palette: palette)
+  var player = Player.alone(palette: palette)
   player.press(click(20, 11))
   player.press("c")
   if palette == :no_color {
-    player.bench.expect_outlines()
-    expect player.bench.render().text().count("█") == 23
+    player.expect_outlines()
+    expect player.screen.text().count("█") == 23
   } else {
     // Each side of the wall is darker than the bubble that it belongs to.
     var foam_only = Frame.new((80, 8))
-    foam_only.put_frame(0, 0, player.bench.render())
+    foam_only.put_frame(0, 0, player.screen)
     row = screens.shown_cells(foam_only, palette)[5].map(color => screens.lightness(color))
     expect row[15] - row[19] >= screens.least_face_gap
       and row[24] - row[20] >= screens.least_face_gap
@@ -1185,7 +1203,7 @@ test "a cut's wall shows in the next frame, with color or without" {
 }
 
 test "on a tie the right side keeps the tint, and a second cut at the wall is refused" {
-  var player = alone()
+  var player = Player.alone()
   tint = player.tint_in(0)
   player.press(click(40, 11) + "c")
   expect player.stripes() == [(0, 1840), (40, 1840)]
@@ -1197,7 +1215,7 @@ test "on a tie the right side keeps the tint, and a second cut at the wall is re
 }
 
 test "c cuts the held bubble, and lets go" {
-  var player = alone()
+  var player = Player.alone()
   tint = player.tint_in(0)
   player.press(click(40, 11) + "bLLc")
   expect player.stripes() == [(0, 2576), (56, 1104)] and player.tint_in(0) == tint
@@ -1205,7 +1223,7 @@ test "c cuts the held bubble, and lets go" {
 }
 
 test "a cut shares out the air that a bubble has, and not its size" {
-  var player = alone()
+  var player = Player.alone()
   player.press(click(20, 11) + "cg")
   expect player.stripes() == [(0, 460), (20, 3220)]
   player.press(click(50, 11) + "c")
@@ -1218,7 +1236,7 @@ test "a cut shares out the air that a bubble has, and not its size" {
 }
 
 test "a side of 24 cells' worth can be cut off, and one of 22 can't" {
-  var enough = alone(rows: 13), too_low = alone(rows: 12)
+  var enough = Player.alone(rows: 13), too_low = Player.alone(rows: 12)
   enough.press(click(1, 5) + "c")
   expect enough.stripes() == [(0, 24), (1, 1896)]
   too_low.press(click(1, 5) + "c")
@@ -1227,7 +1245,7 @@ test "a side of 24 cells' worth can be cut off, and one of 22 can't" {
 
 test "a cut leaves the other bubbles alone, and then the foam calms down" {
   set_time_limit(120s)
-  var player = Player.new(Bench.new(80, 24, seed: u64(each(1..=3))))
+  var player = Player.settled(80, 24, seed: u64(each(1..=3)))
   before = copy player.soap()
   id = largest_bubble(before)
   middle = middle_of(before.cells, id)
@@ -1250,7 +1268,7 @@ test "a cut leaves the other bubbles alone, and then the foam calms down" {
 }
 
 test "a cut that misses the held bubble is refused, and keeps the hold" {
-  var player = Player.new(Bench.new(80, 24, seed: 2))
+  var player = Player.settled(80, 24, seed: 2)
   before = copy player.soap()
   id = player.grab(Mouse.press.at(20, 11))
   player.press(Mouse.drag.at(60, 11) + "c")
@@ -1259,22 +1277,22 @@ test "a cut that misses the held bubble is refused, and keeps the hold" {
 }
 
 test "c cuts the held bubble though the straw is on another, and the drag then only moves the straw" {
-  var player = Player.new(Bench.new(80, 24))
+  var player = Player.settled(80, 24)
   before = copy player.soap()
   id = largest_bubble(before)
   middle = middle_of(before.cells, id)
   _ = player.grab(Mouse.press.at(middle.x, middle.y / 2))
   player.press(Mouse.drag.at(middle.x, if middle.y > 23 { 0 } else { 22 }))
-  expect player.bench.target() != id
+  expect player.under_straw() != id
 
   player.press("c" + Mouse.drag.at(10, 5))
   expect player.bubbles() == 25 and player.losers(before) == [id]
-  expect player.held() is none and player.bench.tip() == (10, 5)
+  expect player.held() is none and player.tip() == (10, 5)
 }
 
 test "in a full tray c says that there's no room, and over a gap that there's no bubble" {
   set_time_limit(120s)
-  var player = Player.new(Bench.new(80, 24))
+  var player = Player.settled(80, 24)
   while player.bubbles() < 76 {
     player.press("n")
     player.pause(250ms)
@@ -1282,7 +1300,7 @@ test "in a full tray c says that there's no room, and over a gap that there's no
 
   before = copy player.soap()
   for id in before.bubbles.keys() {
-    player.bench.state.toy.point_at(spots_of(before.cells, id)[0])
+    player.point_at(spots_of(before.cells, id)[0])
     player.press("c")
     expect player.footers.last() == "There's no room for another bubble."
       and player.soap() == before
@@ -1293,7 +1311,7 @@ test "in a full tray c says that there's no room, and over a gap that there's no
 }
 
 test "c has no waiting time, and doesn't affect that of n" {
-  var player = alone()
+  var player = Player.alone()
   player.press(click(20, 11) + "cLcn")
   expect player.bubbles() == 4
   player.pause(200ms)
@@ -1305,7 +1323,7 @@ test "c has no waiting time, and doesn't affect that of n" {
 }
 
 test "c ends a run of d, even if it's refused" {
-  var player = alone()
+  var player = Player.alone()
   player.press(click(20, 11) + "c" + Mouse.wheel_down.at(10, 11))
 
   // Nothing but c ends the run here, since the wheel moves the straw without doing so.
@@ -1314,11 +1332,6 @@ test "c ends a run of d, even if it's refused" {
   before = copy player.soap()
   player.press("d")
   expect player.bubbles() == count and player.losers(before) == [player.bubble_in(column)]
-}
-
-// Lets time pass with nobody looking, which is much quicker.
-fn Player.look_away(edit self, time: Duration) {
-  toys.wait(edit @bench.state.toy, time.ms() / app.tick_time.ms())
 }
 
 fn Player.expect_to_round_off(edit self) {
@@ -1333,7 +1346,7 @@ fn Player.expect_to_round_off(edit self) {
 
 test "a giant that's cut into strips rounds off by itself" {
   set_time_limit(120s)
-  var player = alone()
+  var player = Player.alone()
   (width, count) = each((8, 10), (5, 16), (10, 8))
   player.press("HHHHH")
   for cut in 1..count {
@@ -1347,15 +1360,14 @@ test "a giant that's cut into strips rounds off by itself" {
 test "the bars that a low or narrow window is stretched into round off by themselves" {
   set_time_limit(120s)
   (columns, rows) = each((80, 5), (20, 24))
-  var player = Player.new(Bench.new(columns, rows, seed: u64(each(1..=3))))
-  player.bench.session.resize((80, 24))
-  player.look()
+  var player = Player.settled(columns, rows, seed: u64(each(1..=3)))
+  player.resize(80, 24)
   expect player.bubbles() == 10
   player.expect_to_round_off()
 }
 
 test "halves that have no room to round off calm down" {
-  var player = alone(rows: 5)
+  var player = Player.alone(rows: 5)
   player.press(click(40, 2) + "c")
   expect player.stripes() == [(0, 320), (40, 320)]
   player.look_away(10s)
@@ -1366,7 +1378,7 @@ test "halves that have no room to round off calm down" {
 
 test "holding d ends one bubble though the keyboard is slow to repeat" {
   set_time_limit(120s)
-  var player = Player.new(Bench.new(80, 24))
+  var player = Player.settled(80, 24)
   player.press("g".repeat(12) + click(0, 0))
   player.look_away(12s)
   player.press("d")
@@ -1377,7 +1389,7 @@ test "holding d ends one bubble though the keyboard is slow to repeat" {
   expect player.bubbles() == 23 and player.says(gone_message)
 
   player.pause(800ms)
-  player.expect_to_draw(player.bench.target())
+  player.expect_to_draw(player.under_straw())
 }
 
 type LongPauseMs = Int where 0 <= it <= 1500
@@ -1385,12 +1397,12 @@ type LongPauseMs = Int where 0 <= it <= 1500
 test "a run of the key or the wheel ends at a pause of over three quarters of a second" (
   pause_ms: LongPauseMs,
 ) {
-  var player = Player.new(Bench.new(40, 13))
+  var player = Player.settled(40, 13)
   player.press(Mouse.wheel_down.at(0, 0))
-  first = player.bench.target()
+  first = player.under_straw()
   player.pause(Duration.from_ms(pause_ms))
-  player.bench.state.toy.point_at(Spot { x: 39, y: 18 })
-  (before, second) = (copy player.soap(), player.bench.target())
+  player.point_at(Spot { x: 39, y: 18 })
+  (before, second) = (copy player.soap(), player.under_straw())
   player.press(each("d", Mouse.wheel_down.at(39, 9)))
   expect second != first and player.losers(before) == [if pause_ms > 750 { second } else { first }]
 }
@@ -1398,14 +1410,14 @@ test "a run of the key or the wheel ends at a pause of over three quarters of a 
 // Starts a bubble on the left edge of a giant, and returns it once it has had this long to swell.
 fn Player.start_on_edge(edit self, row: Int, time: Duration) -> Id {
   @press(click(0, row) + "n")
-  id = @bench.target()
+  id = @under_straw()
   @pause(time)
   id
 }
 
 test "of the pieces above and below a small bubble, the one at the straw is cut off" {
-  var player = alone()
-  giant = player.bench.target()
+  var player = Player.alone()
+  giant = player.under_straw()
   small = player.start_on_edge(13, 2s)
   (row, near_y, far_y) = each((22, 45, 0), (2, 0, 45))
   player.press(click(4, row) + "c")
@@ -1420,7 +1432,7 @@ test "of the pieces above and below a small bubble, the one at the straw is cut 
 }
 
 test "a cut is refused if the piece at the straw is too small" {
-  var player = alone()
+  var player = Player.alone()
   _ = player.start_on_edge(11, 3s)
   player.press(click(1, 21) + "c")
   expect player.footers.last() == too_small_message and player.bubbles() == 2
