@@ -9,7 +9,7 @@ import terminal
 import unix { FakeTerminal }
 import ./app
 import ./foam { Foam }
-import ./helpers { count_specks }
+import ./helpers { count_specks, losers }
 import ./mouse { Mouse }
 import ./view { State }
 
@@ -51,10 +51,7 @@ type Game { state: State, first: Foam, most_specks: Int = 0 }
 
 fn Game.bubbles_gained(self) -> Int { @state.toy.soap.bubbles.size - @first.bubbles.size }
 
-// Counts the bubbles that have less air than they began with, or have ended.
-fn Game.losers(self) -> Int {
-  @first.bubbles.count((id, was) => (@state.toy.soap.bubbles.get(id)?.air else 0) < was.air)
-}
+fn Game.count_losers(self) -> Int { losers(@first, @state.toy.soap).size }
 
 fn press(keys: Str, at: Duration) { Stdin.after(settling_time + at, keys) }
 
@@ -138,7 +135,7 @@ test "however slow the terminal is, one run of d or the wheel takes air from one
   // gone.
   press(if is_wheel { wheel_here } else { "d" }, 0s)
   hold(if is_wheel { wheel_there } else { "d" }, Duration.from_ms(first_delay_ms), 8s)
-  expect play(40, 13, trouble.link(), 8s, seed).losers() == 1
+  expect play(40, 13, trouble.link(), 8s, seed).count_losers() == 1
 }
 
 test "however slow the terminal is, holding n leaves at most five specks" (
@@ -157,7 +154,7 @@ test "however slow the terminal is, holding n leaves at most five specks" (
 const just_keeping_up = Link { bytes_per_ms: 600 }
 
 test "a real pause still ends a run, though on a slow terminal it has to be longer" {
-  (link, pause, losers) = each(
+  (link, pause, count) = each(
     (Link {}, 740ms, 1),
     (Link {}, 760ms, 2),
     (just_keeping_up, 700ms, 1),
@@ -166,7 +163,7 @@ test "a real pause still ends a run, though on a slow terminal it has to be long
   )
   press(wheel_here, 1s)
   press(wheel_there, 1s + pause)
-  expect play(40, 13, link, 2s + pause).losers() == losers
+  expect play(40, 13, link, 2s + pause).count_losers() == count
 }
 
 test "on a terminal that keeps up, holding n starts at least two bubbles a second" {

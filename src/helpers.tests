@@ -62,6 +62,11 @@ pub fn largest_bubble(soap: Foam) -> Id {
   soap.bubbles.keys().max_by(id => soap.bubble(id).area) else panic("there are no bubbles")
 }
 
+// Returns the bubbles that have less air than before, or have ended.
+pub fn losers(before: Foam, after: Foam) -> List<Id> {
+  before.bubbles.keys().filter(id => (after.bubbles.get(id)?.air else 0) < before.bubble(id).air)
+}
+
 // Returns whether each bubble is in one piece, with the right area, and there are no stray cells.
 pub fn is_sound(soap: Foam) -> Bool {
   cells = soap.cells

@@ -1,4 +1,3 @@
-// A Session runs the view with no terminal.
 import ./app { tick_time }
 import ./foam { Foam }
 import ./grid { Grid, Id }
@@ -6,109 +5,19 @@ import ./helpers {
   area_of, expect_only_trembling, count_specks, is_sound, largest_bubble, spots_of, wall_length,
 }
 import ./mouse { Mouse, click }
+import ./player { Player, whole_help }
 import ./screens
 import ./shading
 import ./shapes { count_bars, middle_of }
 import ./tints { Tint }
 import ./toys
 
-// Plays on a terminal that isn't there. `screen` is the latest frame. Of the frames that it has
-// looked at, `footers` has what the rows under the foam said, each time that changed.
-type Player {
-  state: State,
-  session: ui.Session,
-  screen: Frame,
-  most_specks: Int = 0,
-  footers: List<Text> = [],
-}
+// Only this module can change a State's toy, so a Player does it through these two.
+pub fn point_at(edit state: State, spot: Spot) { state.toy.point_at(spot) }
 
-// Starts with a batch that has only just been poured.
-fn Player.new(
-  columns: Int,
-  rows: Int,
-  palette: ColorSupport = :true_color,
-  seed: u64 = 1,
-) -> Player {
-  size = (columns, rows)
-  var player = Player {
-    state: State.new(size, palette, seed),
-    session: ui.Session.new(size),
-    screen: Frame.new(size),
-  }
-
-  player.render()
-  player
-}
-
-// Starts with a batch that has had time to fill its tray.
-fn Player.settled(
-  columns: Int,
-  rows: Int,
-  palette: ColorSupport = :true_color,
-  seed: u64 = 1,
-  ticks: Int = toys.settling_ticks,
-) -> Player {
-  var player = Player.new(columns, rows, palette, seed)
-  player.look_away(tick_time * ticks)
-  player
-}
-
-// A settled foam of 40 by 20 cells, for quick tests. The help takes three rows.
-fn Player.small(palette: ColorSupport = :true_color) -> Player {
-  Player.settled(40, 13, palette, ticks: 120)
-}
-
-fn Player.render(edit self) {
-  @screen = @session.render((edit provider) => with ui.View = edit provider {
-    show(edit @state, ui.elapsed())
-  })
-}
-
-fn Player.look(edit self) {
-  @render()
-  footer = @screen.text().lines()[@toy().window.height / 2..].join("\n")
-  if @footers.last() != footer { @footers.push(footer) }
-  @most_specks = max(@most_specks, count_specks(@soap()))
-}
-
-fn Player.press(edit self, keys: Str) {
-  @session.send_keys(keys)
-  @look()
-}
-
-fn Player.resize(edit self, columns: Int, rows: Int) {
-  @session.resize((columns, rows))
-  @look()
-}
-
-// Puts the straw on any cell. No key or mouse can do that without acting or ending a run of d.
-fn Player.point_at(edit self, spot: Spot) {
-  @state.toy.point_at(spot)
-  @render()
-}
-
-// Lets the foam move with nobody looking, which is much quicker. The view's timers stand still.
-fn Player.look_away(edit self, time: Duration) {
-  toys.wait(edit @state.toy, time.ms() / tick_time.ms())
-  @state.repaint()
-  @render()
-}
-
-fn Player.toy(self) -> read App { @state.toy }
-
-fn Player.soap(self) -> read Foam { @state.toy.soap }
-
-// Returns the column and the row at which the straw's tip is drawn.
-fn Player.tip(self) -> (Int, Int)? {
-  for row, line in @screen.text().lines() {
-    if line.char_list().find('◉') is some(column) { return (column, row) }
-  }
-
-  none
-}
-
-fn Player.under_straw(self) -> Int {
-  @soap().cells.owner(@toy().straw) else panic("there's a gap")
+pub fn skip_ticks(edit state: State, ticks: Int) {
+  toys.wait(edit state.toy, ticks)
+  state.repaint()
 }
 
 test "the foam grows until it fills the screen with color, and keeps trembling" {
@@ -120,19 +29,6 @@ test "the foam grows until it fills the screen with color, and keeps trembling" 
 
   player.pause(tick_time * 5)
   expect player.screen.runs() != rows
-}
-
-// Every wall has to be a line, and the rest of the held bubble shaded, apart from under the straw.
-fn Player.expect_outlines(self) {
-  lines = @screen.text().lines().map(line => line.pad_end(200).char_list())
-  cells = @soap().cells
-  for spot in cells.spots() {
-    glyph = lines[spot.y / 2][spot.x]
-    if glyph is '◉' | '\u{2571}' { continue }
-    is_inked = glyph == '█' or glyph == if spot.y % 2 == 0 { '▀' } else { '▄' }
-    expect is_inked == (cells.has_wall(spot, :right) or cells.has_wall(spot, :down))
-    if glyph is ' ' | '░' { expect (glyph == '░') == (cells.owner(spot) == @held()) }
-  }
 }
 
 test "without enough colors, every wall is drawn as a line, and the held bubble is shaded at once" {
@@ -298,9 +194,9 @@ test "a screen of any size can be drawn, whatever is pressed" (
 }
 
 // Counts the characters that have some pure white in them, which a glint never is.
-fn Player.white_characters(self) -> Int {
+fn white_characters(player: Player) -> Int {
   white = tui.Color.rgb(255, 255, 255)
-  @screen.runs().sum(
+  player.screen.runs().sum(
     row => row
       .filter(run => run.style.color == white or run.style.background == white)
       .sum(run => run.text.char_count())
@@ -309,34 +205,12 @@ fn Player.white_characters(self) -> Int {
 
 test "a pop throws off a spray, which fades" {
   var player = Player.small()
-  straw = player.white_characters()
+  straw = white_characters(player)
   player.press("p")
   player.pause(tick_time)
-  expect player.white_characters() > straw
+  expect white_characters(player) > straw
   player.pause(tick_time * 20)
-  expect player.white_characters() == straw
-}
-
-fn Player.bubbles(self) -> Int { @soap().bubbles.size }
-
-// Lets time pass, with a frame for each timer, as on a terminal.
-fn Player.pause(edit self, time: Duration) {
-  var left = time
-  while @session.next_timeout() is some(timeout) and timeout <= left {
-    @session.advance(timeout)
-    left -= timeout
-    @look()
-  }
-
-  @session.advance(left)
-}
-
-// Presses a key 30 times a second.
-fn Player.hold(edit self, key: Str, time: Duration) {
-  for _ in 0..30 * time.ms() / 1000 {
-    @press(key)
-    @pause(1s / 30)
-  }
+  expect white_characters(player) == straw
 }
 
 test "holding n gives a stream of readable bubbles, which ends when it's let go" {
@@ -506,11 +380,6 @@ test "a breath that has nowhere to go says why" {
 
 const gone_message = "That bubble is gone. Let go before drawing from another."
 
-// Returns the bubbles that have less air than before, or have ended.
-fn Player.losers(self, before: Foam) -> List<Id> {
-  before.bubbles.keys().filter(id => (@soap().bubbles.get(id)?.air else 0) < before.bubble(id).air)
-}
-
 test "holding d ends just the bubble under the straw, and says so without flickering" {
   set_time_limit(120s)
   var player = Player.settled(80, 24, seed: u64(each(1..=3)))
@@ -530,20 +399,6 @@ test "holding d ends just the bubble under the straw, and says so without flicke
   player.hold("d", 5s - 1s * presses / 30)
   expect player.bubbles() == 23 and player.losers(before) == [id]
   expect first_said == [gone_message] and player.footers[1..] == first_said
-}
-
-// Holds d until the bubble under the straw is gone, which has to be within this time. Returns how
-// many cells it covered when it went.
-fn Player.deflate(edit self, limit: Duration) -> Int {
-  id = @under_straw()
-  for _ in 0..30 * limit.ms() / 1000 {
-    area = area_of(@soap().cells, id)
-    @press("d")
-    if not @soap().bubbles.has(id) { return area }
-    @pause(1s / 30)
-  }
-
-  panic("the bubble is still there")
 }
 
 test "holding d shrinks a big bubble to a bead before it goes, and says nothing meanwhile" {
@@ -578,13 +433,15 @@ test "letting go of d and holding it again ends a second bubble" {
 }
 
 // Moves the straw to the right until one more step would take it to another bubble.
-fn Player.go_to_wall(edit self) {
-  while @soap().cells.owner(@toy().straw.moved(2, 0)) == @under_straw() { @press("l") }
+fn go_to_wall(edit player: Player) {
+  while player.soap().cells.owner(player.toy().straw.moved(2, 0)) == player.under_straw() {
+    player.press("l")
+  }
 }
 
 test "taps of d follow a bubble that slips from under the straw, until there's a pause" {
   var player = Player.settled(80, 24)
-  player.go_to_wall()
+  go_to_wall(edit player)
   before = copy player.soap()
   id = player.under_straw()
   var taps_after_slip = 0
@@ -606,7 +463,7 @@ test "taps of d follow a bubble that slips from under the straw, until there's a
 
 test "moving the straw ends a run of d" {
   var player = Player.settled(80, 24)
-  player.go_to_wall()
+  go_to_wall(edit player)
   id = player.under_straw()
   player.press("dl")
   before = copy player.soap()
@@ -658,18 +515,18 @@ type Between = nothing | other_key(OtherKey) | unknown_key | resize(Columns)
 type Rounds = List<(Taps, Pace, Between)> where 4 <= it.size <= 8
 
 // Presses d, which should draw from this bubble and no other.
-fn Player.expect_to_draw(edit self, id: Id?) {
-  before = copy @soap()
-  @press("d")
-  expect @losers(before).all(loser => loser == id)
+fn expect_to_draw(edit player: Player, id: Id?) {
+  before = copy player.soap()
+  player.press("d")
+  expect player.losers(before).all(loser => loser == id)
 
   drawn = id else return
   if before.bubbles.get(drawn) is some(bubble) {
-    if bubble.air > 24 * foam.air_per_cell { expect @losers(before) == [drawn] }
-    expect @footers[@footers.size - 1].contains("q quit")
+    if bubble.air > 24 * foam.air_per_cell { expect player.losers(before) == [drawn] }
+    expect player.footers[player.footers.size - 1].contains("q quit")
   } else {
-    expect @soap() == before
-    expect @footers[@footers.size - 1].contains("gone")
+    expect player.soap() == before
+    expect player.footers[player.footers.size - 1].contains("gone")
   }
 }
 
@@ -681,7 +538,7 @@ test "a run of d draws from the bubble that it began on, and no other" (rounds: 
     for _ in 0..taps {
       toy = player.toy()
       if run is none and player.bubbles() > 1 { run = toy.soap.cells.owner(toy.straw) }
-      player.expect_to_draw(run)
+      expect_to_draw(edit player, run)
       player.pause(pace.pause)
       if pace == :let_go { run = none }
     }
@@ -697,20 +554,6 @@ test "a run of d draws from the bubble that it began on, and no other" (rounds: 
     }
   }
 }
-
-// Returns how many rows at the top of the screen are all foam, and what the others say. The foam
-// has to be in color.
-fn Player.layout(self) -> (Int, List<Text>) {
-  rows = @screen.runs()
-  foam_rows = rows.find_where(
-    row => row.is_empty() or row.any(run => run.style.background is not :rgb(_, _, _))
-  ) else rows.size
-
-  (foam_rows, rows[foam_rows..].map(row => copy row.map(run => run.text).join("").trim_end()))
-}
-
-const whole_help =
-  "←↓↑→  b grab  space/g blow  d draw  n new  c cut  p pop  s shake  f pour  q quit"
 
 test "the help gives way on a small screen" {
   expect Player.new(20, 5).layout() == (4, ["←↓↑→  b grab  q quit"])
@@ -797,24 +640,6 @@ test "a message keeps to the help's rows, and is cut short" {
   player.press("fp")
   after = player.layout()
   expect after.0 == foam_rows and after.1.join("/") == said and player.tip() is not none
-}
-
-fn Player.held(self) -> Id? { @toy().held }
-
-fn Player.says(self, words: Str) -> Bool {
-  @footers.last() is some(footer) and footer.contains(words)
-}
-
-// Presses keys that grab a bubble, and returns it.
-fn Player.grab(edit self, keys: Str) -> Id {
-  @press(keys)
-  expect @held() == @under_straw()
-  @under_straw()
-}
-
-// Returns the bubbles that have more air than before.
-fn Player.gainers(self, before: Foam) -> List<Id> {
-  @soap().bubbles.keys().filter(id => @soap().bubble(id).air > before.bubble(id).air)
 }
 
 test "b grabs and lets go, and the help says which comes next" {
@@ -915,35 +740,6 @@ test "a bubble follows the straw from one press of b to the next" {
   player.press("bHHHH")
   player.pause(2s)
   expect player.says("b grab") and middle_of(player.soap().cells, id).x > 60
-}
-
-// Returns the bubbles that the screen shows with an inked outline.
-fn Player.marked(self) -> List<Id> {
-  var marked = List<Id>()
-  for row, runs in @screen.runs() {
-    var column = 0
-    for run in runs {
-      lower = @soap().cells.owner(Spot { x: column, y: 2 * row + 1 })
-      if run.style.background == :rgb(16, 12, 32) and not run.text.contains("\u{2571}") {
-        marked.push_unique(lower else panic("a gap is inked"))
-      }
-
-      column += run.text.char_count()
-    }
-  }
-
-  marked
-}
-
-// Returns the cells as they are now, and after each of these ticks.
-fn Player.film(edit self, ticks: Int) -> List<Grid> {
-  var stills: List<Grid> = [@soap().cells]
-  for _ in 0..ticks {
-    @pause(tick_time)
-    stills.push(@soap().cells)
-  }
-
-  stills
 }
 
 test "the mouse hauls a bubble across the screen, and leaves it there" {
@@ -1141,47 +937,37 @@ test "without color, the foam shows which bubble is held while it trails the str
 
 const too_small_message = "One side would be too small."
 
-// A settled batch that has been popped down to one bubble, which covers every cell.
-fn Player.alone(rows: Int = 24, palette: ColorSupport = :true_color) -> Player {
-  var player = Player.settled(80, rows, palette)
-  player.press("p".repeat(player.bubbles() - 1))
-  player.pause(1s)
-  expect player.bubbles() == 1
-    and player.soap().bubble(player.under_straw()).area == 160 * (rows - 1)
-  player
+fn bubble_in(player: Player, column: Int) -> Id {
+  player.soap().cells.owner(Spot { x: column, y: 0 }) else panic("there's a gap")
 }
 
-fn Player.bubble_in(self, column: Int) -> Id {
-  @soap().cells.owner(Spot { x: column, y: 0 }) else panic("there's a gap")
-}
-
-fn Player.tint_in(self, column: Int) -> Tint { @toy().tints[@bubble_in(column)] }
+fn tint_in(player: Player, column: Int) -> Tint { player.toy().tints[bubble_in(player, column)] }
 
 // Returns each bubble's first column and its air, to the nearest cell, from left to right. Every
 // wall has to be upright.
-fn Player.stripes(self) -> List<(Int, Int)> {
-  cells = @soap().cells
-  expect cells.spots().all(spot => cells.owner(spot) == @bubble_in(spot.x))
+fn stripes(player: Player) -> List<(Int, Int)> {
+  cells = player.soap().cells
+  expect cells.spots().all(spot => cells.owner(spot) == bubble_in(player, spot.x))
 
   var stripes = List<(Int, Int)>()
   for column in 0..cells.width {
-    if column > 0 and @bubble_in(column) == @bubble_in(column - 1) { continue }
-    stripes.push((column, (@soap().bubble(@bubble_in(column)).air + 128) / 256))
+    if column > 0 and bubble_in(player, column) == bubble_in(player, column - 1) { continue }
+    stripes.push((column, (player.soap().bubble(bubble_in(player, column)).air + 128) / 256))
   }
 
-  expect stripes.size == @bubbles()
+  expect stripes.size == player.bubbles()
   stripes
 }
 
 test "c cuts a bubble at the straw, and p makes it whole again" {
   var player = Player.alone()
-  tint = player.tint_in(0)
+  tint = tint_in(player, 0)
   player.press(click(20, 11) + "c")
-  expect player.stripes() == [(0, 920), (20, 2760)]
-  expect player.tint_in(20) == tint and player.tint_in(0) != tint
+  expect stripes(player) == [(0, 920), (20, 2760)]
+  expect tint_in(player, 20) == tint and tint_in(player, 0) != tint
 
   player.press("p")
-  expect player.stripes() == [(0, 3680)]
+  expect stripes(player) == [(0, 3680)]
 }
 
 test "a cut's wall shows in the next frame, with color or without" {
@@ -1204,10 +990,10 @@ test "a cut's wall shows in the next frame, with color or without" {
 
 test "on a tie the right side keeps the tint, and a second cut at the wall is refused" {
   var player = Player.alone()
-  tint = player.tint_in(0)
+  tint = tint_in(player, 0)
   player.press(click(40, 11) + "c")
-  expect player.stripes() == [(0, 1840), (40, 1840)]
-  expect player.tint_in(40) == tint and player.tint_in(0) != tint
+  expect stripes(player) == [(0, 1840), (40, 1840)]
+  expect tint_in(player, 40) == tint and tint_in(player, 0) != tint
 
   before = copy player.soap()
   player.press("c")
@@ -1216,31 +1002,31 @@ test "on a tie the right side keeps the tint, and a second cut at the wall is re
 
 test "c cuts the held bubble, and lets go" {
   var player = Player.alone()
-  tint = player.tint_in(0)
+  tint = tint_in(player, 0)
   player.press(click(40, 11) + "bLLc")
-  expect player.stripes() == [(0, 2576), (56, 1104)] and player.tint_in(0) == tint
+  expect stripes(player) == [(0, 2576), (56, 1104)] and tint_in(player, 0) == tint
   expect player.held() is none and player.says("b grab") and player.marked() == []
 }
 
 test "a cut shares out the air that a bubble has, and not its size" {
   var player = Player.alone()
   player.press(click(20, 11) + "cg")
-  expect player.stripes() == [(0, 460), (20, 3220)]
+  expect stripes(player) == [(0, 460), (20, 3220)]
   player.press(click(50, 11) + "c")
-  expect player.stripes() == [(0, 460), (20, 1610), (50, 1610)]
+  expect stripes(player) == [(0, 460), (20, 1610), (50, 1610)]
 
   player.press(click(1, 11) + "c")
   expect player.footers.last() == too_small_message and player.bubbles() == 3
   player.press(click(2, 11) + "c")
-  expect player.stripes() == [(0, 46), (2, 414), (20, 1610), (50, 1610)] and player.says("c cut")
+  expect stripes(player) == [(0, 46), (2, 414), (20, 1610), (50, 1610)] and player.says("c cut")
 }
 
 test "a side of 24 cells' worth can be cut off, and one of 22 can't" {
   var enough = Player.alone(rows: 13), too_low = Player.alone(rows: 12)
   enough.press(click(1, 5) + "c")
-  expect enough.stripes() == [(0, 24), (1, 1896)]
+  expect stripes(enough) == [(0, 24), (1, 1896)]
   too_low.press(click(1, 5) + "c")
-  expect too_low.stripes() == [(0, 1760)] and too_low.footers.last() == too_small_message
+  expect stripes(too_low) == [(0, 1760)] and too_low.footers.last() == too_small_message
 }
 
 test "a cut leaves the other bubbles alone, and then the foam calms down" {
@@ -1331,17 +1117,17 @@ test "c ends a run of d, even if it's refused" {
   player.press(Mouse.wheel_down.at(column, 11) + "c")
   before = copy player.soap()
   player.press("d")
-  expect player.bubbles() == count and player.losers(before) == [player.bubble_in(column)]
+  expect player.bubbles() == count and player.losers(before) == [bubble_in(player, column)]
 }
 
-fn Player.expect_to_round_off(edit self) {
-  before = copy @soap()
-  @look_away(20s)
-  expect count_bars(@soap()) <= 2
-  expect @bubbles() == before.bubbles.size and @losers(before) == []
+fn expect_to_round_off(edit player: Player) {
+  before = copy player.soap()
+  player.look_away(20s)
+  expect count_bars(player.soap()) <= 2
+  expect player.bubbles() == before.bubbles.size and player.losers(before) == []
 
-  @look_away(10s)
-  expect_only_trembling(@film(20))
+  player.look_away(10s)
+  expect_only_trembling(player.film(20))
 }
 
 test "a giant that's cut into strips rounds off by itself" {
@@ -1353,8 +1139,8 @@ test "a giant that's cut into strips rounds off by itself" {
     player.press(if width == 8 { "Lc" } else { click(cut * width, 11) + "c" })
   }
 
-  expect player.stripes() == List.filled_by(count, at => (at * width, 46 * width))
-  player.expect_to_round_off()
+  expect stripes(player) == List.filled_by(count, at => (at * width, 46 * width))
+  expect_to_round_off(edit player)
 }
 
 test "the bars that a low or narrow window is stretched into round off by themselves" {
@@ -1363,13 +1149,13 @@ test "the bars that a low or narrow window is stretched into round off by themse
   var player = Player.settled(columns, rows, seed: u64(each(1..=3)))
   player.resize(80, 24)
   expect player.bubbles() == 10
-  player.expect_to_round_off()
+  expect_to_round_off(edit player)
 }
 
 test "halves that have no room to round off calm down" {
   var player = Player.alone(rows: 5)
   player.press(click(40, 2) + "c")
-  expect player.stripes() == [(0, 320), (40, 320)]
+  expect stripes(player) == [(0, 320), (40, 320)]
   player.look_away(10s)
 
   // So short a wall has to be watched for longer, to get a fair average.
@@ -1389,7 +1175,7 @@ test "holding d ends one bubble though the keyboard is slow to repeat" {
   expect player.bubbles() == 23 and player.says(gone_message)
 
   player.pause(800ms)
-  player.expect_to_draw(player.under_straw())
+  expect_to_draw(edit player, player.under_straw())
 }
 
 type LongPauseMs = Int where 0 <= it <= 1500
@@ -1408,17 +1194,17 @@ test "a run of the key or the wheel ends at a pause of over three quarters of a 
 }
 
 // Starts a bubble on the left edge of a giant, and returns it once it has had this long to swell.
-fn Player.start_on_edge(edit self, row: Int, time: Duration) -> Id {
-  @press(click(0, row) + "n")
-  id = @under_straw()
-  @pause(time)
+fn start_on_edge(edit player: Player, row: Int, time: Duration) -> Id {
+  player.press(click(0, row) + "n")
+  id = player.under_straw()
+  player.pause(time)
   id
 }
 
 test "of the pieces above and below a small bubble, the one at the straw is cut off" {
   var player = Player.alone()
   giant = player.under_straw()
-  small = player.start_on_edge(13, 2s)
+  small = start_on_edge(edit player, 13, 2s)
   (row, near_y, far_y) = each((22, 45, 0), (2, 0, 45))
   player.press(click(4, row) + "c")
   expect player.bubbles() == 3
@@ -1433,7 +1219,7 @@ test "of the pieces above and below a small bubble, the one at the straw is cut 
 
 test "a cut is refused if the piece at the straw is too small" {
   var player = Player.alone()
-  _ = player.start_on_edge(11, 3s)
+  _ = start_on_edge(edit player, 11, 3s)
   player.press(click(1, 21) + "c")
   expect player.footers.last() == too_small_message and player.bubbles() == 2
 }
