@@ -443,7 +443,7 @@ fn least_half(spots: [Spot], near: Spot, far: Spot) -> Int {
   spots.size - reached(spots.filter(spot => not piece.has(spot)), far).size
 }
 
-// Cuts the chosen bubble, and checks the result against the ticket's words.
+// Cuts the chosen bubble, and checks the result against the rules in README.md and NOTES.md.
 fn expect_fair_cut(edit toy: App) {
   before = copy toy
   var refusal: Refusal? = none

@@ -20,6 +20,10 @@ pub spec fn is_on_one_side(cells: Cells, pen: SpecSet<Spot>) -> Bool {
 }
 
 // Cells are joined if no fence can part them without running between two of them.
+//
+// This is `pieces.is_one_piece` for a loose set of cells. A cut needs that, since its sides and
+// halves aren't bubbles of any grid until it's done. `being_a_bubble` proves that the two agree,
+// which takes a cut's proof from the old bubble to its halves, and from those to the new bubbles.
 pub spec fn are_joined(cells: Cells) -> Bool {
   every pen: SpecSet<Spot> {
     if is_uncut(cells, pen) { is_on_one_side(cells, pen) }

@@ -1,4 +1,8 @@
 // What it means for a bubble to be in one piece, and whether it can lose a cell and stay so.
+//
+// Here a bubble is the cells of a grid that have its id, since that's what the physics changes, one
+// cell at a time. halves.stet says the same of a loose set of cells, as `are_joined`. The lemma
+// `halves.being_a_bubble` proves that the two agree.
 part proofs/pieces
 
 import ./grid { Direction, Grid, Id, Spot }

@@ -3,7 +3,6 @@
 //   what the mouse does outside the window, even letting go of the left button.
 // - A drag that the next report overtakes. The view runs for each, so in a large window a fast hand
 //   would leave the straw seconds behind.
-import colors { ColorSupport }
 import screen_io { ScreenIo }
 import extra/tui { MouseAction }
 
@@ -35,18 +34,10 @@ fn thin_out(input: [u8]) -> List<u8> {
 pub data Filtered {}
 
 pub Filtered is ScreenIo {
+  forward size, palette, is_full_screen, hold, release, draw, write, wait_for_resize, suspend
+
   fn read(self, max_bytes: Size) -> ScreenIo.read {
     answer = ScreenIo.read(max_bytes)
     if answer is :bytes(input) { :bytes(thin_out(input)) } else { answer }
   }
-
-  fn size(self) -> (Int, Int) { ScreenIo.size() }
-  fn palette(self) -> ColorSupport { ScreenIo.palette() }
-  fn is_full_screen(self) -> Bool { ScreenIo.is_full_screen() }
-  fn hold(self) { ScreenIo.hold() }
-  fn release(self) { ScreenIo.release() }
-  fn draw(self, text: Str) -> ScreenIo.draw { ScreenIo.draw(text) }
-  fn write(self, text: Str) { ScreenIo.write(text) }
-  fn wait_for_resize(self) -> ScreenIo.wait_for_resize { ScreenIo.wait_for_resize() }
-  fn suspend(self) -> ScreenIo.suspend { ScreenIo.suspend() }
 }

@@ -87,14 +87,12 @@ const stride = 4
 
 // The foam gets all of the screen that the help leaves.
 fn window_for(screen: (Int, Int)) -> Window {
-  // The foam has the whole width and at least two thirds of the rows, at two cells to a row.
+  // The foam has the whole width and at least two thirds of the rows, at two cells to a row. So
+  // any screen that has a row has a row of foam.
   claim result.width == screen.0
   claim if screen.1 >= 0 {
     2 * (screen.1 - screen.1 / 3) <= result.height <= 2 * screen.1
   }
-
-  // Any screen that has a row has a row of foam.
-  claim if screen.1 >= 1 { result.height >= 2 }
 
   (columns, rows) = screen
   picture.window_for(Size(columns), Size(rows - help_rows(columns, rows, is_holding: false).size))
