@@ -3,5 +3,5 @@ stet 55 sha384:26ddffcae810c9e652173bd82c143449b901fbec22662ef3d37be99e9c436ea6b
 // All that this program may access. If its code needs more, stet check says what to add.
 limits src/main.stet
   may run nothing
-  // Walls move only by being weighed, or when a resize redraws them.
+  // Walls move only by being weighed, or when a resize stretches them.
   only src/physics, src/stretch may use src/foam.Foam.shift_wall

@@ -63,7 +63,7 @@ test "the tray stays full, and no bubble gets too small" (breaths: List<(Bool, u
   }
 }
 
-// Draws each cell of a picture twelve times as tall, so that two of them hold the least air.
+// Makes each cell of a picture twelve times as tall, so that two of them hold the least air.
 fn tall(picture: [Str]) -> Foam { foam_of(picture.flat_map(row => List.filled(12, row))) }
 
 test "a cut shares the air by cells, and the smaller half is the new bubble, or the left on a tie" {

@@ -48,7 +48,7 @@ const run_pause = 750ms
 
 // Draws that follow one another closely. They all come out of the bubble that the first was on,
 // which may have slipped from under the straw since, or be gone.
-data Run { bubble: Id, last_press: Duration }
+data DrawRun { bubble: Id, last_press: Duration }
 
 // The part of the tray that's on the screen, in cells.
 pub data Window { width: Size, height: Size }
@@ -94,7 +94,7 @@ pub type App {
   haul_ticks_left: Int = 0,
   bar_watch: Watch = Watch.off(),
   last_start: Duration? = none,
-  draw_run: Run? = none,
+  draw_run: DrawRun? = none,
   rng: Rng,
 }
   // The straw is never off the screen.
@@ -334,7 +334,7 @@ pub fn App.act(edit self, action: Action, now: Duration) {
     == if action != :draw {
       none
     } else if drawn_bubble(old self, now) is some(id) {
-      some(Run { bubble: id, last_press: now })
+      some(DrawRun { bubble: id, last_press: now })
     } else {
       old @draw_run
     }
@@ -383,7 +383,7 @@ pub fn App.act(edit self, action: Action, now: Duration) {
     }
     :draw => {
       id = @draw_target(now)
-      @draw_run = Run { bubble: id, last_press: now }
+      @draw_run = DrawRun { bubble: id, last_press: now }
       if not @soap.bubbles.has(id) { fail Refusal.gone }
       if air.is_closing_in(@soap, id) { fail Refusal.closing_in }
       air.draw(edit @soap, id, usual / 4)

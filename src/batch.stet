@@ -54,7 +54,7 @@ pub fn portion(amount: Int, weight: Int, weight_left: Int) -> Int {
   amount * weight / weight_left
 }
 
-// Returns a tray of specks, which hold enough air between them to fill it.
+// Returns a tray of one-cell bubbles, which hold enough air between them to fill it.
 pub fn pour(width: Size, height: Size, edit rng: Rng) -> Foam {
   require max_bubbles(width, height) >= 1
   claim is_full(result) and 1 <= result.bubbles.size <= max_bubbles(width, height)

@@ -7,7 +7,7 @@ import ./pieces { are_side_by_side }
 pub type Cells = Set<Spot>
 
 // Whether a fence around `pen` never runs between two of these cells.
-pub spec fn is_uncut(cells: Cells, pen: SpecSet<Spot>) -> Bool {
+pub spec fn fence_misses(cells: Cells, pen: SpecSet<Spot>) -> Bool {
   every a: Spot, b: Spot {
     if are_side_by_side(a, b) and cells.has(a) and cells.has(b) { pen.has(a) == pen.has(b) }
   }
@@ -26,7 +26,7 @@ pub spec fn is_on_one_side(cells: Cells, pen: SpecSet<Spot>) -> Bool {
 // which takes a cut's proof from the old bubble to its halves, and from those to the new bubbles.
 pub spec fn are_joined(cells: Cells) -> Bool {
   every pen: SpecSet<Spot> {
-    if is_uncut(cells, pen) { is_on_one_side(cells, pen) }
+    if fence_misses(cells, pen) { is_on_one_side(cells, pen) }
   }
 }
 

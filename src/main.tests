@@ -20,7 +20,7 @@ test "q quits, and the terminal is put back" {
   expect Stdout.out.contains("quit")
 }
 
-test "the foam is drawn in the colors that the terminal has" {
+test "the foam is painted in the colors that the terminal has" {
   run_as_written()
   Env.vars["TERM"] = "xterm-256color"
   (name, value, is_true_color, is_numbered) = each(

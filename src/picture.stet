@@ -1,4 +1,4 @@
-// Draws the foam in characters. A character is about twice as tall as it's wide, so each shows two
+// Paints the foam in characters. A character is about twice as tall as it's wide, so each shows two
 // square cells, one above the other.
 import colors { ColorSupport }
 import extra/tui { Frame, Style }
@@ -9,7 +9,7 @@ import ./shading { Rgb }
 // The straw's shaft runs up and to the right of its tip, for this many characters.
 const shaft_length = 3
 
-pub fn window_for(columns: Size, rows: Size) -> Window {
+pub fn window_of_characters(columns: Size, rows: Size) -> Window {
   Window { width: columns, height: 2 * rows }
 }
 
@@ -26,7 +26,7 @@ pub type Painting { pub readonly frame: Frame, shades: List<List<Rgb>>? }
 pub fn paint(toy: App, palette: ColorSupport) -> Painting {
   var frame = Frame.new((toy.window.width, toy.window.height / 2))
   if not has_pastels(palette) {
-    draw_outlines(edit frame, toy)
+    paint_outlines(edit frame, toy)
     return Painting { frame, shades: none }
   }
 
@@ -35,11 +35,11 @@ pub fn paint(toy: App, palette: ColorSupport) -> Painting {
     shades[spot.y][spot.x] = shades[spot.y][spot.x].mixed(shading.white, percent)
   }
 
-  draw_in_color(edit frame, shades)
+  paint_in_color(edit frame, shades)
   Painting { frame, shades }
 }
 
-pub fn draw_straw(edit frame: Frame, toy: App, painting: Painting) {
+pub fn paint_straw(edit frame: Frame, toy: App, painting: Painting) {
   if toy.window.height == 0 { return }
   tip_style = if painting.shades is none {
     Style { bold: true }
@@ -69,7 +69,7 @@ fn Painting.shaft_style(self, column: Int, row: Int) -> Style {
 // About how light a color looks, from 0 to 255.
 fn luma(shade: Rgb) -> Int { (3 * shade.red + 6 * shade.green + shade.blue) / 10 }
 
-fn draw_in_color(edit frame: Frame, shades: [List<Rgb>]) {
+fn paint_in_color(edit frame: Frame, shades: [List<Rgb>]) {
   for row in 0..frame.rows {
     for column in 0..frame.columns {
       (upper, lower) = (shades[2 * row][column], shades[2 * row + 1][column])
@@ -92,7 +92,7 @@ table half_blocks(has_upper: Bool, has_lower: Bool) -> Str {
 }
 
 // The held bubble is shaded in, wherever that hides no wall.
-fn draw_outlines(edit frame: Frame, toy: App) {
+fn paint_outlines(edit frame: Frame, toy: App) {
   cells = toy.soap.cells
   for row in 0..frame.rows {
     for column in 0..frame.columns {
@@ -104,7 +104,7 @@ fn draw_outlines(edit frame: Frame, toy: App) {
   }
 }
 
-// A wall is drawn on the cell above it or to its left, so that it's one cell thick.
+// A wall is painted on the cell above it or to its left, so that it's one cell thick.
 fn is_outline(cells: Grid, spot: Spot) -> Bool {
   [spot.step(:right), spot.step(:down)].any(
     next => cells.has(next) and cells.owner(next) != cells.owner(spot)

@@ -30,7 +30,7 @@ test "every wall reaches the screen as a dark line, with two sides that can be t
   seed: u32,
 ) {
   palette = each(ColorSupport.true_color, :ansi256)
-  var toy = App.new(window_for(40, 10), seed)
+  var toy = App.new(window_of_characters(40, 10), seed)
 
   // A foam that's still growing, one that's at rest, and then ones that are disturbed.
   for ticks in [30, 60] {

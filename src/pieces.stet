@@ -14,7 +14,7 @@ pub spec fn are_side_by_side(a: Spot, b: Spot) -> Bool {
 }
 
 // Whether a fence around `pen` never runs between two of the bubble's cells.
-pub spec fn is_uncut(cells: Grid, id: Id, pen: SpecSet<Spot>) -> Bool {
+pub spec fn fence_misses(cells: Grid, id: Id, pen: SpecSet<Spot>) -> Bool {
   every a: Spot, b: Spot {
     if are_side_by_side(a, b) and cells.owner(a) == id and cells.owner(b) == id {
       pen.has(a) == pen.has(b)
@@ -29,10 +29,10 @@ pub spec fn is_on_one_side(cells: Grid, id: Id, pen: SpecSet<Spot>) -> Bool {
   }
 }
 
-// A bubble is in one piece if no fence can part its cells without cutting through it.
+// A bubble is in one piece if no fence can part its cells without running through it.
 pub spec fn is_one_piece(cells: Grid, id: Id) -> Bool {
   every pen: SpecSet<Spot> {
-    if is_uncut(cells, id, pen) { is_on_one_side(cells, id, pen) }
+    if fence_misses(cells, id, pen) { is_on_one_side(cells, id, pen) }
   }
 }
 
@@ -51,8 +51,8 @@ pub spec fn is_present(cells: Grid, id: Id) -> Bool {
   any spot: Spot { cells.owner(spot) == id }
 }
 
-// Like `is_uncut`, for the bubble without one of its cells.
-spec fn is_uncut_without(cells: Grid, id: Id, spot: Spot, pen: SpecSet<Spot>) -> Bool {
+// Like `fence_misses`, for the bubble without one of its cells.
+spec fn fence_misses_without(cells: Grid, id: Id, spot: Spot, pen: SpecSet<Spot>) -> Bool {
   every a: Spot, b: Spot {
     if are_side_by_side(a, b)
         and a != spot
@@ -67,7 +67,7 @@ spec fn is_uncut_without(cells: Grid, id: Id, spot: Spot, pen: SpecSet<Spot>) ->
 // Whether the bubble joins these two cells without going through `spot`.
 spec fn are_joined_without(cells: Grid, id: Id, spot: Spot, a: Spot, b: Spot) -> Bool {
   every pen: SpecSet<Spot> {
-    if is_uncut_without(cells, id, spot, pen) { pen.has(a) == pen.has(b) }
+    if fence_misses_without(cells, id, spot, pen) { pen.has(a) == pen.has(b) }
   }
 }
 

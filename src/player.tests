@@ -186,7 +186,7 @@ pub fn Player.says(self, words: Str) -> Bool {
   @footers.last() is some(footer) and footer.contains(words)
 }
 
-// Returns the column and the row at which the straw's tip is drawn.
+// Returns the column and the row at which the straw's tip is painted.
 pub fn Player.tip(self) -> (Int, Int)? {
   for row, line in @screen.text().lines() {
     if line.char_list().find('◉') is some(column) { return (column, row) }

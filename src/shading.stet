@@ -41,7 +41,7 @@ fn is_dot(spot: Spot) -> Bool { spot.y % 2 == 0 and (spot.x + spot.y) % 4 == 0 }
 
 data Glint { x: F64, y: F64, radius: F64 }
 
-// Light comes from the top left. A glint has few steps, so that a tremble redraws few characters.
+// Light comes from the top left. A glint has few steps, so that a tremble repaints few characters.
 fn Glint.percent_at(self, spot: Spot) -> Int {
   reach = ((F64(spot.x) - @x).powi(2) + (F64(spot.y) - @y).powi(2)) / @radius.powi(2)
   if reach < 0.2 { 85 } else if reach < 0.55 { 50 } else if reach < 1.0 { 22 } else { 0 }

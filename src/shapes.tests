@@ -66,7 +66,7 @@ pub fn average(soap: Foam, measure: fn(Grid, Id) -> F64) -> F64 {
   sum / F64(cells)
 }
 
-// Returns the bubbles that look like two or more. A cell beside a wall is drawn as wall, so these
+// Returns the bubbles that look like two or more. A cell beside a wall is painted as wall, so these
 // are the ones whose other cells fall into several parts, of at least four cells each.
 pub fn looking_split(cells: Grid) -> List<Id> {
   var seen = List.filled(cells.height, List.filled(cells.width, false)), parts = Map<Id, Int>()

@@ -4,7 +4,7 @@ import ./batch { capacity, least_air }
 import ./foam { Foam }
 import ./grid { Direction, Grid, Id, Spot }
 
-// Returns the same bubbles, with about the same shapes and shares. Shrinking can cut a thin part
+// Returns the same bubbles, with about the same shapes and shares. Shrinking can break a thin part
 // off a bubble's outline. That part is left empty, for the physics to fill.
 pub fn stretch(soap: Foam, width: Size, height: Size) -> Foam {
   require batch.max_bubbles(width, height) >= soap.bubbles.size

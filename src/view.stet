@@ -1,7 +1,7 @@
 // What the screen shows, and what each key and the mouse do.
 import colors { ColorSupport }
 import extra/term_ui as ui
-import extra/tui { Frame, Key, MouseEvent, Run, Style }
+import extra/tui { Frame, Key, MouseEvent, Style }
 import ./app { Action, App, Refusal, Window }
 import ./grid { Direction, Spot }
 import ./picture { Painting }
@@ -58,7 +58,7 @@ pub type State {
 }
 
 pub fn State.new(screen: (Int, Int), palette: ColorSupport, seed: u64) -> State {
-  toy = App.new(window_for(screen), seed)
+  toy = App.new(window_above_help(screen), seed)
   State { painting: Frozen.of(picture.paint(toy, palette)), toy, palette }
 }
 
@@ -86,7 +86,7 @@ table move_keys(direction: Direction) -> (Key, Char, Char) {
 const stride = 4
 
 // The foam gets all of the screen that the help leaves.
-fn window_for(screen: (Int, Int)) -> Window {
+fn window_above_help(screen: (Int, Int)) -> Window {
   // The foam has the whole width and at least two thirds of the rows, at two cells to a row. So
   // any screen that has a row has a row of foam.
   claim result.width == screen.0
@@ -95,7 +95,10 @@ fn window_for(screen: (Int, Int)) -> Window {
   }
 
   (columns, rows) = screen
-  picture.window_for(Size(columns), Size(rows - help_rows(columns, rows, is_holding: false).size))
+  picture.window_of_characters(
+    Size(columns),
+    Size(rows - help_rows(columns, rows, is_holding: false).size),
+  )
 }
 
 // This runs again after every key or timer, so change the state only inside a handler, such as
@@ -126,7 +129,7 @@ pub fn show(edit state: State, now: Duration) {
 
   ui.with_size((columns, rows) => {
     // This is safe outside a handler, since a second pass finds nothing to change.
-    window = window_for((columns, rows))
+    window = window_above_help((columns, rows))
     if window != state.toy.window {
       state.toy.resize(window)
       state.repaint()
@@ -134,8 +137,8 @@ pub fn show(edit state: State, now: Duration) {
 
     ui.canvas((edit frame) => {
       frame.put_frame(0, 0, state.painting.frame)
-      picture.draw_straw(edit frame, state.toy, state.painting)
-      draw_footer(edit frame, window.height / 2, state)
+      picture.paint_straw(edit frame, state.toy, state.painting)
+      paint_footer(edit frame, window.height / 2, state)
     })
   })
 }
@@ -196,10 +199,10 @@ fn nearest_upper_cell(window: Window, column: Int, row: Int) -> Spot {
   Spot { x: max(min(column, window.width - 1), 0), y: 2 * max(min(row, window.height / 2 - 1), 0) }
 }
 
-// The help's rows are the last of the frame, which cuts off a message that needs more.
-fn draw_footer(edit frame: Frame, top: Int, state: State) {
+// The help's rows are the last of the frame, which clips a message that needs more.
+fn paint_footer(edit frame: Frame, top: Int, state: State) {
   rows = if state.refusal is some(reason) and explain(reason) is some(text) {
-    tui.wrap([Run { text }], frame.columns)
+    tui.wrap([tui.Run { text }], frame.columns)
   } else {
     help_rows(frame.columns, frame.rows, state.is_holding())
   }
@@ -209,7 +212,7 @@ fn draw_footer(edit frame: Frame, top: Int, state: State) {
 
 // The help takes at most a third of the screen's rows. It gives up entries from its end until it
 // fits, but keeps the one for quitting.
-fn help_rows(columns: Int, rows: Int, is_holding: Bool) -> List<List<Run>> {
+fn help_rows(columns: Int, rows: Int, is_holding: Bool) -> List<List<tui.Run>> {
   claim result.is_empty() or 3 * result.size <= rows
 
   var entries: List<(Text, Text)> = [("←↓↑→", "")]
@@ -228,8 +231,8 @@ fn help_rows(columns: Int, rows: Int, is_holding: Bool) -> List<List<Run>> {
 }
 
 // Lays out the keys in as many rows as they need, and never parts a key from its word.
-fn lay_out(entries: [(Text, Text)], columns: Int) -> List<List<Run>> {
-  var rows = List<List<Run>>(), room = 0
+fn lay_out(entries: [(Text, Text)], columns: Int) -> List<List<tui.Run>> {
+  var rows = List<List<tui.Run>>(), room = 0
   for (key, word) in entries {
     label = if word.is_empty() { "" } else { " {word}" }
     width = key.char_count() + label.size
@@ -239,8 +242,8 @@ fn lay_out(entries: [(Text, Text)], columns: Int) -> List<List<Run>> {
     }
 
     rows[rows.size - 1].extend([
-      Run { text: key, style: Style { bold: true } },
-      Run { text: "{label}  ", style: Style { dim: true } },
+      tui.Run { text: key, style: Style { bold: true } },
+      tui.Run { text: "{label}  ", style: Style { dim: true } },
     ])
     room -= width + 2
   }

@@ -31,7 +31,7 @@ test "the foam grows until it fills the screen with color, and keeps trembling" 
   expect player.screen.runs() != rows
 }
 
-test "without enough colors, every wall is drawn as a line, and the held bubble is shaded at once" {
+test "without enough colors, every wall is painted as a line, and the held bubble is shaded at once" {
   var player = Player.small(each(ColorSupport.ansi16, :no_color, :plain))
   for is_held in [false, true, false] {
     player.expect_outlines()
@@ -88,7 +88,7 @@ test "s roughens the walls, and moves no air" {
   expect before.bubbles.all((id, bubble) => after.bubble(id).air == bubble.air)
 }
 
-test "f pours a batch of new specks, which a shake from before doesn't reach" {
+test "f pours a batch of one-cell bubbles, which a shake from before doesn't reach" {
   var calm = Player.small(), shaken = Player.small()
   calm.press("f")
   shaken.press("sf")
@@ -105,7 +105,7 @@ test "the straw stands out from its background" {
   expect run.style.color == :rgb(48, 40, 88) and run.style.background == :rgb(255, 255, 255)
 }
 
-test "a resize redraws the foam at once, with the straw over the same bubble" {
+test "a resize repaints the foam at once, with the straw over the same bubble" {
   var player = Player.small()
   id = player.under_straw()
   player.resize(80, 21)
@@ -161,8 +161,8 @@ test "a key that can't work says why, for a moment" {
   expect player.screen.text().contains("q quit")
 }
 
-test "the foam isn't disturbed by being drawn" {
-  expect Player.new(40, 13).soap() == App.new(window_for((40, 13)), 1).soap
+test "the foam isn't disturbed by being painted" {
+  expect Player.new(40, 13).soap() == App.new(window_above_help((40, 13)), 1).soap
 }
 
 test "the foam follows the window, and survives one that's too small for it" {
@@ -178,7 +178,7 @@ test "the foam follows the window, and survives one that's too small for it" {
   expect player.tip() is not none and player.screen.text().contains("q quit")
 }
 
-test "a screen of any size can be drawn, whatever is pressed" (
+test "a screen of any size can be painted, whatever is pressed" (
   columns: u8,
   rows: u8,
   choices: List<u8>,

@@ -1,4 +1,4 @@
-// Types into the built program, PROGRAM, on a terminal of its own, and checks what it draws.
+// Types into the built program, PROGRAM, on a terminal of its own, and checks what it paints.
 //
 // Whole screens are tested with a ui.Session, in src/view.tests.
 import exec

@@ -28,7 +28,7 @@ proof fn being_the_only_piece(piece: Cells, cells: Cells) {
   }
 
   // A fence around the piece misses the cells.
-  prove is_uncut(cells, SpecSet.of(piece.keys()))
+  prove fence_misses(cells, SpecSet.of(piece.keys()))
 }
 
 // Without one of the pieces that hang on a core, the rest are still joined through that core.
@@ -45,13 +45,13 @@ proof fn hanging_on(whole: Cells, core: Cells, others: Cells, piece: Cells, rest
   spec hub = core.keys()[0]
   spec around = SpecSet.of(piece.keys())
   prove every pen: SpecSet<Spot> {
-    if are_joined(whole) and is_uncut(rest, pen) { is_on_one_side(rest, pen) }
+    if are_joined(whole) and fence_misses(rest, pen) { is_on_one_side(rest, pen) }
   } by {
     // The piece touches only the core. So with the piece moved to the core's side, the fence
-    // doesn't cut the whole.
-    prove is_uncut(core, pen)
+    // misses the whole.
+    prove fence_misses(core, pen)
     moved = if pen.has(hub) { pen.union(around) } else { pen.difference(around) }
-    prove is_uncut(whole, moved)
+    prove fence_misses(whole, moved)
   }
 }
 

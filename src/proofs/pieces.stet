@@ -7,14 +7,13 @@ proof fn losing_a_cell(before: Grid, after: Grid, spot: Spot, id: Id) {
   claim is_one_piece(after, id) and is_present(after, id)
 
   prove every hub: Spot, pen: SpecSet<Spot> {
-    if is_bypass(before, id, spot, hub) and is_uncut(after, id, pen) {
+    if is_bypass(before, id, spot, hub) and fence_misses(after, id, pen) {
       is_on_one_side(after, id, pen)
     }
   } by {
-    // Move the fence so that the lost cell is on the hub's side. Then it doesn't cut the old
-    // bubble.
+    // Move the fence so that the lost cell is on the hub's side. Then it misses the old bubble.
     moved = if pen.has(hub) { pen.with_key(spot) } else { pen.without(spot) }
-    prove is_uncut(before, id, moved)
+    prove fence_misses(before, id, moved)
   }
 }
 
@@ -34,10 +33,10 @@ pub proof fn merging(before: Grid, after: Grid, kept: Id, popped: Id, near: Spot
   claim is_one_piece(after, kept)
 
   prove every pen: SpecSet<Spot> {
-    if is_uncut(after, kept, pen) { is_on_one_side(after, kept, pen) }
+    if fence_misses(after, kept, pen) { is_on_one_side(after, kept, pen) }
   } by {
     // A fence that misses the merged bubble misses both halves.
-    prove is_uncut(before, kept, pen) and is_uncut(before, popped, pen)
+    prove fence_misses(before, kept, pen) and fence_misses(before, popped, pen)
 
     // The popped wall ties them together.
     prove pen.has(near) == pen.has(far)
