@@ -2,10 +2,10 @@
 // is a share that the others give up.
 part proofs/air
 
-import ./batch { all_have_enough, capacity, is_full, least_air }
 import ./foam { Air, Bubble, Foam, air_per_cell, total_air }
 import ./grid { Id, Spot }
 import ./halves { Cells }
+import ./tray { all_have_enough, capacity, is_full, least_air }
 
 // The most cells that a bubble may cover when it's emptied. A larger one would leave a hole.
 const bead_cells = 32
@@ -203,7 +203,7 @@ fn share_of(bubble: Bubble, cells: Int) -> Int {
 pub fn has_room(soap: Foam) -> Bool {
   claim result == (48 * (soap.bubbles.size + 1) <= soap.cells.width * soap.cells.height)
 
-  soap.bubbles.size < batch.max_bubbles(soap.cells.width, soap.cells.height)
+  soap.bubbles.size < tray.max_bubbles(soap.cells.width, soap.cells.height)
 }
 
 // Whether any other bubble has air that it could give up to this one.
@@ -273,7 +273,7 @@ pub fn share_the_rest(edit soap: Foam, fixed: Id?) {
 
     // Each takes its part of what's still missing, so that nothing is lost to rounding.
     air = soap.bubble(id).air
-    part = batch.portion(missing, air - reserved, weight_left)
+    part = tray.portion(missing, air - reserved, weight_left)
     soap.set_air(id, air + part)
     missing -= part
     weight_left -= air - reserved

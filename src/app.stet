@@ -11,6 +11,7 @@ import ./pull { Pull }
 import ./spray { Spray }
 import ./stretch
 import ./tints { Tints }
+import ./tray
 
 // The time between calls of `tick`.
 pub const tick_time = 33ms
@@ -100,7 +101,7 @@ pub type App {
   // The straw is never off the screen.
   claim 0 <= @straw.x < max(@window.width, 1) and 0 <= @straw.y < max(@window.height, 1)
   // The air exactly fills the tray, and no bubble has less than 24 cells' worth.
-  claim batch.is_full(@soap)
+  claim tray.is_full(@soap)
   claim fits(@soap, @window)
   // Bubbles that touch never have the same tint.
   claim tints.tell_apart(@soap.cells, @tints)
@@ -126,7 +127,7 @@ pub fn App.new(window: Window, seed: u64) -> App {
 }
 
 fn pour(window: Window, edit rng: Rng) -> Foam {
-  claim batch.is_full(result) and fits(result, window)
+  claim tray.is_full(result) and fits(result, window)
 
   (width, height) = tray_size(window, 1)
   batch.pour(width, height, edit rng)
@@ -137,7 +138,7 @@ fn tray_size(window: Window, bubbles: Int) -> (Size, Size) {
   claim result.0 >= window.width and result.1 >= window.height
 
   var width = window.width, height = window.height
-  while batch.max_bubbles(width, height) < bubbles {
+  while tray.max_bubbles(width, height) < bubbles {
     if width < height { width += 1 } else { height += 1 }
   }
 
@@ -243,7 +244,7 @@ pub fn App.act(edit self, action: Action, now: Duration) {
         and not @soap.bubbles.has(id) {
       action == :draw
         and drawn_bubble(old self, now) == id
-        and (old @soap.bubbles)[id].air <= batch.least_air
+        and (old @soap.bubbles)[id].air <= tray.least_air
         and (old @soap.cells).area(id) <= 32
     }
   }

@@ -1,16 +1,16 @@
 // Moves a foam to a tray of another size, as when the terminal is resized.
 import ./air { same_bubbles }
-import ./batch { capacity, least_air }
 import ./foam { Foam }
 import ./grid { Direction, Grid, Id, Spot }
+import ./tray { capacity, least_air }
 
 // Returns the same bubbles, with about the same shapes and shares. Shrinking can break a thin part
 // off a bubble's outline. That part is left empty, for the physics to fill.
 pub fn stretch(soap: Foam, width: Size, height: Size) -> Foam {
-  require batch.max_bubbles(width, height) >= soap.bubbles.size
+  require tray.max_bubbles(width, height) >= soap.bubbles.size
   proved require soap.bubbles.size >= 1
   claim same_bubbles(soap.bubbles, result.bubbles) and result.bubbles.size == soap.bubbles.size
-  claim batch.is_full(result) and result.cells.width == width and result.cells.height == height
+  claim tray.is_full(result) and result.cells.width == width and result.cells.height == height
 
   var stretched = Foam.new(width, height)
   outline = scaled(soap.cells, stretched.cells)
@@ -21,7 +21,7 @@ pub fn stretch(soap: Foam, width: Size, height: Size) -> Foam {
     }
 
     invariant stretched.bubbles.size + _rest.size() == soap.bubbles.size
-    invariant batch.all_have_enough(stretched.bubbles)
+    invariant tray.all_have_enough(stretched.bubbles)
 
     share = bubble.air * capacity(outline) / capacity(soap.cells)
     stretched.plant(id, max(share, least_air), stretched.nearest_free(seeds[id]))

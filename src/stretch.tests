@@ -1,4 +1,5 @@
 import random
+import ./batch
 import ./foam { air_per_cell }
 import ./helpers { foam_of, grid_of, is_sound }
 import ./physics { run_sweeps }
