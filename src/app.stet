@@ -1,8 +1,11 @@
 // The toy's state, and what the user can do to it. This module knows nothing about the terminal.
+part ticks
+
 import random { Rng }
 import ./air
 import ./bars { Watch }
 import ./batch
+import ./countdown { Countdown, is_one_tick_on }
 import ./foam { Foam }
 import ./grid { Direction, Grid, Id, Spot }
 import ./lobes
@@ -13,35 +16,9 @@ import ./stretch
 import ./tints { Tints }
 import ./tray
 
-// The time between calls of `tick`.
-pub const tick_time = 33ms
-
-// A shake lasts about three seconds. At its height it adds this much jitter, and this many sweeps
-// to each tick, which is enough for bubbles to slip past each other.
-const shake_ticks = 90
-const shake_jitter = 18.0
-const shake_sweeps = 8
-
 // The least time between new bubbles. A key that repeats at least twice a second then starts at
 // least two a second, which a longer pause wouldn't allow at every rate of repeats.
 const start_pause = 250ms
-
-// A new bubble stretches the last one into a thin shell. At the usual pace those pile up, above all
-// at an edge, so for half a second each tick adds this many sweeps around the straw. They cover the
-// room of this many bubbles, since those near the straw need somewhere to go.
-const swell_ticks = 15
-const swell_sweeps = 6
-const swell_bubbles = 16
-
-// At the usual pace, a held bubble would take many seconds to cross the screen. So until it
-// arrives, each tick adds this many sweeps around it. They cover twice its width, and the room of
-// this many bubbles more, for its neighbors to part and close behind it.
-const haul_sweeps = 10
-const haul_bubbles = 8
-
-// Those sweeps go on for this many ticks after a grab or a move, which is time enough to cross the
-// window. A bubble that's still on its way is wedged, and mustn't keep the foam from calming down.
-fn Window.haul_ticks(self) -> Int { @width + @height }
 
 // A terminal doesn't say when a key is let go, so a run of draws ends at a pause longer than this.
 // A keyboard can wait 660 ms before it starts to repeat.
@@ -90,9 +67,9 @@ pub type App {
   pub readonly straw: Spot,
   pub readonly held: Id? = none,
   pub readonly spray: Spray = Spray.new(),
-  shake_ticks_left: Size = 0,
-  swell_ticks_left: Size = 0,
-  haul_ticks_left: Int = 0,
+  shaking: Countdown = Countdown.off(),
+  swelling: Countdown = Countdown.off(),
+  hauling: Countdown = Countdown.off(),
   bar_watch: Watch = Watch.off(),
   last_start: Duration? = none,
   draw_run: DrawRun? = none,
@@ -153,60 +130,10 @@ pub fn App.resize(edit self, window: Window) {
   soap = stretch.stretch(@soap, width, height)
   @straw = window.nearest(stretch.scaled_spot(@straw, @soap.cells, soap.cells))
   @window = window
-  @haul_ticks_left = window.haul_ticks()
+  @hauling = window.haul_time()
   @bar_watch = Watch.after_upset()
   @spray = Spray.new()
   @soap = soap
-  @tints = tints.refresh(@soap, @tints)
-}
-
-pub fn App.tick(edit self) {
-  claim foam.same_air(old @soap.bubbles, @soap.bubbles)
-  claim @last_start == old @last_start and @draw_run == old @draw_run and @held == old @held
-
-  // A foam that's left alone stops shaking, whether or not it has rounded off.
-  claim if @haul_ticks_left == old @haul_ticks_left and old @swell_ticks_left == 0 {
-    @bar_watch.ticks_left == max(old @bar_watch.ticks_left - 1, 0)
-  }
-
-  claim if old @bar_watch.ticks_left == 0 {
-    @bar_watch.ticks_left == 0 and @shake_ticks_left == max(old @shake_ticks_left - 1, 0)
-  }
-
-  if @bar_watch.tick(@soap.cells) { @shake_ticks_left = shake_ticks }
-  strength = F64(@shake_ticks_left) / F64(shake_ticks)
-  jitter = physics.calm_jitter + shake_jitter * strength * strength
-  pinched = lobes.find(@soap.cells)
-  tug = if @held is some(id) { Pull.on(@soap.cells, id, @straw) } else { none }
-  for _ in 0..1 + shake_sweeps * @shake_ticks_left / shake_ticks {
-    physics.sweep(edit @soap, pinched, jitter, edit @rng, tug)
-  }
-
-  if tug is some(hauled) and not hauled.has_arrived and @haul_ticks_left > 0 {
-    area = 4 * @soap.bubble(hauled.bubble).area
-      + haul_bubbles * batch.usual_air(@soap.cells) / foam.air_per_cell
-    patch = @soap.cells.patch_around(hauled.middle, area)
-    for _ in 0..haul_sweeps {
-      physics.sweep_patch(edit @soap, pinched, patch, jitter, edit @rng, tug)
-    }
-
-    @haul_ticks_left -= 1
-    @bar_watch.put_off()
-  }
-
-  if @swell_ticks_left > 0 {
-    area = swell_bubbles * batch.usual_air(@soap.cells) / foam.air_per_cell
-    patch = @soap.cells.patch_around(@straw, area)
-    for _ in 0..swell_sweeps {
-      physics.sweep_patch(edit @soap, pinched, patch, jitter, edit @rng, tug)
-    }
-
-    @swell_ticks_left -= 1
-    @bar_watch.put_off()
-  }
-
-  @spray.tick()
-  if @shake_ticks_left > 0 { @shake_ticks_left -= 1 }
   @tints = tints.refresh(@soap, @tints)
 }
 
@@ -222,11 +149,11 @@ pub fn App.move_straw(edit self, direction: Direction, steps: Int) {
 // Puts the straw on the nearest spot in the window. A hand on a mouse wobbles, so this doesn't end
 // a run of draws.
 pub fn App.point_at(edit self, spot: Spot) {
-  claim identical(self, App { ..old self, straw: @straw, haul_ticks_left: @haul_ticks_left })
+  claim identical(self, App { ..old self, straw: @straw, hauling: @hauling })
   claim if 0 <= spot.x < @window.width and 0 <= spot.y < @window.height { @straw == spot }
 
   @straw = @window.nearest(spot)
-  @haul_ticks_left = @window.haul_ticks()
+  @hauling = @window.haul_time()
 }
 
 // Fails with a Refusal, and then changes nothing but the run. `now` is how long the toy has been
@@ -372,7 +299,7 @@ pub fn App.act(edit self, action: Action, now: Duration) {
   match action {
     :grab => {
       @held = @under_straw()
-      @haul_ticks_left = @window.haul_ticks()
+      @hauling = @window.haul_time()
     }
     :drop => @held = none
     :blow | :gust => {
@@ -396,7 +323,7 @@ pub fn App.act(edit self, action: Action, now: Duration) {
       air.start(edit @soap, @unused_id(), @straw, usual / 2)
       @held = none
       @last_start = now
-      @swell_ticks_left = swell_ticks
+      @swelling = Countdown(swell_ticks)
     }
     :cut => {
       id = @target()
@@ -410,13 +337,13 @@ pub fn App.act(edit self, action: Action, now: Duration) {
       @spray.burst(@soap.cells, spot, side, edit @rng)
       @soap.pop(spot, side)
     }
-    :shake => @shake_ticks_left = shake_ticks
+    :shake => @shaking = Countdown(shake_ticks)
     :pour => {
       @soap = pour(@window, edit @rng)
       @tints = Tints()
       @held = none
-      @shake_ticks_left = 0
-      @swell_ticks_left = 0
+      @shaking = Countdown.off()
+      @swelling = Countdown.off()
       @bar_watch = Watch.off()
     }
   }

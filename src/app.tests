@@ -237,7 +237,7 @@ test "the bubbles that a drag or a stream of new ones flattens don't set off a s
     }
 
     toy.tick()
-    expect toy.shake_ticks_left == 0
+    expect not toy.shaking.is_running()
   }
 }
 

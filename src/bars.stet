@@ -1,5 +1,6 @@
 // Notices bubbles that are stuck as long bars. Straight walls that lie side by side are as short as
 // any small shift can make them, so it takes a shake for them to meet and pull in.
+import ./countdown { Countdown, is_one_tick_on }
 import ./grid { Grid, Spot }
 
 // After an upset, most long bubbles round off by themselves within four seconds. From then on the
@@ -15,30 +16,30 @@ const usual_bars = 2
 // promised, since a bubble that's near the limit trembles across it.
 const slimness_limit = 2.8
 
-pub type Watch { pub readonly ticks_left: Size, is_shaking: Bool = false }
+// A Watch only asks for shakes, and the App runs them. `has_found_bars` says whether its last look
+// asked for one. If so, the next asks again for even one bar.
+pub type Watch { pub readonly countdown: Countdown, has_found_bars: Bool = false }
 
-pub fn Watch.off() -> Watch { Watch { ticks_left: 0 } }
+pub fn Watch.off() -> Watch { Watch { countdown: Countdown.off() } }
 
-pub fn Watch.after_upset() -> Watch { Watch { ticks_left: watch_ticks } }
+pub fn Watch.after_upset() -> Watch { Watch { countdown: Countdown(watch_ticks) } }
 
 // Starts the wait again, since a bubble that's being pushed aside is long only for a moment.
 pub fn Watch.put_off(edit self) {
-  if @ticks_left > 0 { self = Watch.after_upset() }
+  if @countdown.is_running() { self = Watch.after_upset() }
 }
 
 // Returns whether the foam needs a shake now. Once it does, that goes on until no bar is left.
 pub fn Watch.tick(edit self, cells: Grid) -> Bool {
-  claim @ticks_left == max(old @ticks_left - 1, 0)
-  claim if result { old @ticks_left > 0 }
+  claim is_one_tick_on(old @countdown, @countdown)
+  claim if result { old @countdown.ticks_left > 0 }
 
-  if @ticks_left == 0 { return false }
-  @ticks_left -= 1
-  if @ticks_left > watch_ticks - patience_ticks or @ticks_left % ticks_between_looks != 0 {
-    return false
-  }
+  if not @countdown.tick() { return false }
+  left = @countdown.ticks_left
+  if left > watch_ticks - patience_ticks or left % ticks_between_looks != 0 { return false }
 
-  @is_shaking = count(cells) > if @is_shaking { 0 } else { usual_bars }
-  @is_shaking
+  @has_found_bars = count(cells) > if @has_found_bars { 0 } else { usual_bars }
+  @has_found_bars
 }
 
 // Leaves out the bars that a shake wouldn't help: short ones, which soon round off anyway, and
