@@ -1,5 +1,6 @@
 // The toy's state, and what the user can do to it. This module knows nothing about the terminal.
 part ticks
+part keys/grab, keys/blow, keys/draw, keys/start, keys/cut, keys/pop, keys/shake, keys/pour
 
 import random { Rng }
 import ./air
@@ -17,18 +18,6 @@ import ./tints { Tints }
 import ./tray
 import ./walls { has_a_wall, is_nearest_wall, nearest_wall }
 
-// The least time between new bubbles. A key that repeats at least twice a second then starts at
-// least two a second, which a longer pause wouldn't allow at every rate of repeats.
-const start_pause = 250ms
-
-// A terminal doesn't say when a key is let go, so a run of draws ends at a pause longer than this.
-// A keyboard can wait 660 ms before it starts to repeat.
-const run_pause = 750ms
-
-// Draws that follow one another closely. They all come out of the bubble that the first was on,
-// which may have slipped from under the straw since, or be gone.
-data DrawRun { bubble: Id, last_press: Duration }
-
 // The part of the tray that's on the screen, in cells.
 pub data Window { width: Size, height: Size }
 
@@ -41,13 +30,6 @@ fn Window.nearest(self, spot: Spot) -> Spot {
 }
 
 pub type Action = grab | drop | blow | gust | draw | start | cut | pop | shake | pour
-
-// Whether the foam is watched for bars afterwards. It isn't after a new bubble, which is round,
-// since shaking a tray that's crowded with those would make specks.
-table Action.can_leave_bars(self) -> Bool {
-  :blow or :gust or :draw or :cut or :pop     => true
-  :grab or :drop or :start or :shake or :pour => false
-}
 
 // Why an action did nothing.
 pub type Refusal =
@@ -99,16 +81,9 @@ spec fn fits(soap: Foam, window: Window) -> Bool {
 
 pub fn App.new(window: Window, seed: u64) -> App {
   var rng = random.new(seed)
-  soap = pour(window, edit rng)
+  soap = fresh_batch(window, edit rng)
   straw = Spot { x: window.width / 2, y: window.height / 2 }
   App { tints: tints.refresh(soap, Tints()), soap, window, straw, rng }
-}
-
-fn pour(window: Window, edit rng: Rng) -> Foam {
-  claim tray.is_full(result) and fits(result, window)
-
-  (width, height) = tray_size(window, 1)
-  batch.pour(width, height, edit rng)
 }
 
 // The tray fills the window. If that's too small for the bubbles, it runs off the screen.
@@ -295,62 +270,18 @@ pub fn App.act(edit self, action: Action, now: Duration) {
   claim @straw == old @straw
 
   if action != :draw { @draw_run = none }
-  usual = batch.usual_air(@soap.cells)
-  var keeper: Id? = none
   match action {
-    :grab => {
-      @held = @under_straw()
-      @hauling = @window.haul_time()
-    }
-    :drop => @held = none
-    :blow | :gust => {
-      if not air.others_can_spare(@soap, @target()) {
-        fail if @soap.bubbles.size == 1 { Refusal.last_bubble } else { Refusal.no_air }
-      }
-
-      air.blow(edit @soap, @target(), if action == :gust { usual * 3 } else { usual / 4 })
-    }
-    :draw => {
-      id = @draw_target(now)
-      @draw_run = DrawRun { bubble: id, last_press: now }
-      if not @soap.bubbles.has(id) { fail Refusal.gone }
-      if air.is_closing_in(@soap, id) { fail Refusal.closing_in }
-      air.draw(edit @soap, id, usual / 4)
-      if not @soap.bubbles.has(id) { @held = none }
-    }
-    :start => {
-      if not air.has_room(@soap) { fail Refusal.no_room }
-      if @last_start is some(last) and now - last < start_pause { fail Refusal.too_soon }
-      air.start(edit @soap, @unused_id(), @straw, usual / 2)
-      @held = none
-      @last_start = now
-      @swelling = Countdown(swell_ticks)
-    }
-    :cut => {
-      id = @target()
-      if not air.has_room(@soap) { fail Refusal.no_room }
-      if not air.cut(edit @soap, id, @unused_id(), @straw) { fail Refusal.too_small }
-      @held = none
-      keeper = id
-    }
-    :pop => {
-      (spot, side) = nearest_wall(@soap.cells, @target(), @straw) else fail Refusal.no_wall
-      @spray.burst(@soap.cells, spot, side, edit @rng)
-      @soap.pop(spot, side)
-    }
-    :shake => @shaking = Countdown(shake_ticks)
-    :pour => {
-      @soap = pour(@window, edit @rng)
-      @tints = Tints()
-      @held = none
-      @shaking = Countdown.off()
-      @swelling = Countdown.off()
-      @bar_watch = Watch.off()
-    }
+    :grab => @grab()
+    :drop => @drop()
+    :blow => @blow(small_breath(@soap.cells))
+    :gust => @blow(gust(@soap.cells))
+    :draw => @draw(now)
+    :start => @start(now)
+    :cut => @cut()
+    :pop => @pop()
+    :shake => @shake()
+    :pour => @pour()
   }
-
-  if action.can_leave_bars() { @bar_watch = Watch.after_upset() }
-  @tints = tints.refresh(@soap, @tints, keeper)
 }
 
 fn App.unused_id(self) -> Id {
@@ -362,25 +293,7 @@ fn App.under_straw(self) -> Id { @soap.cells.owner(@straw) else fail Refusal.no_
 // The bubble that a breath, a draw, a cut or a pop acts on.
 fn App.target(self) -> Id { @held else @under_straw() }
 
-fn App.draw_target(self, now: Duration) -> Id {
-  if @draw_run is some(run) and now - run.last_press <= run_pause { return run.bubble }
-  if @soap.bubbles.size == 1 { fail Refusal.last_bubble }
-  @target()
-}
-
 // The held bubble is chosen wherever it is. With none held, it's the one under the straw.
 spec fn chosen_bubble(toy: App) -> Id? {
   if toy.held is none { toy.soap.cells.owner(toy.straw) } else { toy.held }
-}
-
-// Within three quarters of a second of a run's last press, a draw is on that run's bubble.
-// Otherwise it's on the chosen one, unless that's the last.
-spec fn drawn_bubble(toy: App, now: Duration) -> Id? {
-  if toy.draw_run is some(run) and now - run.last_press <= 750ms {
-    run.bubble
-  } else if toy.soap.bubbles.size > 1 {
-    chosen_bubble(toy)
-  } else {
-    none
-  }
 }
