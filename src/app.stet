@@ -138,136 +138,30 @@ pub fn App.point_at(edit self, spot: Spot) {
 pub fn App.act(edit self, action: Action, now: Duration) {
   claim if fails { identical(self, App { ..old self, draw_run: @draw_run }) }
 
-  // Short of a pop or a fresh batch, a bubble only ends when its last air is drawn out, and it has
-  // shrunk to at most 32 cells.
-  claim every id: Id {
-    if action != :pop
-        and action != :pour
-        and (old @soap.bubbles).has(id)
-        and not @soap.bubbles.has(id) {
-      action == :draw
-        and drawn_bubble(old self, now) == id
-        and (old @soap.bubbles)[id].air <= tray.least_air
-        and (old @soap.cells).area(id) <= 32
-    }
-  }
-
-  // Short of a fresh batch, only these two actions start a bubble.
-  claim if action is not :start | :cut | :pour {
-    every id: Id {
-      if @soap.bubbles.has(id) { (old @soap.bubbles).has(id) }
-    }
-  }
-
-  // If there's room, a bubble starts unless the last one did less than a quarter second ago.
-  claim if action == :start {
-    succeeds
-      == (air.has_room(old @soap) and not (old @last_start is some(last) and now - last < 250ms))
-  }
-
-  claim if action == :start and succeeds {
-    @last_start == now and any id: Id { @soap.bubbles.has(id) and not (old @soap.bubbles).has(id) }
-  } else {
-    @last_start == old @last_start
-  }
-
-  // A pop works whenever the chosen bubble has a wall. That bubble then takes over the one beyond
-  // its nearest wall.
-  claim if action == :pop {
-    succeeds == (chosen_bubble(old self) is some(id) and has_a_wall(old @soap.cells, id))
-  }
-
-  claim if action == :pop and succeeds {
-    chosen_bubble(old self) is some(kept) and any spot: Spot, side: Direction {
-      is_nearest_wall(old @soap.cells, kept, @straw, spot, side)
-        and (old @soap.cells).owner(spot.step(side)) is some(popped)
-        and foam.is_merged(old @soap, @soap, kept, popped)
-    }
-  }
-
-  // A cut makes two bubbles of the chosen one, and the larger keeps its tint.
-  claim if action == :cut and succeeds {
-    chosen_bubble(old self) is some(id)
-      and air.has_room(old @soap)
-      and @tints.get(id) == (old @tints).get(id)
-      and any new_id: Id { air.is_cut(old @soap, @soap, id, new_id) }
-  }
-
-  // It also needs enough air on each side of the straw. If each side is in one piece, it needs no
-  // more than that, and the sides become the two bubbles.
-  claim if action == :cut and chosen_bubble(old self) is some(id) and air.has_room(old @soap) {
-    if (old @soap.cells).sides(id, old @straw.x) returns (left, right) {
-      air.follows_the_line(old @soap, @soap, id, left, right, succeeds)
-    }
-  }
-
-  // However often the line crosses the bubble, the new wall is where it does so nearest the straw.
-  claim if action == :cut and succeeds and chosen_bubble(old self) is some(id) {
-    if (old @soap.cells).sides(id, old @straw.x) returns (left, right) {
-      any new_id: Id {
-        not (old @soap.bubbles).has(new_id)
-          and air.lands_at_the_straw(@soap, new_id, left, right, @straw.y)
-      }
-    }
-  }
-
-  // A breath goes into the chosen bubble, and is refused if no other has air to spare.
-  claim if action is :blow | :gust {
-    if chosen_bubble(old self) is some(id) and not air.at_their_smallest(old @soap.bubbles, id) {
-      succeeds and air.is_blown(old @soap.bubbles, @soap.bubbles, id)
-    } else {
-      fails
-    }
-  }
-
-  // Drawing comes out of one bubble. It's refused while that one's walls close in on its last air,
-  // and once it's gone.
-  claim if action == :draw {
-    if drawn_bubble(old self, now) is some(id)
-        and (old @soap.bubbles).has(id)
-        and not air.is_slack(old @soap, id) {
-      succeeds and air.is_drawn(old @soap.bubbles, @soap.bubbles, id)
-    } else {
-      fails
-    }
-  }
-
-  // A draw that has a bubble begins a run or keeps it going, even if it does nothing. Any other
-  // action ends the run, even if it's refused.
-  claim @draw_run
-    == if action != :draw {
-      none
-    } else if drawn_bubble(old self, now) is some(id) {
-      some(DrawRun { bubble: id, last_press: now })
-    } else {
-      old @draw_run
-    }
-
-  // These keys move no wall themselves, and leave that to the physics.
-  claim if action is :blow | :gust | :shake
-      or (action == :draw and @soap.bubbles.size == (old @soap.bubbles).size) {
-    identical(@soap.cells, old @soap.cells)
-  }
-
-  // Only a grab takes hold of a bubble. The hold lasts until a drop, a fresh batch, a new bubble, a
-  // cut or the end of the held one.
-  claim if action == :grab { succeeds == ((old @soap.cells).owner(@straw) is not none) }
-  claim if succeeds {
-    @held
-      == if action == :grab {
-        @soap.cells.owner(@straw)
-      } else if action is :drop | :pour | :start | :cut {
-        none
-      } else if action == :draw and old @held is some(id) and not @soap.bubbles.has(id) {
-        none
-      } else {
-        old @held
-      }
-  }
-
-  claim if action is :drop | :shake | :pour { succeeds }
-  claim if action is :grab | :drop | :shake { identical(@soap, old @soap) }
   claim @straw == old @straw
+
+  // Each action's own promise is beside its method, in src/keys.
+  claim match action {
+    :grab => keeps_grab_promise(old self, self, succeeds)
+    :drop => keeps_drop_promise(old self, self, succeeds)
+    :blow | :gust => keeps_blow_promise(old self, self, succeeds)
+    :draw => keeps_draw_promise(old self, self, succeeds, now)
+    :start => keeps_start_promise(old self, self, succeeds, now)
+    :cut => keeps_cut_promise(old self, self, succeeds)
+    :pop => keeps_pop_promise(old self, self, succeeds)
+    :shake => keeps_shake_promise(old self, self, succeeds)
+    :pour => keeps_pour_promise(self, succeeds)
+  }
+
+  // Only these actions end a bubble, and only these start one.
+  claim if action is not :draw | :pop | :pour { has_all_bubbles_of(@soap, old @soap) }
+  claim if action is not :start | :cut | :pour { has_all_bubbles_of(old @soap, @soap) }
+
+  // Every action but a draw ends a run of draws, even if it's refused.
+  claim if action != :draw { @draw_run is none }
+
+  // Only a new bubble makes the next one wait.
+  claim if action != :start { @last_start == old @last_start }
 
   if action != :draw { @draw_run = none }
   match action {
@@ -296,4 +190,10 @@ fn App.target(self) -> Id { @held else @under_straw() }
 // The held bubble is chosen wherever it is. With none held, it's the one under the straw.
 spec fn chosen_bubble(toy: App) -> Id? {
   if toy.held is none { toy.soap.cells.owner(toy.straw) } else { toy.held }
+}
+
+spec fn has_all_bubbles_of(soap: Foam, other: Foam) -> Bool {
+  every id: Id {
+    if other.bubbles.has(id) { soap.bubbles.has(id) }
+  }
 }
