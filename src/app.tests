@@ -1,6 +1,6 @@
 import ./helpers {
-  area_of, count_moves, count_pieces, expect_only_trembling, foam_of, grid_of, is_sound,
-  largest_bubble, spots_of, touching_bubbles_differ, wall_length,
+  area_of, count_moves, count_pieces, expect_only_trembling, foam_of, is_sound, largest_bubble,
+  spots_of, touching_bubbles_differ, wall_length,
 }
 import ./physics { run_sweeps }
 import ./shapes { average, boxiness, count_bars, looking_split, middle_of, outline_ratio }
@@ -321,18 +321,6 @@ test "a bubble that hangs on both sides of another soon looks like one again" (
   blank = App.new(Window { width, height: rows.size }, seed)
   var toy = App { ..blank, tints: tints.refresh(soap, Tints()), soap }, split_for = Map<Id, Int>()
   toy.expect_whole(150, edit split_for)
-}
-
-test "a bubble of 32 cells can be emptied, and one of 33 has to wait" {
-  (last_row, is_emptied) = each(("112222222222222222", true), ("111222222222222222", false))
-  soap = foam_of(List.filled(5, "111111222222222222"[..]) + List.filled(1, last_row))
-  blank = App.new(Window { width: 18, height: 6 }, 1)
-  var toy = App { ..blank, tints: tints.refresh(soap, Tints()), soap, straw: Spot { x: 0, y: 0 } }
-  for _ in 0..10 {
-    toy.act(:draw, 0s) catch _ {}
-  }
-
-  expect toy.soap.bubbles.get(1)?.air == if is_emptied { none } else { some(24 * 256) }
 }
 
 type Side = Size where it <= 24

@@ -10,7 +10,7 @@ import unix { FakeTerminal }
 import ./app
 import ./foam { Foam }
 import ./helpers { count_specks, losers }
-import ./mouse { Mouse }
+import ./mouse_reports { Mouse }
 import ./view { State }
 
 with Env = FakeEnv.new(),

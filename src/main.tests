@@ -3,7 +3,7 @@ import sockets { FakeSignals }
 import system { FakeEnv, FakeLog, FakeStdin, FakeStdout }
 import unix { FakeTerminal }
 import extra/tui
-import ./mouse { Mouse }
+import ./mouse_reports { Mouse }
 
 with Env = FakeEnv.new(),
   Log = FakeLog.new(),

@@ -22,6 +22,11 @@ pub type Player {
 pub const whole_help =
   "←↓↑→  b grab  space/g blow  d draw  n new  c cut  p pop  s shake  f pour  q quit"
 
+// For generated tests: the widths of windows, and the pauses between presses.
+pub type Columns = Int where 40 <= it <= 80
+type PauseMs = Int where 0 <= it <= 600
+pub type Rhythm = List<PauseMs> where 1 <= it.size <= 4
+
 // Ways to begin
 
 // Starts with a batch that has only just been poured.

@@ -1,4 +1,4 @@
-import ./mouse { Mouse }
+import ./mouse_reports { Mouse }
 
 const press = Mouse.press.at(4, 4)
 const release = Mouse.release.at(4, 4)
