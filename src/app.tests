@@ -1,6 +1,6 @@
 import ./helpers {
-  area_of, count_moves, count_pieces, expect_only_trembling, foam_of, is_sound, largest_bubble,
-  spots_of, touching_bubbles_differ, wall_length,
+  area_of, count_moves, expect_only_trembling, foam_of, is_sound, largest_bubble, spots_of,
+  touching_bubbles_differ, wall_length,
 }
 import ./physics { run_sweeps }
 import ./shapes { average, boxiness, count_bars, looking_split, middle_of, outline_ratio }
@@ -389,133 +389,4 @@ test "a resize loses no air to rounding" {
   var toy = settled(20, 14, 4, ticks: 20)
   toy.resize(Window { width: 2, height: 0 })
   expect_rules(toy)
-}
-
-// Returns the rows of the stretch of the line that's inside the bubble and nearest to the straw.
-fn nearest_crossing(cells: Grid, id: Id, straw: Spot) -> List<Int> {
-  var crossings = List<List<Int>>()
-  for y in 0..cells.height {
-    if [-1, 0].any(dx => cells.owner(Spot { x: straw.x + dx, y }) != id) { continue }
-    if crossings.last()?.last() != y - 1 { crossings.push([]) }
-    crossings[crossings.size - 1].push(y)
-  }
-
-  crossings.min_by(rows => (rows.map(y => (y - straw.y).abs()).min() else 0, rows[0]))
-    else panic("the line misses the bubble")
-}
-
-// Returns those of the cells that can be reached from the first, side to side.
-fn reached(spots: [Spot], first: Spot) -> Set<Spot> {
-  var left = Set.of(spots), found = Set<Spot>(), waiting: List<Spot> = [first]
-  while waiting.pop() is some(spot) {
-    if not left.swap_remove(spot) { continue }
-    found.add(spot)
-    for side in Direction.all { waiting.push(spot.step(side)) }
-  }
-
-  found
-}
-
-// Counts the cells that have to go with `near` when it's parted from `far`, across the line.
-// They're the piece that it's in, and all that hangs on that piece alone.
-fn least_half(spots: [Spot], near: Spot, far: Spot) -> Int {
-  piece = reached(spots.filter(spot => (spot.x - far.x) * (near.x - far.x) > 0), near)
-  spots.size - reached(spots.filter(spot => not piece.has(spot)), far).size
-}
-
-// Cuts the chosen bubble, and checks the result against the rules in README.md and NOTES.md.
-fn expect_fair_cut(edit toy: App) {
-  before = copy toy
-  var refusal: Refusal? = none
-  toy.act(:cut, 0s) catch reason { refusal = reason }
-  expect_rules(toy)
-  if refusal is not none {
-    expect toy.soap == before.soap and toy.tints == before.tints and toy.held == before.held
-  }
-
-  id = before.held else before.soap.cells.owner(before.straw) else {
-    expect refusal == :no_bubble
-    return
-  }
-
-  spots = spots_of(before.soap.cells, id)
-  var by_line = Grid.new(before.soap.cells.width, before.soap.cells.height)
-  for spot in spots { by_line.set(spot, Int(spot.x >= before.straw.x)) }
-  are_sides_whole = count_pieces(by_line, 0) == 1 and count_pieces(by_line, 1) == 1
-  whole_air = before.soap.bubble(id).air
-  if 48 * (before.soap.bubbles.size + 1) > by_line.width * by_line.height {
-    expect refusal == :no_room
-  } else if [0, 1].any(side => whole_air * area_of(by_line, side) < 24 * 256 * spots.size) {
-    expect refusal == :too_small
-  } else if refusal is not none {
-    right = Spot { x: before.straw.x, y: nearest_crossing(before.soap.cells, id, before.straw)[0] }
-    left = right.step(:left)
-    smaller = min(least_half(spots, left, right), least_half(spots, right, left))
-    expect refusal == :too_small and whole_air * smaller < 24 * 256 * spots.size
-  }
-
-  if refusal is not none { return }
-  expect toy.held is none and toy.soap.bubbles.size == before.soap.bubbles.size + 1
-  for spot in by_line.spots().filter(spot => by_line.owner(spot) is none) {
-    expect toy.soap.cells.owner(spot) == before.soap.cells.owner(spot)
-  }
-
-  expect before.soap.bubbles.all((other, was) => other == id or toy.soap.bubble(other) == was)
-
-  // The new wall takes in the nearest crossing, and is nowhere but on the line.
-  for y in nearest_crossing(before.soap.cells, id, before.straw) {
-    expect toy.soap.cells.has_wall(Spot { x: before.straw.x, y }, :left)
-  }
-
-  for spot in spots {
-    for side in Direction.all.filter(
-      side => by_line.owner(spot.step(side)) == by_line.owner(spot)
-    ) {
-      expect not toy.soap.cells.has_wall(spot, side)
-    }
-  }
-
-  // Each half is wholly on its own side of the line, if that leaves both in one piece.
-  owners = Set.of(spots.filter_map(spot => toy.soap.cells.owner(spot)))
-  pairs = Set.of(spots.map(spot => (by_line.owner(spot), toy.soap.cells.owner(spot))))
-  expect owners.size == 2 and (pairs.size == 2) == are_sides_whole
-  for half in owners {
-    bubble = toy.soap.bubble(half)
-    expect (bubble.air * spots.size - whole_air * bubble.area).abs() < spots.size
-    if 2 * bubble.area > spots.size { expect toy.tints[half] == before.tints[id] }
-  }
-}
-
-test "any cut follows the rules, however bent or ragged the bubble is" (seed: u32) {
-  set_time_limit(120s)
-  var toy = settled(40, 24, seed, ticks: 150), rng = random.new(seed)
-  for round in 0..40 {
-    toy.point_at(Spot { x: rng.below(40), y: rng.below(24) })
-    toy.act([Action.pop, :pop, :grab, :shake, :start][rng.below(5)], 1s * round) catch _ {}
-    for _ in 0..rng.below(3) { toy.tick() }
-    toy.point_at(toy.straw.moved(rng.below(7) - 3, 0))
-    expect_fair_cut(edit toy)
-  }
-}
-
-test "a cut of a bubble with many arms lands where the line crosses it nearest the straw" (
-  seed: u32,
-) {
-  // One bubble has all of the air, and spreads through the tray in thin arms, which sometimes meet.
-  var soap = Foam.new(16, 16), rng = random.new(seed)
-  soap.plant(1, 16 * 16 * 256, Spot { x: 8, y: 8 })
-  for _ in 0..3000 {
-    spot = Spot { x: rng.below(16), y: rng.below(16) }
-    sides = Direction.all.filter(side => soap.cells.owner(spot.step(side)) == 1)
-    if sides.size == 1 or (sides.size > 1 and rng.below(40) == 0) {
-      _ = soap.shift_wall(spot, sides[0])
-    }
-  }
-
-  blank = App.new(Window { width: 16, height: 16 }, seed)
-  for _ in 0..10 {
-    var toy = App { ..blank, tints: tints.refresh(soap, Tints()), soap, held: 1 }
-    toy.point_at(Spot { x: rng.below(16), y: rng.below(16) })
-    expect_fair_cut(edit toy)
-  }
 }

@@ -5,7 +5,8 @@ import extra/tui { Frame }
 import ./app { App, tick_time }
 import ./foam { Foam }
 import ./grid { Grid, Id, Spot }
-import ./helpers { area_of, count_specks, losers }
+import ./helpers { area_of, count_specks, expect_only_trembling, losers }
+import ./shapes { count_bars }
 import ./toys
 import ./view { State }
 
@@ -162,6 +163,18 @@ pub fn Player.film(edit self, ticks: Int) -> List<Grid> {
   }
 
   stills
+}
+
+// The bars are gone within twenty seconds, with no air moved, and ten seconds later the foam is
+// calm.
+pub fn Player.expect_to_round_off(edit self) {
+  before = copy @soap()
+  @look_away(20s)
+  expect count_bars(@soap()) <= 2
+  expect @bubbles() == before.bubbles.size and @losers(before) == []
+
+  @look_away(10s)
+  expect_only_trembling(@film(20))
 }
 
 // What the toy holds

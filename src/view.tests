@@ -1,12 +1,10 @@
 import ./app { tick_time }
-import ./grid { Id }
-import ./helpers { area_of, expect_only_trembling, is_sound, largest_bubble, spots_of, wall_length }
-import ./mouse_reports { Mouse, click }
+import ./helpers { expect_only_trembling, is_sound, spots_of, wall_length }
+import ./mouse_reports { Mouse }
 import ./player { Columns, Player, Rhythm, whole_help }
 import ./screens
 import ./shading
-import ./shapes { count_bars, middle_of }
-import ./tints { Tint }
+import ./shapes { middle_of }
 import ./toys
 
 // Only this module can change a State's toy, so a Player does it through these two.
@@ -700,260 +698,11 @@ test "without color, the foam shows which bubble is held while it trails the str
   }
 }
 
-const too_small_message = "One side would be too small."
-
-fn bubble_in(player: Player, column: Int) -> Id {
-  player.soap().cells.owner(Spot { x: column, y: 0 }) else panic("there's a gap")
-}
-
-fn tint_in(player: Player, column: Int) -> Tint { player.toy().tints[bubble_in(player, column)] }
-
-// Returns each bubble's first column and its air, to the nearest cell, from left to right. Every
-// wall has to be upright.
-fn stripes(player: Player) -> List<(Int, Int)> {
-  cells = player.soap().cells
-  expect cells.spots().all(spot => cells.owner(spot) == bubble_in(player, spot.x))
-
-  var stripes = List<(Int, Int)>()
-  for column in 0..cells.width {
-    if column > 0 and bubble_in(player, column) == bubble_in(player, column - 1) { continue }
-    stripes.push((column, (player.soap().bubble(bubble_in(player, column)).air + 128) / 256))
-  }
-
-  expect stripes.size == player.bubbles()
-  stripes
-}
-
-test "c cuts a bubble at the straw, and p makes it whole again" {
-  var player = Player.alone()
-  tint = tint_in(player, 0)
-  player.press(click(20, 11) + "c")
-  expect stripes(player) == [(0, 920), (20, 2760)]
-  expect tint_in(player, 20) == tint and tint_in(player, 0) != tint
-
-  player.press("p")
-  expect stripes(player) == [(0, 3680)]
-}
-
-test "a cut's wall shows in the next frame, with color or without" {
-  palette = each(ColorSupport.true_color, :no_color)
-  var player = Player.alone(palette: palette)
-  player.press(click(20, 11))
-  player.press("c")
-  if palette == :no_color {
-    player.expect_outlines()
-    expect player.screen.text().count("█") == 23
-  } else {
-    // Each side of the wall is darker than the bubble that it belongs to.
-    var foam_only = Frame.new((80, 8))
-    foam_only.put_frame(0, 0, player.screen)
-    row = screens.shown_cells(foam_only, palette)[5].map(color => screens.lightness(color))
-    expect row[15] - row[19] >= screens.least_face_gap
-      and row[24] - row[20] >= screens.least_face_gap
-  }
-}
-
-test "on a tie the right side keeps the tint, and a second cut at the wall is refused" {
-  var player = Player.alone()
-  tint = tint_in(player, 0)
-  player.press(click(40, 11) + "c")
-  expect stripes(player) == [(0, 1840), (40, 1840)]
-  expect tint_in(player, 40) == tint and tint_in(player, 0) != tint
-
-  before = copy player.soap()
-  player.press("c")
-  expect player.footers.last() == too_small_message and player.soap() == before
-}
-
-test "c cuts the held bubble, and lets go" {
-  var player = Player.alone()
-  tint = tint_in(player, 0)
-  player.press(click(40, 11) + "bLLc")
-  expect stripes(player) == [(0, 2576), (56, 1104)] and tint_in(player, 0) == tint
-  expect player.held() is none and player.says("b grab") and player.marked() == []
-}
-
-test "a cut shares out the air that a bubble has, and not its size" {
-  var player = Player.alone()
-  player.press(click(20, 11) + "cg")
-  expect stripes(player) == [(0, 460), (20, 3220)]
-  player.press(click(50, 11) + "c")
-  expect stripes(player) == [(0, 460), (20, 1610), (50, 1610)]
-
-  player.press(click(1, 11) + "c")
-  expect player.footers.last() == too_small_message and player.bubbles() == 3
-  player.press(click(2, 11) + "c")
-  expect stripes(player) == [(0, 46), (2, 414), (20, 1610), (50, 1610)] and player.says("c cut")
-}
-
-test "a side of 24 cells' worth can be cut off, and one of 22 can't" {
-  var enough = Player.alone(rows: 13), too_low = Player.alone(rows: 12)
-  enough.press(click(1, 5) + "c")
-  expect stripes(enough) == [(0, 24), (1, 1896)]
-  too_low.press(click(1, 5) + "c")
-  expect stripes(too_low) == [(0, 1760)] and too_low.footers.last() == too_small_message
-}
-
-test "a cut leaves the other bubbles alone, and then the foam calms down" {
-  set_time_limit(120s)
-  var player = Player.settled(80, 24, seed: u64(each(1..=3)))
-  before = copy player.soap()
-  id = largest_bubble(before)
-  middle = middle_of(before.cells, id)
-  player.press(click(middle.x, middle.y / 2) + "c")
-  after = copy player.soap()
-  halves = after.bubbles.keys().filter(other => other == id or not before.bubbles.has(other))
-  expect player.bubbles() == 25
-    and halves.sum(half => after.bubble(half).air) == before.bubble(id).air
-  expect before.bubbles.all((other, was) => other == id or after.bubble(other) == was)
-  expect before.cells.spots().all(
-    spot => before.cells.owner(spot) == id or after.cells.owner(spot) == before.cells.owner(spot)
-  )
-
-  player.pause(10s)
-  expect_only_trembling(player.film(20))
-  for half in halves {
-    bubble = player.soap().bubble(half)
-    expect (bubble.area - bubble.air / 256).abs() <= 3 + bubble.air / 256 / 10
-  }
-}
-
-test "a cut that misses the held bubble is refused, and keeps the hold" {
-  var player = Player.settled(80, 24, seed: 2)
-  before = copy player.soap()
-  id = player.grab(Mouse.press.at(20, 11))
-  player.press(Mouse.drag.at(60, 11) + "c")
-  expect before.bubble(id).area <= 300 and player.footers.last() == too_small_message
-  expect player.soap() == before and player.held() == id
-}
-
-test "c cuts the held bubble though the straw is on another, and the drag then only moves the straw" {
-  var player = Player.settled(80, 24)
-  before = copy player.soap()
-  id = largest_bubble(before)
-  middle = middle_of(before.cells, id)
-  _ = player.grab(Mouse.press.at(middle.x, middle.y / 2))
-  player.press(Mouse.drag.at(middle.x, if middle.y > 23 { 0 } else { 22 }))
-  expect player.under_straw() != id
-
-  player.press("c" + Mouse.drag.at(10, 5))
-  expect player.bubbles() == 25 and player.losers(before) == [id]
-  expect player.held() is none and player.tip() == (10, 5)
-}
-
-test "in a full tray c says that there's no room, and over a gap that there's no bubble" {
-  set_time_limit(120s)
-  var player = Player.settled(80, 24)
-  while player.bubbles() < 76 {
-    player.press("n")
-    player.pause(250ms)
-  }
-
-  before = copy player.soap()
-  for id in before.bubbles.keys() {
-    player.point_at(spots_of(before.cells, id)[0])
-    player.press("c")
-    expect player.footers.last() == "There's no room for another bubble."
-      and player.soap() == before
-  }
-
-  player.press("fc")
-  expect player.footers.last() == "There's no bubble under the straw."
-}
-
-test "c has no waiting time, and doesn't affect that of n" {
-  var player = Player.alone()
-  player.press(click(20, 11) + "cLcn")
-  expect player.bubbles() == 4
-  player.pause(200ms)
-  player.press("LLcn")
-  expect player.bubbles() == 5
-  player.pause(50ms)
-  player.press("n")
-  expect player.bubbles() == 6
-}
-
-fn expect_to_round_off(edit player: Player) {
-  before = copy player.soap()
-  player.look_away(20s)
-  expect count_bars(player.soap()) <= 2
-  expect player.bubbles() == before.bubbles.size and player.losers(before) == []
-
-  player.look_away(10s)
-  expect_only_trembling(player.film(20))
-}
-
-test "a giant that's cut into strips rounds off by itself" {
-  set_time_limit(120s)
-  var player = Player.alone()
-  (width, count) = each((8, 10), (5, 16), (10, 8))
-  player.press("HHHHH")
-  for cut in 1..count {
-    player.press(if width == 8 { "Lc" } else { click(cut * width, 11) + "c" })
-  }
-
-  expect stripes(player) == List.filled_by(count, at => (at * width, 46 * width))
-  expect_to_round_off(edit player)
-}
-
 test "the bars that a low or narrow window is stretched into round off by themselves" {
   set_time_limit(120s)
   (columns, rows) = each((80, 5), (20, 24))
   var player = Player.settled(columns, rows, seed: u64(each(1..=3)))
   player.resize(80, 24)
   expect player.bubbles() == 10
-  expect_to_round_off(edit player)
-}
-
-test "halves that have no room to round off calm down" {
-  var player = Player.alone(rows: 5)
-  player.press(click(40, 2) + "c")
-  expect stripes(player) == [(0, 320), (40, 320)]
-  player.look_away(10s)
-
-  // So short a wall has to be watched for longer, to get a fair average.
-  for _ in 0..4 { expect_only_trembling(player.film(150)) }
-}
-
-// Starts a bubble on the left edge of a giant, and returns it once it has had this long to swell.
-fn start_on_edge(edit player: Player, row: Int, time: Duration) -> Id {
-  player.press(click(0, row) + "n")
-  id = player.under_straw()
-  player.pause(time)
-  id
-}
-
-test "of the pieces above and below a small bubble, the one at the straw is cut off" {
-  var player = Player.alone()
-  giant = player.under_straw()
-  small = start_on_edge(edit player, 13, 2s)
-  (row, near_y, far_y) = each((22, 45, 0), (2, 0, 45))
-  player.press(click(4, row) + "c")
-  expect player.bubbles() == 3
-
-  cells = player.soap().cells
-  piece = cells.owner(Spot { x: 0, y: near_y }) else panic("there's a gap")
-  expect piece != giant and piece != small and cells.owner(Spot { x: 0, y: far_y }) == giant
-  expect cells.has_wall(Spot { x: 4, y: 2 * row }, :left)
-  expect cells.spots().all(spot => cells.owner(spot) != piece or spot.x < 4)
-  if row == 22 { expect 35 <= area_of(cells, piece) <= 65 }
-}
-
-test "a cut is refused if the piece at the straw is too small" {
-  var player = Player.alone()
-  _ = start_on_edge(edit player, 11, 3s)
-  player.press(click(1, 21) + "c")
-  expect player.footers.last() == too_small_message and player.bubbles() == 2
-}
-
-test "c ends a run of d, even if it's refused" {
-  var player = Player.alone()
-  player.press(click(20, 11) + "c" + Mouse.wheel_down.at(10, 11))
-
-  // Nothing but c ends the run here, since the wheel moves the straw without doing so.
-  (column, count) = each((20, 2), (60, 3))
-  player.press(Mouse.wheel_down.at(column, 11) + "c")
-  before = copy player.soap()
-  player.press("d")
-  expect player.bubbles() == count and player.losers(before) == [bubble_in(player, column)]
+  player.expect_to_round_off()
 }
