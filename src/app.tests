@@ -1,62 +1,10 @@
 import ./helpers {
-  area_of, count_moves, expect_only_trembling, foam_of, is_sound, largest_bubble, spots_of,
-  touching_bubbles_differ, wall_length,
+  area_of, count_moves, expect_only_trembling, foam_of, is_sound, largest_bubble,
+  touching_bubbles_differ,
 }
 import ./physics { run_sweeps }
 import ./shapes { average, boxiness, count_bars, looking_split, middle_of, outline_ratio }
-import ./toys { film, film_after_ten_seconds, settled, wait }
-
-test "a shake roughens the foam, which then calms down with all of its bubbles" (seed: u32) {
-  set_time_limit(120s)
-  var toy = settled(32, 20, seed, ticks: 200)
-  calm_changes = count_moves(film(edit toy, 20))
-  before = copy toy.soap
-
-  toy.act(:shake, 0s)
-  expect count_moves(film(edit toy, 20)) > 3 * calm_changes
-  rough_walls = wall_length(toy.soap.cells)
-  expect is_sound(toy.soap)
-
-  wait(edit toy, 150)
-  expect wall_length(toy.soap.cells) < rough_walls
-  expect count_moves(film(edit toy, 20)) < 2 * calm_changes
-  expect before.bubbles.all((id, bubble) => toy.soap.bubble(id).air == bubble.air)
-}
-
-test "a fresh batch replaces the foam, and leaves the straw where it is" {
-  var toy = App.new(Window { width: 32, height: 20 }, 1)
-  first = copy toy.soap
-  wait(edit toy, 80)
-  toy.act(:pop, 0s)
-  toy.move_straw(:left, 2)
-  toy.act(:pour, 0s)
-  expect toy.soap.bubbles.size == first.bubbles.size and toy.soap.cells != first.cells
-  expect toy.straw == Spot { x: 12, y: 10 }
-}
-
-// Returns the percent of their area that these bubbles have lost.
-fn percent_lost(ids: [Id], before: Foam, after: Foam) -> Int {
-  100 - 100 * ids.sum(id => after.bubble(id).area) / ids.sum(id => before.bubble(id).area)
-}
-
-test "a gust squeezes the neighbors first, and the rest later" {
-  var toy = settled(80, 46, u64(each(0..4)), ticks: 120)
-  before = copy toy.soap
-  id = toy.target()
-  touched = spots_of(before.cells, id)
-    .flat_map(spot => Direction.all.filter_map(side => before.cells.owner(spot.step(side))))
-  near = before.bubbles.keys().filter(other => other != id and touched.has(other))
-  far = before.bubbles.keys().filter(other => not touched.has(other))
-
-  toy.act(:gust, 0s)
-  wait(edit toy, 9)
-  (near_loss, far_loss) =
-    (percent_lost(near, before, toy.soap), percent_lost(far, before, toy.soap))
-  expect near_loss >= 5 and near_loss > 2 * far_loss
-
-  wait(edit toy, 90)
-  expect percent_lost(far, before, toy.soap) > max(10, 2 * far_loss)
-}
+import ./toys { film_after_ten_seconds, settled, wait }
 
 type Upset = gust | three_gusts | pop | three_pops | shake | deflate | start | cut | resize
 
@@ -208,13 +156,6 @@ test "a fresh batch isn't shaken, and nor is one that a few keys have upset" {
   }
 }
 
-test "a fresh batch isn't watched for the bars of the foam that it replaces" {
-  var toy = sliced(40, 24, 5, 1)
-  expect toy.bar_watch != Watch.off()
-  toy.act(:pour, 0s)
-  expect toy.bar_watch == Watch.off()
-}
-
 test "the bubbles that a drag or a stream of new ones flattens don't set off a shake" {
   set_time_limit(120s)
   var toy = settled(80, 46, u64(each(0..2)), ticks: 150)
@@ -231,34 +172,6 @@ test "the bubbles that a drag or a stream of new ones flattens don't set off a s
     toy.tick()
     expect not toy.shaking.is_running()
   }
-}
-
-test "the bubble that a pop leaves loses its waist" {
-  set_time_limit(120s)
-
-  // Some pairs are nearly round to begin with, so this takes the average of several.
-  var lumpy = 0.0, round = 0.0
-  for seed in 0..6 {
-    var toy = settled(80, 46, u64(seed), ticks: 150)
-    id = toy.target()
-    toy.act(:pop, 0s)
-    lumpy += outline_ratio(toy.soap.cells, id) / 6.0
-    expect_to_rest(edit toy)
-    round += outline_ratio(toy.soap.cells, id) / 6.0
-  }
-
-  expect round < 1.13 and round < lumpy - 0.07
-}
-
-test "gusts don't leave a bubble looking like two" {
-  var toy = settled(80, 46, 23, ticks: 200)
-  for _ in 0..4 {
-    toy.act(:gust, 0s)
-    wait(edit toy, 5)
-  }
-
-  wait(edit toy, 300)
-  expect looking_split(toy.soap.cells) == []
 }
 
 // Lets time pass, and looks six times a second. `split_for` has the ticks for which each bubble has

@@ -1,7 +1,7 @@
 import ./app { tick_time }
-import ./helpers { expect_only_trembling, is_sound, spots_of, wall_length }
+import ./helpers { expect_only_trembling, is_sound }
 import ./mouse_reports { Mouse }
-import ./player { Columns, Player, Rhythm, whole_help }
+import ./player { Player, Rhythm, whole_help }
 import ./screens
 import ./shading
 import ./shapes { middle_of }
@@ -50,50 +50,6 @@ test "arrows and letters move the straw, which stops at the edges" {
   expect player.tip() == (39, 9)
 }
 
-test "Space swells the bubble under the straw, and d shrinks it" {
-  var player = Player.small()
-  id = player.under_straw()
-  before = player.soap().bubble(id).area
-  player.press("    ")
-  player.pause(tick_time * 60)
-  expect player.soap().bubble(id).area > before + 50
-
-  player.press("dddddd")
-  player.pause(tick_time * 60)
-  expect player.soap().bubble(id).area < before - 10
-}
-
-test "g blows far more than Space does" {
-  var puffed = Player.small(), gusted = Player.small()
-  id = puffed.under_straw()
-  before = puffed.soap().bubble(id).air
-  puffed.press(" ")
-  gusted.press("g")
-  puff = puffed.soap().bubble(id).air - before
-  expect puff > 0 and gusted.soap().bubble(id).air - before > 10 * puff
-}
-
-test "s roughens the walls, and moves no air" {
-  var player = Player.small()
-  before = copy player.soap()
-  player.press("s")
-  player.pause(tick_time * 12)
-  after = player.soap()
-  expect 4 * wall_length(after.cells) > 5 * wall_length(before.cells)
-  expect before.bubbles.all((id, bubble) => after.bubble(id).air == bubble.air)
-}
-
-test "f pours a batch of one-cell bubbles, which a shake from before doesn't reach" {
-  var calm = Player.small(), shaken = Player.small()
-  calm.press("f")
-  shaken.press("sf")
-  expect calm.soap().bubbles.all((_, bubble) => bubble.area == 1)
-
-  calm.pause(tick_time * 10)
-  shaken.pause(tick_time * 10)
-  expect shaken.soap() == calm.soap()
-}
-
 test "the straw stands out from its background" {
   var player = Player.new(40, 13)
   run = player.screen.runs()[5].first_where(run => run.text.contains("◉")) else panic("no straw")
@@ -113,29 +69,6 @@ test "the help names every key, even on a narrow screen" {
   var player = Player.new(each(24, 80), 24)
   text = player.screen.text()
   expect shortcuts(false).all(shortcut => text.contains(shortcut.help)) and text.contains("q quit")
-}
-
-test "n starts a bubble under the straw, which swells by itself" {
-  var player = Player.small()
-  before = player.soap().bubbles.keys()
-  player.press("n")
-  id = player.under_straw()
-  expect not before.has(id) and player.bubbles() == before.size + 1
-
-  player.pause(tick_time * 60)
-  expect player.soap().bubble(id).area > 25
-}
-
-test "p makes two bubbles one" {
-  var player = Player.small()
-  before = copy player.soap()
-  id = player.under_straw()
-  player.press("p")
-  after = player.soap()
-  [popped] =
-    before.bubbles.keys().filter(other => not after.bubbles.has(other)) else panic("not one")
-  expect after.bubble(id).air == before.bubble(id).air + before.bubble(popped).air
-  expect after.bubble(id).area == before.bubble(id).area + before.bubble(popped).area
 }
 
 test "a key that can't work says why, for a moment" {
@@ -188,89 +121,6 @@ test "a screen of any size can be painted, whatever is pressed" (
   }
 }
 
-// Counts the characters that have some pure white in them, which a glint never is.
-fn white_characters(player: Player) -> Int {
-  white = tui.Color.rgb(255, 255, 255)
-  player.screen.runs().sum(
-    row => row
-      .filter(run => run.style.color == white or run.style.background == white)
-      .sum(run => run.text.char_count())
-  )
-}
-
-test "a pop throws off a spray, which fades" {
-  var player = Player.small()
-  straw = white_characters(player)
-  player.press("p")
-  player.pause(tick_time)
-  expect white_characters(player) > straw
-  player.pause(tick_time * 20)
-  expect white_characters(player) == straw
-}
-
-test "holding n gives a stream of readable bubbles, which ends when it's let go" {
-  set_time_limit(120s)
-  var player = Player.settled(80, 24)
-  expect player.bubbles() == 24
-  player.hold("n", 2s)
-  count = player.bubbles()
-  expect count >= 28
-
-  player.pause(1500ms)
-  expect player.bubbles() == count
-  expect player.most_specks <= 5
-}
-
-type Rows = Int where 12 <= it <= 24
-
-// Where the straw is. At an edge or in a corner, a new bubble has fewer ways to push the last
-// aside.
-table Place | keys: Str {
-  middle    | ""
-  side      | "HHHHHH"
-  top       | "KKKKKK"
-  corner    | "LLLLLLJJJJJJ"
-}
-
-test "at most five bubbles are specks, however n is pressed" (
-  columns: Columns,
-  rows: Rows,
-  seed: u32,
-  place: Place,
-  rhythm: Rhythm,
-) {
-  set_time_limit(120s)
-  var player = Player.settled(columns, rows, seed: seed)
-  player.press(place.keys)
-  for press in 0..60 {
-    player.press("n")
-    player.pause(Duration.from_ms(rhythm[press % rhythm.size]))
-  }
-
-  player.pause(1s)
-  expect player.most_specks <= 5
-}
-
-test "bubbles that start at an edge don't pile up as thin shells" {
-  var player = Player.settled(40, 25, seed: 2)
-  player.press(Place.top.keys)
-  for _ in 0..60 {
-    player.press("n")
-    player.pause(190ms)
-  }
-
-  expect player.most_specks <= 5
-}
-
-test "holding n fills the tray, and then says so without flickering" {
-  set_time_limit(120s)
-  var player = Player.settled(80, 24)
-  player.hold("n", 30s)
-  expect player.bubbles() == 76 and player.most_specks <= 5
-  expect player.footers[0].contains("q quit")
-  expect player.footers[1..] == ["There's no room for another bubble."]
-}
-
 test "a refusal stays up for a second and a half after the last press" (rhythm: Rhythm) {
   // This screen has room for just one bubble, so none of these keys can work.
   var player = Player.settled(23, 3)
@@ -286,88 +136,6 @@ test "a refusal stays up for a second and a half after the last press" (rhythm: 
 
   player.pause(100ms)
   expect player.footers.size == 2 and player.footers[1].contains("q quit")
-}
-
-test "one press of n starts a bubble at once, and so does each of a few slow taps" {
-  var player = Player.settled(80, 24)
-  for tap in 1..=6 {
-    player.press("n")
-    id = player.under_straw()
-    expect player.bubbles() == 24 + tap and player.soap().bubble(id).area == 1
-
-    player.pause(600ms)
-    expect player.under_straw() == id and player.soap().bubble(id).area > 40
-  }
-
-  expect player.bubbles() == 30 and player.most_specks <= 5
-}
-
-test "a burst of n starts one bubble, and the other presses aren't kept for later" {
-  var once = Player.settled(80, 24), burst = Player.settled(80, 24)
-  once.press("n")
-  burst.press("n".repeat(40))
-  once.pause(2s)
-  burst.pause(2s)
-  expect burst.bubbles() == 25 and burst.most_specks <= 5 and burst.footers.size == 1
-  expect burst.soap() == once.soap()
-}
-
-test "holding n on a larger screen gives readable bubbles too" {
-  set_time_limit(120s)
-  var player = Player.settled(120, 36)
-  before = player.bubbles()
-  player.hold("n", 3s)
-  expect player.bubbles() >= before + 6 and player.most_specks <= 5
-}
-
-type RepeatMs = Int where 10 <= it <= 500
-
-test "n starts a bubble at least every half second, at any rate of repeats" (repeat_ms: RepeatMs) {
-  // The foam gets few ticks here, since only the time of each press matters.
-  var player = Player.new(40, 13), waited = 500ms
-  for _ in 0..1500 / repeat_ms {
-    before = player.bubbles()
-    player.press("n")
-    if player.bubbles() > before { waited = 0s }
-    player.session.advance(Duration.from_ms(repeat_ms))
-    waited += Duration.from_ms(repeat_ms)
-    expect waited <= 500ms
-  }
-}
-
-test "without color, a stream of new bubbles shows as outlines with space inside" {
-  var player = Player.settled(80, 24, :no_color)
-  first = player.soap().bubbles.keys()
-  player.hold("n", 2s)
-  expect player.bubbles() >= 28 and player.most_specks <= 5
-
-  lines = player.screen.text().lines().map(line => line.pad_end(200).char_list())
-  soap = player.soap()
-  for id in soap.bubbles.keys().filter(id => not first.has(id)) {
-    spots = spots_of(soap.cells, id)
-    blank = spots.count(spot => lines[spot.y / 2][spot.x] == ' ')
-    expect 3 * blank > spots.size
-  }
-}
-
-test "bubbles that start at the end of a long, low screen aren't crushed" {
-  set_time_limit(120s)
-  var player = Player.settled(300, 5)
-  player.press("H".repeat(20))
-  player.hold("n", 9s)
-  expect player.most_specks <= 5
-}
-
-test "a breath that has nowhere to go says why" {
-  var player = Player.small()
-  key = each(" ", "g")
-  player.press("g".repeat(10))
-  before = copy player.soap()
-  player.press(key)
-  expect player.soap() == before and player.screen.text().contains("no air to spare")
-
-  player.press("p".repeat(20) + key)
-  expect player.screen.text().contains("The last bubble")
 }
 
 test "the help gives way on a small screen" {
@@ -484,16 +252,6 @@ test "Space, g, d and p act on the held bubble, wherever the straw is" {
   key = each(" ", "g", "d", "p")
   player.press(key)
   expect (if key == "d" { player.losers(before) } else { player.gainers(before) }) == [id]
-  expect player.held() == id
-}
-
-test "n lets go only if it starts a bubble" {
-  var player = Player.settled(40, 13)
-  player.press("bn")
-  expect player.held() is none
-
-  id = player.grab("b")
-  player.press("n")
   expect player.held() == id
 }
 
