@@ -1,15 +1,13 @@
 import random
 import ./foam { air_per_cell }
-import ./helpers { foam_of, is_sound }
+import ./helpers { air_of, foam_of, is_sound }
 import ./physics { run_sweeps }
 
 // Three bubbles of 80, 40 and 120 cells.
 fn stripes() -> Foam { foam_of(List.filled(20, "111122333333"[..])) }
 
 // Each bubble's air, to the nearest cell.
-fn shares(soap: Foam) -> List<Int> {
-  soap.bubbles.keys().sorted().map(id => (soap.bubble(id).air + air_per_cell / 2) / air_per_cell)
-}
+fn shares(soap: Foam) -> List<Int> { soap.bubbles.keys().sorted().map(id => air_of(soap, id)) }
 
 // Waits for the bubble's walls if it has to.
 fn draw_when_ready(edit soap: Foam, id: Id, breath: Size) {

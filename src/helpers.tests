@@ -62,6 +62,9 @@ pub fn largest_bubble(soap: Foam) -> Id {
   soap.bubbles.keys().max_by(id => soap.bubble(id).area) else panic("there are no bubbles")
 }
 
+// Returns a bubble's air in cells' worth, to the nearest cell.
+pub fn air_of(soap: Foam, id: Id) -> Int { (soap.bubble(id).air + air_per_cell / 2) / air_per_cell }
+
 // Returns the bubbles that have less air than before, or have ended.
 pub fn losers(before: Foam, after: Foam) -> List<Id> {
   before.bubbles.keys().filter(id => (after.bubbles.get(id)?.air else 0) < before.bubble(id).air)

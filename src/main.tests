@@ -56,6 +56,12 @@ test "it says so if there's no terminal" {
   expect main() == 1 and Log.lines.any(line => line.contains("can't use the terminal"))
 }
 
+// --help ends the process by itself, so it's tried on the built program, in test/help.sh.
+test "it takes no operands" {
+  Env.arguments = ["extra"]
+  expect main() == 2 and Log.lines == ["foam: it doesn't take any operands (see --help)"]
+}
+
 // Whether a terminal that has been sent this output would report what the mouse does.
 fn is_reported(output: [u8], act: tui.MouseAction) -> Bool {
   var pane = tui.Pane.new(80, 24, 0)

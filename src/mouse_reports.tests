@@ -16,8 +16,16 @@ pub table Mouse  | code: Int | ending: Str {
   wheel_left     | 66        | "M"
 }
 
-pub fn Mouse.at(self, column: Int, row: Int) -> Text {
-  "\x1b[<{@code};{column + 1};{row + 1}{@ending}"
+// What a key that's held down adds to the number.
+pub table Modifier | code: Int {
+  plain            | 0
+  shift            | 4
+  alt              | 8
+  ctrl             | 16
+}
+
+pub fn Mouse.at(self, column: Int, row: Int, modifier: Modifier = :plain) -> Text {
+  "\x1b[<{@code + modifier.code};{column + 1};{row + 1}{@ending}"
 }
 
 // The oldest terminals send a byte for each number, and the same code for any release.

@@ -1,6 +1,8 @@
 // Tests the screen as a whole. Each key's own tests are in src/keys.
 import ./app { tick_time }
+import ./helpers { air_of }
 import ./player { Player, Rhythm, whole_help }
+import ./shapes { middle_of }
 import ./toys
 
 // Only this module can change a State's toy, so a Player does it through these two.
@@ -43,6 +45,32 @@ test "a screen of any size can be painted, whatever is pressed" (
   }
 }
 
+test "the first sitting in README.md goes as it says" {
+  set_time_limit(120s)
+  var player = Player.settled(80, 24, seed: u64(each(1..=3)), ticks: 150)
+  id = player.under_straw()
+  area = player.soap().bubble(id).area
+  player.press("g")
+  player.look_away(1500ms)
+  expect player.soap().bubble(id).area > area
+
+  player.press("c")
+  expect player.bubbles() == 25
+  player.look_away(1s)
+  player.press("p")
+  expect player.bubbles() == 24
+
+  player.look_away(1s)
+  held = player.grab("b")
+  before = middle_of(player.soap().cells, held)
+  player.press("\x1b[1;2C".repeat(2))
+  player.look_away(2s)
+  expect middle_of(player.soap().cells, held).x > before.x
+
+  player.hold("d", 4s)
+  expect player.bubbles() == 23 and player.held() is none
+}
+
 // Resizing
 
 test "a resize repaints the foam at once, with the straw over the same bubble" {
@@ -65,6 +93,17 @@ test "the foam follows the window, and survives one that's too small for it" {
 
   expect (player.soap().cells.width, player.soap().cells.height) == (80, 24)
   expect player.tip() is not none and player.screen.text().contains("q quit")
+}
+
+test "the smallest bubbles keep the air that they gained in a very small window" {
+  var player = Player.settled(80, 24)
+  player.press("g".repeat(12))
+  smallest = player.soap().bubbles.keys().filter(id => air_of(player.soap(), id) == 24)
+  expect smallest.size == 23
+
+  player.resize(20, 5)
+  player.resize(80, 24)
+  expect player.bubbles() == 24 and smallest.all(id => air_of(player.soap(), id) == 76)
 }
 
 test "the bars that a low or narrow window is stretched into round off by themselves" {
@@ -192,6 +231,18 @@ test "a refusal stays up for a second and a half after the last press" (rhythm: 
 
   player.pause(100ms)
   expect player.footers.size == 2 and player.footers[1].contains("q quit")
+}
+
+test "a message outlasts a move of the straw and an unknown key, but not the next action" {
+  var player = Player.alone()
+  for key in ["p", "l", "x"] {
+    player.press(key)
+    expect player.footers.last() == "This bubble has no wall to pop."
+    player.pause(300ms)
+  }
+
+  player.press("s")
+  expect player.footers.last() == whole_help
 }
 
 test "a message keeps to the help's rows, and is cut short" {

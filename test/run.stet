@@ -1,6 +1,6 @@
 // Types into the built program, PROGRAM, on a terminal of its own, and checks what it paints.
 //
-// Whole screens are tested with a ui.Session, in src/view.tests.
+// Whole screens are tested with a ui.Session, in src/view.tests and src/keys.
 import exec
 import net
 import settings

@@ -1,4 +1,5 @@
-import ../helpers { spots_of }
+import ../helpers { air_of, spots_of }
+import ../mouse_reports { click }
 import ../player { Player }
 import ../shapes { looking_split }
 import ../toys { settled, wait }
@@ -14,6 +15,17 @@ test "Space swells the bubble under the straw, and d shrinks it" {
   player.press("dddddd")
   player.pause(tick_time * 60)
   expect player.soap().bubble(id).area < before - 10
+}
+
+test "six draws take back the air of six puffs" {
+  var player = Player.alone()
+  player.press(click(40, 11) + "c")
+  halves = [0, 40].filter_map(x => player.soap().cells.owner(Spot { x, y: 0 }))
+  player.press(" ".repeat(6))
+  expect halves.map(id => air_of(player.soap(), id)) == [1610, 2070]
+
+  player.press("d".repeat(6))
+  expect halves.map(id => air_of(player.soap(), id)) == [1840, 1840]
 }
 
 test "g blows far more than Space does" {

@@ -1,6 +1,6 @@
 import colors { ColorSupport }
 import extra/tui { Frame }
-import ../helpers { area_of, count_pieces, expect_only_trembling, largest_bubble, spots_of }
+import ../helpers { air_of, area_of, count_pieces, expect_only_trembling, largest_bubble, spots_of }
 import ../mouse_reports { Mouse, click }
 import ../player { Player }
 import ../screens
@@ -25,7 +25,7 @@ fn stripes(player: Player) -> List<(Int, Int)> {
   var stripes = List<(Int, Int)>()
   for column in 0..cells.width {
     if column > 0 and bubble_in(player, column) == bubble_in(player, column - 1) { continue }
-    stripes.push((column, (player.soap().bubble(bubble_in(player, column)).air + 128) / 256))
+    stripes.push((column, air_of(player.soap(), bubble_in(player, column))))
   }
 
   expect stripes.size == player.bubbles()

@@ -4,7 +4,7 @@ import extra/tui { MouseEvent }
 import ../app { tick_time }
 import ../grid { Spot }
 import ../helpers { expect_only_trembling, is_sound }
-import ../mouse_reports { Mouse }
+import ../mouse_reports { Modifier, Mouse }
 import ../player { Player }
 import ../shapes { middle_of }
 
@@ -102,6 +102,30 @@ test "a left press grabs in place of the held bubble, and over a gap it holds no
   _ = player.grab("LLLLb")
   player.press(Mouse.press.at(gap.x, gap.y / 2))
   expect player.held() is none and player.says("no bubble")
+}
+
+test "a drag works the same with Shift, Alt or Ctrl held" {
+  modifier = each(Modifier.all)
+  var player = Player.settled(80, 24)
+  id = player.grab(Mouse.press.at(20, 11, modifier))
+  expect player.tip() == (20, 11)
+
+  player.press(Mouse.drag.at(30, 11, modifier))
+  expect player.tip() == (30, 11) and player.held() == id
+
+  player.press(Mouse.release.at(30, 11, modifier))
+  expect player.tip() == (30, 11) and player.held() is none
+}
+
+test "the release lets go of a bubble that b has grabbed since the press" {
+  var player = Player.settled(80, 24)
+  _ = player.grab(Mouse.press.at(20, 11))
+  player.press("b")
+  expect player.held() is none
+
+  _ = player.grab("b")
+  player.press(each(Mouse.release.at(20, 11), Mouse.release.old_style_at(20, 11)))
+  expect player.held() is none
 }
 
 test "the wheel and a right press do what their keys do at the pointer" {

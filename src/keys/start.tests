@@ -1,5 +1,5 @@
 // event_loop.tests has the tests of n on a slow terminal.
-import ../helpers { spots_of }
+import ../helpers { air_of, spots_of }
 import ../player { Columns, Player, Rhythm }
 
 test "n starts a bubble under the straw, which swells by itself" {
@@ -11,6 +11,13 @@ test "n starts a bubble under the straw, which swells by itself" {
 
   player.pause(tick_time * 60)
   expect player.soap().bubble(id).area > 25
+}
+
+test "a new bubble gets half the air of a usual one" {
+  var player = Player.alone()
+  giant = player.under_straw()
+  player.press("n")
+  expect air_of(player.soap(), player.under_straw()) == 77 and air_of(player.soap(), giant) == 3603
 }
 
 test "one press of n starts a bubble at once, and so does each of a few slow taps" {
