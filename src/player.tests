@@ -86,7 +86,10 @@ fn Player.render(edit self) {
 
 pub fn Player.look(edit self) {
   @render()
-  footer = @screen.text().lines()[@toy().window.height / 2..].join("\n")
+
+  // A blank last row makes no line, and in a window with no columns that's a row of the foam.
+  lines = @screen.text().lines()
+  footer = lines[min(@toy().window.height / 2, lines.size)..].join("\n")
   if @footers.last() != footer { @footers.push(footer) }
   @most_specks = max(@most_specks, count_specks(@soap()))
 }

@@ -30,6 +30,12 @@ test "the foam isn't disturbed by being painted" {
   expect Player.new(40, 13).soap() == App.new(window_above_help((40, 13)), 1).soap
 }
 
+test "a window with a row but no columns shows nothing" {
+  var player = Player.new(0, 1)
+  player.pause(tick_time)
+  expect player.footers == [""] and player.tip() is none
+}
+
 test "a screen of any size can be painted, whatever is pressed" (
   columns: u8,
   rows: u8,
